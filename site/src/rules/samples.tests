@@ -1,4 +1,5 @@
-// Packs for the tests, written in the units that a person would use.
+// Packs and fleets for the tests, written in the units that a person would use.
+import ./fleet { Fleet }
 import ./pack { Batch, Pack, capacity, degree, one_percent }
 
 pub fn sample(
@@ -15,4 +16,18 @@ pub fn sample(
     wear: cycles * capacity,
     is_recalled,
   }
+}
+
+pub const single_scooter = 0
+pub const twin_scooter = 1
+
+// A fleet whose first cabinet holds these packs, so that each one's id is its slot's number. Three
+// low packs follow them: one on the single scooter, and two on the twin.
+pub fn cabinet_of(packs: [Pack]) -> Fleet {
+  var fleet = Fleet()
+  for number, pack in packs { fleet.add(pack, :slot(0, number)) }
+  fleet.add(sample(15), :scooter(single_scooter, :front))
+  fleet.add(sample(12), :scooter(twin_scooter, :front))
+  fleet.add(sample(10), :scooter(twin_scooter, :rear))
+  fleet
 }

@@ -1,0 +1,180 @@
+// Every pack and where it is. Other files can read a Fleet, but they can only change it through the
+// methods here. So the planner merely proposes, and these methods refuse what breaks a rule.
+import ./custody { CabinetId, Custody, PackId, Place, ScooterId, slots_a_cabinet }
+import ./pack { Airflow, Batch, Pack, Temperature, Watts, warmest_to_charge }
+import ./terms { Terms }
+
+// How hot a pack gets when the operator simulates a cell fault.
+const fault_temperature = 68_000
+
+pub type Offer = one(PackId) | pair(PackId, PackId)
+
+pub type Fleet { pub readonly packs: List<Pack>, pub readonly custody: Custody }
+  // No pack is without a place.
+  claim @packs.size == @custody.places.size
+
+// Whether each pack that was locked `before` is still locked `after`, has gained no charge, and is
+// on no scooter but the one that it was already on.
+pub spec fn respects_locks(before: Fleet, after: Fleet) -> Bool {
+  after.packs.size == before.packs.size and every id, pack in before.packs {
+    if pack.is_locked() {
+      after.packs[id].is_locked()
+        and after.packs[id].charge <= pack.charge
+        and (after.place(id) is not :scooter(_, _) or after.place(id) == before.place(id))
+    }
+  }
+}
+
+pub fn Fleet.new() -> Fleet { Fleet { packs: [], custody: Custody() } }
+
+pub fn Fleet.place(self, id: PackId) -> Place { @custody.places[id] }
+
+pub fn Fleet.at(self, place: Place) -> PackId? { @custody.at(place) }
+
+pub fn Fleet.needs_pair(self, scooter: ScooterId) -> Bool {
+  @at(:scooter(scooter, :rear)) is not none
+}
+
+pub fn Fleet.packs_on(self, scooter: ScooterId) -> List<PackId> {
+  front = @at(:scooter(scooter, :front)) else return []
+  if @at(:scooter(scooter, :rear)) is some(rear) { [front, rear] } else { [front] }
+}
+
+// This is for stocking the city before its first minute.
+pub fn Fleet.add(edit self, pack: Pack, place: Place) {
+  @custody.add(place)
+  @packs.push(pack)
+}
+
+pub fn Fleet.can_hand_out(self, id: PackId, cabinet: CabinetId, terms: Terms) -> Bool {
+  id < @packs.size
+    and @place(id) is :slot(holder, _)
+    and holder == cabinet
+    and terms.is_ready(@packs[id])
+}
+
+// Whether this is a whole set of packs that the cabinet may give to the scooter.
+pub fn Fleet.allows(
+  self,
+  offer: Offer,
+  cabinet: CabinetId,
+  scooter: ScooterId,
+  terms: Terms,
+) -> Bool {
+  if @at(:scooter(scooter, :front)) is none { return false }
+  match offer {
+    :one(id) => not @needs_pair(scooter) and @can_hand_out(id, cabinet, terms)
+    :pair(first, second) => @needs_pair(scooter)
+      and first != second
+      and @can_hand_out(first, cabinet, terms)
+      and @can_hand_out(second, cabinet, terms)
+      and terms.are_matched(@packs[first], @packs[second])
+  }
+}
+
+// Trades a scooter's packs for those on offer, and puts the old ones in their slots. If the offer
+// isn't allowed, the rider keeps the old ones, and this returns false.
+pub fn Fleet.swap(
+  edit self,
+  offer: Offer,
+  cabinet: CabinetId,
+  scooter: ScooterId,
+  terms: Terms,
+) -> Bool {
+  claim result == old @allows(offer, cabinet, scooter, terms)
+  claim if not result { identical(self, old self) }
+  claim @packs == old @packs and respects_locks(old self, self)
+  claim @needs_pair(scooter) == old @needs_pair(scooter)
+
+  // Whatever the rider leaves with came from this cabinet, is safe and has the minimum charge.
+  claim if result {
+    every id, pack in @packs {
+      if @place(id) is :scooter(holder, _) and holder == scooter {
+        (old self).can_hand_out(id, cabinet, terms)
+          and not pack.is_recalled
+          and not pack.is_overheated()
+          and pack.percent() >= terms.minimum
+      }
+    }
+  }
+
+  // A rider who needs two leaves with two that match.
+  claim if result and old @needs_pair(scooter) {
+    @at(:scooter(scooter, :front)) is some(front)
+      and @at(:scooter(scooter, :rear)) is some(rear)
+      and terms.are_matched(@packs[front], @packs[rear])
+  }
+
+  if not @allows(offer, cabinet, scooter, terms) { return false }
+  old_front = @at(:scooter(scooter, :front)) else never
+  match offer {
+    :one(id) => @custody.exchange(old_front, id)
+    :pair(first, second) => {
+      old_rear = @at(:scooter(scooter, :rear)) else never
+      @custody.exchange(old_front, first)
+      @custody.exchange(old_rear, second)
+    }
+  }
+
+  true
+}
+
+// Charges a cabinet's packs for a minute. `plan` has the watts for each slot, and the result is
+// what the cabinet drew.
+pub fn Fleet.charge(edit self, cabinet: CabinetId, plan: [Watts], limit: Size) -> Size {
+  claim result <= limit
+  claim @packs.sum(pack => pack.charge) == old @packs.sum(pack => pack.charge) + result
+  claim identical(@custody, old @custody) and respects_locks(old self, self)
+  claim every id, pack in old @packs {
+    if pack.is_locked() or pack.temperature > warmest_to_charge { @packs[id] == pack }
+  }
+
+  var drawn: Size = 0
+  for number in 0..min(plan.size, slots_a_cabinet) {
+    id = @at(:slot(cabinet, number)) else continue
+    drawn += @packs[id].take_in(min(plan[number], limit - drawn))
+  }
+
+  drawn
+}
+
+// Drives a scooter for a minute, drawing `watts` from each of its packs.
+pub fn Fleet.drive(edit self, scooter: ScooterId, watts: Watts) {
+  claim identical(@custody, old @custody) and respects_locks(old self, self)
+  claim every id, pack in old @packs { @packs[id].charge <= pack.charge }
+
+  if @at(:scooter(scooter, :front)) is some(id) { @packs[id].give_out(watts) }
+  if @at(:scooter(scooter, :rear)) is some(id) { @packs[id].give_out(watts) }
+}
+
+// Lets every pack spend a minute in this air.
+pub fn Fleet.settle_heat(edit self, air: Temperature) {
+  claim identical(@custody, old @custody)
+  claim every id, pack in old @packs {
+    @packs[id].charge == pack.charge and @packs[id].is_recalled == pack.is_recalled
+  }
+
+  for id in 0..@packs.size {
+    airflow: Airflow = if @custody.places[id] is :slot(_, _) { :fanned } else { :still }
+    @packs[id].temperature = @packs[id].temperature_after(air, airflow)
+  }
+}
+
+pub fn Fleet.set_recalled(edit self, batch: Batch, is_recalled: Bool) {
+  claim identical(@custody, old @custody)
+  claim every id, pack in old @packs {
+    @packs[id] == if pack.batch == batch { Pack { ..pack, is_recalled } } else { pack }
+  }
+
+  for edit pack in @packs {
+    if pack.batch == batch { pack.is_recalled = is_recalled }
+  }
+}
+
+pub fn Fleet.overheat(edit self, id: PackId) {
+  require id < @packs.size
+  claim @packs[id].is_overheated()
+  claim identical(@custody, old @custody) and respects_locks(old self, self)
+
+  @packs[id].temperature = max(@packs[id].temperature, fault_temperature)
+}

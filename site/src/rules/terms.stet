@@ -1,0 +1,17 @@
+// What the operator promises a rider about the packs that a cabinet hands out.
+import ./pack { Pack, Percent, one_percent }
+
+pub data Terms { minimum: Percent = 80, pair_gap: Percent = 5 }
+
+pub fn Terms.is_ready(self, pack: Pack) -> Bool {
+  claim result == (not pack.is_locked() and pack.percent() >= @minimum)
+
+  not pack.is_locked() and pack.charge >= @minimum * one_percent
+}
+
+// Two packs in one scooter are wired together, so a fuller one would pour itself into the other.
+pub fn Terms.are_matched(self, one: Pack, other: Pack) -> Bool {
+  claim result == (100 * (one.charge - other.charge).abs() <= @pair_gap * 90_000)
+
+  (one.charge - other.charge).abs() <= @pair_gap * one_percent
+}

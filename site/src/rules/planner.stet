@@ -1,0 +1,152 @@
+// Choosing which of a cabinet's packs to charge in the coming minute, and how hard.
+import ./custody { CabinetId, SlotNumber, slots_a_cabinet }
+import ./fleet { Fleet }
+import ./handout
+import ./pack { Pack, Watts, capacity, fastest_watts, warmest_to_charge }
+import ./policy { Policy }
+import ./terms { Terms }
+
+// This rate makes a sixth of the heat that the fastest does.
+const gentle_watts = 500
+
+// The planner keeps this many more packs ready than it expects to need, in case a twin turns up.
+pub const spare_packs = 2
+
+// A slot's duty is what its pack is doing, and why.
+pub table Duty | label: Str      | reason: Str {
+  fast         | "Fast charge"   | "Riders are expected soon, and it's among the quickest to get ready."
+  matching     | "Matching"      | "It's being brought level with a fuller pack, to make a pair."
+  gentle       | "Gentle charge" | "It isn't needed yet, so it charges slowly and stays cool."
+  topping_up   | "Topping up"    | "It's ready, and takes what power is left over."
+  ready        | "Ready"         | "It can be handed out."
+  queued       | "Queued"        | "It's waiting for power."
+  resting      | "Resting"       | "It's worn, and fresher packs can cover the next three hours."
+  cooling      | "Cooling"       | "It has to cool to 40 °C before it can charge."
+  overheated   | "Overheated"    | "It's locked until it's below 52 °C."
+  recalled     | "Recalled"      | "It's locked until a service van collects it."
+  empty        | "Empty"         | "A service van will bring a pack when it has one."
+}
+
+pub data Order { duty: Duty, watts: Watts = 0 }
+
+// How many packs riders are expected to take in the next hour, and in the next three.
+pub data Outlook { next_hour: Size, next_three_hours: Size }
+
+// What the planner knows about a cabinet, apart from its packs.
+pub data Brief { cabinet: CabinetId, limit: Size, terms: Terms, outlook: Outlook }
+
+data Stocked { number: SlotNumber, pack: Pack }
+data Request { number: SlotNumber, order: Order }
+
+// An order for each slot.
+pub fn plan(fleet: Fleet, brief: Brief, policy: Policy) -> List<Order> {
+  claim result.size == slots_a_cabinet
+  claim result.sum(order => order.watts) <= brief.limit
+
+  var orders = List<Order>(), chargeable = List<Stocked>()
+  for number in 0..slots_a_cabinet {
+    pack = fleet.at(:slot(brief.cabinet, number)).map(id => fleet.packs[id])
+    orders.push(Order { duty: idle_duty(pack, brief.terms) })
+    if pack is some(held) and held.may_charge() and held.charge < capacity {
+      chargeable.push(Stocked { number, pack: held })
+    }
+  }
+
+  chargeable.sort_by(stocked => policy.rank(stocked.pack))
+  requests = match policy {
+    :planned => concentrate(chargeable, fleet, brief)
+    :ordinary => share_evenly(chargeable, brief.limit)
+  }
+
+  grant(edit orders, requests, brief.limit)
+  orders
+}
+
+fn idle_duty(held: Pack?, terms: Terms) -> Duty {
+  pack = held else return :empty
+  if pack.is_recalled { return :recalled }
+  if pack.is_overheated() { return :overheated }
+  if terms.is_ready(pack) { return :ready }
+  if pack.may_charge() { :queued } else { :cooling }
+}
+
+// Grants requests in turn until the power runs out. A slot that gets none keeps its idle duty.
+fn grant(edit orders: List<Order>, requests: [Request], limit: Size) {
+  require orders.size == slots_a_cabinet
+  claim orders.size == slots_a_cabinet
+  claim orders.sum(order => order.watts) <= old orders.sum(order => order.watts) + limit
+
+  var left = limit
+  for request in requests {
+    watts = min(request.order.watts, left)
+    if watts == 0 and request.order.duty != :resting { continue }
+    orders[request.number] = Order { duty: request.order.duty, watts }
+    left -= watts
+  }
+}
+
+fn share_evenly(chargeable: [Stocked], limit: Size) -> List<Request> {
+  chargeable.map(stocked => request(stocked, :gentle, min(limit / chargeable.size, fastest_watts)))
+}
+
+// The planner's requests, with the most urgent first. A few packs at full power are ready long
+// before many packs on a share of it.
+fn concentrate(chargeable: [Stocked], fleet: Fleet, brief: Brief) -> List<Request> {
+  var requests = List<Request>()
+  var covered = handout.ready_packs(fleet, brief.cabinet, brief.terms).size
+  for stocked in chargeable {
+    if brief.terms.is_ready(stocked.pack) { continue }
+    requests.push(
+      if covered < brief.outlook.next_hour + spare_packs {
+        request(stocked, :fast, cool_watts(stocked.pack))
+      } else if stocked.pack.is_worn() and covered >= brief.outlook.next_three_hours + spare_packs {
+        request(stocked, :resting, 0)
+      } else {
+        request(stocked, :gentle, gentle_watts)
+      }
+    )
+    covered += 1
+  }
+
+  runner_up = pack_to_match(fleet, brief)
+  for stocked in chargeable {
+    if runner_up == stocked.number {
+      requests.insert(0, request(stocked, :matching, cool_watts(stocked.pack)))
+    } else if brief.terms.is_ready(stocked.pack) {
+      requests.push(request(stocked, :topping_up, gentle_watts))
+    }
+  }
+
+  requests
+}
+
+fn request(stocked: Stocked, duty: Duty, watts: Watts) -> Request {
+  room = capacity - stocked.pack.charge
+  Request { number: stocked.number, order: Order { duty, watts: min(watts, room) } }
+}
+
+// The highest rate that leaves the pack cool enough to go on charging. Near the limit the fans are
+// counted on to take away the heat of a gentle charge.
+fn cool_watts(pack: Pack) -> Watts {
+  var watts: Watts = fastest_watts
+  while watts > gentle_watts and pack.temperature + pack.heat_from(watts) > warmest_to_charge {
+    watts -= 100
+  }
+
+  watts
+}
+
+// If the ready packs hold no pair, this is the slot of the one that's nearest to a fuller one.
+fn pack_to_match(fleet: Fleet, brief: Brief) -> SlotNumber? {
+  var ready = handout.ready_packs(fleet, brief.cabinet, brief.terms)
+  if handout.matched_pair(ready, fleet, brief.terms) is not none { return none }
+  ready.sort_by(id => fleet.packs[id].charge)
+  gaps = List.filled_by(
+    max(ready.size - 1, 0),
+    i => (fleet.packs[ready[i + 1]].charge - fleet.packs[ready[i]].charge, ready[i]),
+  )
+
+  (_, id) = try gaps.min()
+  :slot(_, number) = fleet.place(id) else never
+  number
+}

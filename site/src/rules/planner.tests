@@ -1,0 +1,60 @@
+import ./samples { cabinet_of, sample }
+
+const rush = Outlook { next_hour: 8, next_three_hours: 20 }
+const quiet = Outlook { next_hour: 0, next_three_hours: 0 }
+
+// The duty and the watts of each of these packs.
+fn orders_for(
+  packs: [Pack],
+  limit: Size,
+  outlook: Outlook,
+  policy: Policy = :planned,
+) -> List<(Duty, Int)> {
+  orders = plan(cabinet_of(packs), Brief { cabinet: 0, limit, terms: Terms {}, outlook }, policy)
+  orders[..packs.size].map(order => (order.duty, Int(order.watts)))
+}
+
+test "in a rush the power goes to the packs that are nearest to ready" {
+  packs = [sample(20), sample(70), sample(40), sample(60)]
+  expect orders_for(packs, 2000, rush) == [(:queued, 0), (:fast, 1200), (:queued, 0), (:fast, 800)]
+  expect orders_for(packs, 2000, rush, policy: :ordinary).all(((_, watts)) => watts == 500)
+}
+
+test "when it's quiet, packs charge gently and a worn one rests" {
+  packs = [sample(100), sample(98), sample(30), sample(70, cycles: 700)]
+  expect orders_for(packs, 4000, quiet)
+    == [(:ready, 0), (:topping_up, 500), (:gentle, 500), (:resting, 0)]
+}
+
+test "a worn pack is woken for a rush that's still hours away" {
+  packs = [sample(100), sample(100), sample(70, cycles: 700)]
+  expect orders_for(packs, 4000, Outlook { next_hour: 0, next_three_hours: 9 })[2] == (:gentle, 500)
+}
+
+test "warm, overheated and recalled packs get nothing, even in a rush" {
+  packs = [sample(70, degrees: 41), sample(90, degrees: 52), sample(90, is_recalled: true)]
+  expect orders_for(packs, 4000, rush) == [(:cooling, 0), (:overheated, 0), (:recalled, 0)]
+}
+
+test "a pack at the heat limit isn't hurried" {
+  expect orders_for([sample(50, degrees: 40)], 4000, rush) == [(:fast, 500)]
+}
+
+test "when no two ready packs match, the closest are brought level first" {
+  packs = [sample(80), sample(100), sample(93), sample(50)]
+  expect orders_for(packs, 1200, rush)
+    == [(:ready, 0), (:ready, 0), (:matching, 1200), (:queued, 0)]
+}
+
+test "the fleet carries out every plan to the watt" (
+  packs: List<Pack>,
+  limit: u16,
+  terms: Terms,
+  policy: Policy,
+  soon: u8,
+) {
+  var fleet = cabinet_of(packs[..min(packs.size, slots_a_cabinet)])
+  outlook = Outlook { next_hour: soon, next_three_hours: Int(soon) * 3 }
+  watts = plan(fleet, Brief { cabinet: 0, limit, terms, outlook }, policy).map(order => order.watts)
+  expect fleet.charge(0, watts, limit) == watts.sum()
+}

@@ -1,0 +1,44 @@
+import ../rules/samples { sample }
+
+const evening = 18 * 60
+
+fn scooter_with(percent: Int, is_recalled: Bool = false) -> Fleet {
+  var fleet = Fleet()
+  fleet.add(sample(percent, is_recalled: is_recalled), :scooter(0, :front))
+  fleet
+}
+
+fn rider_at(x: Int, y: Int) -> Rider {
+  Rider { ..Rider(0, 1), vehicle: Vehicle(streets.junction_at(x, y)) }
+}
+
+test "a rider who runs low goes to the nearest cabinet and waits there" {
+  var rider = rider_at(640, 258)
+  expect rider.spend_minute(scooter_with(10), evening) == 430
+  expect rider.errand == :seeking(:wulin)
+  for _ in 0..7 { _ = rider.spend_minute(scooter_with(10), evening) }
+  expect rider.errand == :waiting(:wulin, 2)
+}
+
+test "a flat scooter is pushed" {
+  var rider = rider_at(640, 258)
+  expect rider.spend_minute(scooter_with(0), evening) == 0
+  expect rider.vehicle.distance_to(Site.wulin.junction()) == 130 - 7
+}
+
+test "a rider brings in a recalled pack even when it's full and they're off work" {
+  var rider = rider_at(640, 258)
+  for _ in 0..600 {
+    _ = rider.spend_minute(scooter_with(100, is_recalled: true), 3 * 60 + 30)
+  }
+
+  expect rider.errand is :waiting(_, _)
+}
+
+test "a rider who gives up goes where there are packs, or else to the next cabinet" {
+  var rider = rider_at(510, 255)
+  rider.look_elsewhere(:wulin, [:wulin, :binjiang, :station])
+  expect rider.errand == :seeking(:station)
+  rider.look_elsewhere(:wulin, [])
+  expect rider.errand == :seeking(:gongchen)
+}

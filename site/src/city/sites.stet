@@ -1,0 +1,27 @@
+// Where the cabinets stand, and how busy each usually is.
+import ../rules/custody { CabinetId }
+import ./day { Minute }
+import ./streets { Junction }
+
+// `packs_a_day` is the history that the forecast starts from. It was measured from this simulation.
+pub table Site | title: Str        | x: Int | y: Int | packs_a_day: Int {
+  wulin        | "Wulin Square"    | 510    | 255    | 70
+  hubin        | "Hubin Road"      | 378    | 355    | 70
+  hefang       | "Hefang Street"   | 495    | 455    | 70
+  qianjiang    | "Qianjiang CBD"   | 745    | 360    | 70
+  binjiang     | "Binjiang"        | 705    | 572    | 70
+  station      | "East Station"    | 780    | 165    | 70
+  gongchen     | "Gongchen Bridge" | 510    | 70     | 70
+  huanglong    | "Huanglong"       | 240    | 165    | 70
+}
+
+const junctions: List<Junction> = Site.all.map(site => streets.junction_at(site.x, site.y))
+
+pub fn Site.cabinet(self) -> CabinetId { Int(self) }
+
+pub fn Site.junction(self) -> Junction { junctions[Int(self)] }
+
+// How many packs riders usually take here in the `hours` from now.
+pub fn Site.usual_demand(self, now: Minute, hours: Size) -> F64 {
+  F64(@packs_a_day) * day.share_of_riding(now, hours)
+}

@@ -5,14 +5,14 @@ import ./streets { Junction }
 
 // `packs_a_day` is the history that the forecast starts from. It was measured from this simulation.
 pub table Site | title: Str        | x: Int | y: Int | packs_a_day: Int {
-  wulin        | "Wulin Square"    | 510    | 255    | 70
+  wulin        | "Wulin Square"    | 510    | 255    | 55
   hubin        | "Hubin Road"      | 378    | 355    | 70
-  hefang       | "Hefang Street"   | 495    | 455    | 70
-  qianjiang    | "Qianjiang CBD"   | 745    | 360    | 70
-  binjiang     | "Binjiang"        | 705    | 572    | 70
-  station      | "East Station"    | 780    | 165    | 70
-  gongchen     | "Gongchen Bridge" | 510    | 70     | 70
-  huanglong    | "Huanglong"       | 240    | 165    | 70
+  hefang       | "Hefang Street"   | 495    | 455    | 65
+  qianjiang    | "Qianjiang CBD"   | 745    | 360    | 72
+  binjiang     | "Binjiang"        | 705    | 572    | 42
+  station      | "East Station"    | 780    | 165    | 50
+  gongchen     | "Gongchen Bridge" | 510    | 70     | 53
+  huanglong    | "Huanglong"       | 240    | 165    | 65
 }
 
 const junctions: List<Junction> = Site.all.map(site => streets.junction_at(site.x, site.y))

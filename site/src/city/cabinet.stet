@@ -1,0 +1,34 @@
+// A cabinet's power supply and its recent history. Its packs are in the fleet.
+import ../rules/custody { PackId, ScooterId }
+import ./day { Minute }
+
+pub const full_supply = 4200
+pub type Supply = Int where 0 <= it <= full_supply
+
+const events_kept = 5
+
+pub data Handed { id: PackId, percent: Int }
+
+pub type Happening =
+  | swapped(rider: ScooterId, packs: List<Handed>)
+  | turned_away(rider: ScooterId, needed_pair: Bool)
+
+pub data Event { key serial: Size, at: Minute, happening: Happening }
+
+pub data Cabinet {
+  supply: Supply = full_supply,
+  is_cut: Bool = false,
+  // The newest comes first.
+  events: List<Event> = [],
+}
+
+// The doors run on a backup battery, so a cut only stops the charging.
+pub fn Cabinet.limit(self) -> Supply {
+  if @is_cut { 0 } else { @supply }
+}
+
+pub fn Cabinet.record(edit self, at: Minute, happening: Happening) {
+  serial = @events.first().map(event => event.serial + 1) else 0
+  @events.insert(0, Event { serial, at, happening })
+  @events.truncate(events_kept)
+}

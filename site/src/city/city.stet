@@ -1,0 +1,147 @@
+// The whole simulation, which moves on a minute at a time.
+import ../rules/custody { PackId }
+import ../rules/fleet { Fleet, respects_locks }
+import ../rules/handout
+import ../rules/planner { Brief, Order, Outlook }
+import ../rules/policy { Policy }
+import ../rules/terms { Terms }
+import ./cabinet { Cabinet, Handed }
+import ./day { Minute, Weather }
+import ./rider { Rider, patience_minutes }
+import ./sites { Site }
+import ./stock
+import ./tally { Tally, minutes_a_sample }
+
+pub data City {
+  policy: Policy,
+  fleet: Fleet,
+  riders: List<Rider>,
+  cabinets: List<Cabinet> = Site.all.map(_ => Cabinet {}),
+  terms: Terms = Terms {},
+  weather: Weather = :summer,
+  now: Minute = 0,
+  today: Tally = Tally(),
+}
+
+// Two cities with the same seed start with the same packs and the same riders.
+pub fn City.new(policy: Policy, seed: Int) -> City {
+  riders = List.filled_by(stock.scooter_count, id => Rider(id, seed))
+  var city = City { policy, fleet: stock.opening_fleet(seed), riders }
+  city.today.sample(city.ready_count())
+  city
+}
+
+pub fn City.ready_at(self, site: Site) -> List<PackId> {
+  handout.ready_packs(@fleet, site.cabinet(), @terms)
+}
+
+pub fn City.ready_count(self) -> Size { Site.all.sum(site => @ready_at(site).size) }
+
+pub fn City.waiting_at(self, site: Site) -> Size {
+  @riders.count(rider => rider.errand is :waiting(_, _) and rider.site() == site)
+}
+
+// The usual demand for the time of day, or the riders who are already coming if they want more.
+pub fn City.outlook(self, site: Site) -> Outlook {
+  var coming = 0
+  for rider in @riders {
+    if rider.site() == site { coming += @fleet.packs_on(rider.id).size }
+  }
+
+  usual = (site.usual_demand(@now, 1), site.usual_demand(@now, 3))
+  Outlook {
+    next_hour: max(usual.0.round().to_int_clamped(0, 999), coming),
+    next_three_hours: max(usual.1.round().to_int_clamped(0, 999), coming),
+  }
+}
+
+// What the cabinet will do with each slot in the coming minute.
+pub fn City.plan(self, site: Site) -> List<Order> {
+  limit = @cabinets[site.cabinet()].limit()
+  brief = Brief { cabinet: site.cabinet(), limit, terms: @terms, outlook: @outlook(site) }
+  planner.plan(@fleet, brief, @policy)
+}
+
+pub fn City.step(edit self) {
+  // Whatever the planner and the riders do, a pack that begins the minute recalled or overheated
+  // gains no charge in it, and goes to no rider.
+  claim every id, pack in old @fleet.packs {
+    if pack.is_recalled or pack.is_overheated() {
+      @fleet.packs[id].charge <= pack.charge
+        and (@fleet.place(id) is not :scooter(_, _) or @fleet.place(id) == old @fleet.place(id))
+    }
+  }
+
+  @charge_packs()
+  @move_riders()
+  @fleet.settle_heat(@weather.air(@now))
+  @now += 1
+  if @now % day.minutes_a_day == 0 { @today = Tally() }
+  if @now % minutes_a_sample == 0 { @today.sample(@ready_count()) }
+}
+
+pub fn City.run(edit self, minutes: Size) {
+  for _ in 0..minutes { @step() }
+}
+
+fn City.charge_packs(edit self) {
+  claim respects_locks(old @fleet, @fleet)
+
+  for site in Site.all {
+    watts = @plan(site).map(order => order.watts)
+    _ = @fleet.charge(site.cabinet(), watts, @cabinets[site.cabinet()].limit())
+  }
+}
+
+fn City.move_riders(edit self) {
+  claim respects_locks(old @fleet, @fleet)
+
+  for id in 0..@riders.size {
+    watts = @riders[id].spend_minute(@fleet, @now)
+    if watts > 0 { @fleet.drive(id, watts) }
+  }
+
+  for (_, id, site) in @queue() { @serve(id, site) }
+}
+
+// The riders who are at a cabinet, with the longest wait first.
+fn City.queue(self) -> List<(Int, Size, Site)> {
+  var waiting = List<(Int, Size, Site)>()
+  for rider in @riders {
+    if rider.errand is :waiting(site, minutes) { waiting.push((minutes, rider.id, site)) }
+  }
+
+  waiting.sorted_by(((minutes, _, _)) => -minutes)
+}
+
+fn City.serve(edit self, id: Size, site: Site) {
+  claim respects_locks(old @fleet, @fleet)
+
+  offer = handout.choose(@fleet, site.cabinet(), id, @terms, @policy)
+  if offer is some(packs) and @fleet.swap(packs, site.cabinet(), id, @terms) {
+    @see_off(id, site)
+  } else if @riders[id].errand is :waiting(_, minutes) and minutes >= patience_minutes {
+    @turn_away(id, site)
+  }
+}
+
+fn City.see_off(edit self, id: Size, site: Site) {
+  claim identical(@fleet, old @fleet)
+
+  taken = @fleet.packs_on(id)
+  handed = taken.map(pack => Handed { id: pack, percent: @fleet.packs[pack].percent() })
+  @today.count_swap(@now, taken.map(pack => @fleet.packs[pack]))
+  @cabinets[site.cabinet()].record(@now, :swapped(id, handed))
+  @riders[id].ride_off()
+}
+
+fn City.turn_away(edit self, id: Size, site: Site) {
+  claim identical(@fleet, old @fleet)
+
+  stocked = Site.all.filter(
+    other => handout.choose(@fleet, other.cabinet(), id, @terms, @policy) is not none
+  )
+  @today.count_turned_away(@now)
+  @cabinets[site.cabinet()].record(@now, :turned_away(id, @fleet.needs_pair(id)))
+  @riders[id].look_elsewhere(site, stocked)
+}

@@ -1,0 +1,45 @@
+import ./day { minutes_a_day }
+
+fn after_one_day(policy: Policy, seed: Int) -> Tally {
+  var city = City(policy, seed)
+  city.run(minutes_a_day - 1)
+  city.today
+}
+
+test "the planner turns away far fewer riders than ordinary cabinets, and spares worn packs" {
+  for seed in 1..=3 {
+    (planned, ordinary) = (after_one_day(:planned, seed), after_one_day(:ordinary, seed))
+    expect planned.served() > 300
+    expect planned.turned_away() * 2 < ordinary.turned_away()
+    expect planned.worn_percent() + 5 <= ordinary.worn_percent()
+  }
+}
+
+test "the forecast's daily total is within a tenth of what riders take" {
+  taken = after_one_day(:planned, 1).hours.sum(hour => hour.packs_out)
+  expect (Site.all.sum(site => site.packs_a_day) - taken).abs() * 10 < taken
+}
+
+test "the day's figures start again at midnight" {
+  var city = City(:planned, 1)
+  city.run(minutes_a_day - 1)
+  expect city.today.ready.size == 144
+  city.step()
+  expect city.today.served() == 0 and city.today.ready == [city.ready_count()]
+}
+
+test "a rider waits ten minutes at a cabinet with nothing ready, and leaves with the old packs" {
+  var city = City(:planned, 1)
+  city.terms.minimum = 100
+  for edit cabinet in city.cabinets { cabinet.is_cut = true }
+  while city.today.turned_away() == 0 or city.ready_count() > 0 { city.step() }
+  while not city.riders.any(rider => rider.errand is :waiting(_, 0)) { city.step() }
+
+  arrived = city.riders.first_where(rider => rider.errand is :waiting(_, 0)) else never
+  old_packs = city.fleet.packs_on(arrived.id)
+  city.run(9)
+  expect city.riders[arrived.id].errand is :waiting(_, 9)
+  city.step()
+  expect city.riders[arrived.id].errand is :seeking(site) and site != arrived.site()
+  expect city.fleet.packs_on(arrived.id) == old_packs
+}

@@ -1,5 +1,6 @@
 // A cabinet's power supply and its recent history. Its packs are in the fleet.
-import ../rules/custody { PackId, ScooterId }
+import ../rules/custody { PackId, ScooterId, VanId }
+import ../rules/service { Work }
 import ./day { Minute }
 
 pub const full_supply = 4200
@@ -12,6 +13,7 @@ pub data Handed { id: PackId, percent: Int }
 pub type Happening =
   | swapped(rider: ScooterId, packs: List<Handed>)
   | turned_away(rider: ScooterId, needed_pair: Bool)
+  | serviced(van: VanId, work: Work)
 
 pub data Event { key serial: Size, at: Minute, happening: Happening }
 

@@ -4,6 +4,7 @@ import ../rules/fleet { Fleet, respects_locks }
 import ../rules/handout
 import ../rules/planner { Brief, Order, Outlook }
 import ../rules/policy { Policy }
+import ../rules/service { Work }
 import ../rules/terms { Terms }
 import ./cabinet { Cabinet, Handed }
 import ./day { Minute, Weather }
@@ -11,11 +12,13 @@ import ./rider { Rider, patience_minutes }
 import ./sites { Site }
 import ./stock
 import ./tally { Tally, minutes_a_sample }
+import ./van { Van }
 
 pub data City {
   policy: Policy,
   fleet: Fleet,
   riders: List<Rider>,
+  vans: List<Van> = [Van(0, :wulin), Van(1, :binjiang)],
   cabinets: List<Cabinet> = Site.all.map(_ => Cabinet {}),
   terms: Terms = Terms {},
   weather: Weather = :summer,
@@ -74,6 +77,7 @@ pub fn City.step(edit self) {
 
   @charge_packs()
   @move_riders()
+  @move_vans()
   @fleet.settle_heat(@weather.air(@now))
   @now += 1
   if @now % day.minutes_a_day == 0 { @today = Tally() }
@@ -144,4 +148,17 @@ fn City.turn_away(edit self, id: Size, site: Site) {
   @today.count_turned_away(@now)
   @cabinets[site.cabinet()].record(@now, :turned_away(id, @fleet.needs_pair(id)))
   @riders[id].look_elsewhere(site, stocked)
+}
+
+fn City.move_vans(edit self) {
+  claim respects_locks(old @fleet, @fleet)
+
+  for id in 0..@vans.size {
+    if not @vans[id].spend_minute() { continue }
+    cabinet = @vans[id].goal.cabinet()
+    work = service.visit(edit @fleet, cabinet, id, @policy)
+    if work != Work {} { @cabinets[cabinet].record(@now, :serviced(id, work)) }
+    taken = @vans.map(van => van.goal)
+    @vans[id].move_on(@fleet, taken)
+  }
 }

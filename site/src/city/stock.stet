@@ -5,6 +5,8 @@ import ../rules/fleet { Fleet }
 import ../rules/pack { Batch, Pack, capacity, degree, one_percent }
 
 pub const scooter_count = 120
+const van_count = 2
+const spares_a_van = 21
 
 // One scooter in this many is a cargo model that takes a pair.
 const twin_every = 4
@@ -33,6 +35,10 @@ pub fn opening_fleet(seed: Int) -> Fleet {
     if scooter % twin_every == 0 {
       add_pack(edit fleet, :scooter(scooter, :rear), percent, edit luck)
     }
+  }
+
+  for van in 0..van_count {
+    for rack in 0..spares_a_van { add_pack(edit fleet, :van(van, rack), 60, edit luck) }
   }
 
   fleet

@@ -174,7 +174,23 @@ pub fn Fleet.set_recalled(edit self, batch: Batch, is_recalled: Bool) {
 pub fn Fleet.overheat(edit self, id: PackId) {
   require id < @packs.size
   claim @packs[id].is_overheated()
+  claim every other, pack in old @packs { @packs[other].charge == pack.charge }
   claim identical(@custody, old @custody) and respects_locks(old self, self)
 
   @packs[id].temperature = max(@packs[id].temperature, fault_temperature)
+}
+
+pub fn Fleet.is_on_scooter(self, id: PackId) -> Bool { @place(id) is :scooter(_, _) }
+
+// A van's crew puts a pack in another slot or rack, and whatever was there goes where it came from.
+// They never touch a scooter, so `swap` is the only way onto one.
+pub fn Fleet.restow(edit self, id: PackId, to: Place) {
+  require id < @packs.size and not @is_on_scooter(id) and to is not :scooter(_, _)
+  claim @place(id) == to
+  claim @packs == old @packs and respects_locks(old self, self)
+  claim every other in 0..@packs.size {
+    if @is_on_scooter(other) or old @is_on_scooter(other) { @place(other) == old @place(other) }
+  }
+
+  if @at(to) is some(other) { @custody.exchange(id, other) } else { @custody.move(id, to) }
 }

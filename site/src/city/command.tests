@@ -1,0 +1,115 @@
+import ../rules/fleet { Fleet }
+import ../rules/policy { Policy }
+import ./stock
+
+fn city_at(hour: Size, policy: Policy = :planned) -> City {
+  var city = City(policy, 1)
+  city.run(hour * 60)
+  city
+}
+
+fn count_in_vans(fleet: Fleet, batch: Batch) -> Size {
+  var count = 0
+  for id, pack in fleet.packs {
+    if pack.batch == batch and fleet.place(id) is :van(_, _) { count += 1 }
+  }
+
+  count
+}
+
+test "a recalled batch comes back gradually, and the slots refill once the recall is lifted" (
+  batch: Batch,
+) {
+  var city = city_at(16)
+  size = city.fleet.packs.count(pack => pack.batch == batch)
+  Command.set_recalled(batch, true).apply(edit city)
+  city.run(30)
+  expect count_in_vans(city.fleet, batch) < size * 3 / 4
+  city.run(10 * 60)
+  expect count_in_vans(city.fleet, batch) == size
+
+  Command.set_recalled(batch, false).apply(edit city)
+  city.run(4 * 60)
+  expect city.fleet.custody.places.count(place => place is :slot(_, _)) == 96
+}
+
+// This checks one minute against the brief, without any of the code that enforces it.
+fn expect_rules_kept(before: City, after: City) {
+  expect Set.of(after.fleet.custody.places).size == before.fleet.packs.size
+  var drawn = List.filled(8, 0)
+  for id, pack in before.fleet.packs {
+    (from, to) = (before.fleet.place(id), after.fleet.place(id))
+    gained = after.fleet.packs[id].charge - pack.charge
+    is_unsafe = pack.is_recalled or pack.temperature >= 52_000
+    if gained > 0 {
+      :slot(cabinet, _) = from else panic("a pack was charged outside a cabinet")
+      expect not is_unsafe and pack.temperature <= 40_000
+      drawn[cabinet] += gained
+    }
+
+    if to != from and to is :scooter(_, _) {
+      // A pack can pass through a slot within a minute, if two riders swap one after the other.
+      expect from is not :van(_, _) and not is_unsafe
+      expect after.fleet.packs[id].percent() >= before.terms.minimum
+    }
+  }
+
+  for i, cabinet in before.cabinets {
+    expect drawn[i] <= if cabinet.is_cut { 0 } else { cabinet.supply }
+  }
+
+  for scooter in 0..stock.scooter_count { expect_whole_set(before, after, scooter) }
+}
+
+fn expect_whole_set(before: City, after: City, scooter: Size) {
+  (had, has) = (before.fleet.packs_on(scooter), after.fleet.packs_on(scooter))
+  expect has.size == if scooter % 4 == 0 { 2 } else { 1 }
+  if has == had { return }
+  expect not has.any(id => had.has(id))
+  charges = has.map(id => after.fleet.packs[id].charge).sorted()
+  expect charges[charges.size - 1] - charges[0] <= before.terms.pair_gap * 900
+}
+
+test "every minute keeps the rules, whatever the operator does" (
+  commands: List<Command>,
+  policy: Policy,
+) {
+  set_time_limit(120s)
+  var city = City(policy, 1)
+  city.now = 17 * 60
+  for command in commands[..min(commands.size, 6)] {
+    // The page can only name a pack that exists.
+    chosen = if command is :overheat(id) {
+      Command.overheat(id % city.fleet.packs.size)
+    } else {
+      command
+    }
+
+    chosen.apply(edit city)
+    for _ in 0..15 {
+      before = copy city
+      city.step()
+      expect_rules_kept(before, city)
+    }
+  }
+}
+
+test "every minute keeps the rules through a heatwave, two recalls and a power cut" {
+  var city = city_at(14)
+  for command in [
+    Command.set_weather(:heatwave), :set_recalled(:a, true), :set_recalled(:e, true),
+    :set_cut(:hubin, true),
+  ] {
+    command.apply(edit city)
+  }
+
+  var has_overheated = false
+  for _ in 0..10 * 60 {
+    before = copy city
+    city.step()
+    expect_rules_kept(before, city)
+    has_overheated = has_overheated or city.fleet.packs.any(pack => pack.is_overheated())
+  }
+
+  expect has_overheated
+}

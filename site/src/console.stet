@@ -1,0 +1,65 @@
+// The console's state. Two cities run side by side with the same riders, and get the same commands.
+// The page shows the planner's, and uses the one with ordinary cabinets as a yardstick.
+import ./city/city { City }
+import ./city/sites { Site }
+import ./rules/policy { Policy }
+
+const seed = 2
+const opening_minute = 16 * 60 + 30
+
+// The morning is played out when the page is built, so that it opens just before the rush.
+const planned_opening = opening(:planned)
+const ordinary_opening = opening(:ordinary)
+
+fn opening(policy: Policy) -> City {
+  var opened = City(policy, seed)
+  opened.run(opening_minute)
+  opened
+}
+
+pub table Speed | minutes_a_second: Int {
+  slow          | 1
+  normal        | 3
+  fast          | 15
+}
+
+pub var planned = planned_opening
+pub var ordinary = ordinary_opening
+pub var is_playing = true
+pub var speed = Speed.normal
+pub var selected = Site.hubin
+
+// How far the picture is through the latest minute, so that vehicles glide between steps.
+pub var fraction = 0.0
+
+// The coming minute's orders for each cabinet.
+pub live plans = Site.all.map(site => @planned.plan(site))
+
+pub fn toggle_playing() { @is_playing = not @is_playing }
+
+pub fn set_speed(chosen: Speed) { @speed = chosen }
+
+pub fn select(site: Site) { @selected = site }
+
+pub fn advance(minutes: Size) {
+  @planned.run(minutes)
+  @ordinary.run(minutes)
+}
+
+task play {
+  run while @is_playing
+
+  var last_frame = await Window.next_frame()
+  loop {
+    now = await Window.next_frame()
+
+    // A hidden tab gets no frames, so a long gap counts as a short one.
+    seconds = min(now - last_frame, 250.0) / 1000.0
+    last_frame = now
+    @fraction += seconds * F64(@speed.minutes_a_second)
+    while @fraction >= 1.0 {
+      @fraction -= 1.0
+      advance(1)
+    }
+  }
+}

@@ -1,0 +1,115 @@
+// The city from above, with its riders, vans and cabinets.
+import extra/zoomable { Zoomable }
+import ../city/rider { Rider }
+import ../city/sites { Site }
+import ../city/streets { Point }
+import ../console
+import ../rules/fleet { Fleet }
+import ./scenery { Scenery }
+
+const frame = "0 10 1000 710"
+
+table Look | label: Str {
+  riding   | "Riding"
+  low      | "Going to swap"
+  flat     | "Pushing, flat"
+  recalled | "Has a recalled pack"
+  parked   | "Parked"
+}
+
+fn look_of(rider: Rider, fleet: Fleet) -> Look {
+  if rider.has_recalled_pack(fleet) { return :recalled }
+  if rider.errand == :parked { return :parked }
+  if rider.is_flat(fleet) { return :flat }
+  if rider.site() is none { :riding } else { :low }
+}
+
+pub view CityMap() {
+  <Zoomable label="Map of Hangzhou" most={4.0}>
+    // The traffic has a layer of its own, so that a frame doesn't have to repaint the rest.
+    <div class="map">
+      <svg viewBox={frame} aria-hidden="true"><Scenery/></svg>
+      <svg class="traffic" viewBox={frame} aria-hidden="true"><Riders/><Vans/></svg>
+      <svg viewBox={frame} role="group" aria-label="Cabinets">
+        for site in Site.all { <CabinetMarker site={site}/> }
+      </svg>
+    </div>
+  </Zoomable>
+  <ul class="legend" aria-label="Key to the map">
+    for look in Look.all {
+      <li><i class="swatch round look-{look.name}"></i>{look.label}</li>
+    }
+    <li><i class="swatch van-swatch"></i>"Service van"</li>
+  </ul>
+}
+
+// Each rider keeps a little to one side, so that those at the same spot can be told apart.
+fn rider_point(rider: Rider, fraction: F64) -> Point {
+  point = rider.position(fraction)
+  Point { x: point.x + F64(rider.id * 7 % 13 - 6), y: point.y + F64(rider.id * 5 % 11 - 5) }
+}
+
+view Riders() {
+  live looks = console.planned.riders.map(rider => look_of(rider, console.planned.fleet))
+
+  for rider in console.planned.riders key rider.id {
+    head = rider_point(rider, console.fraction)
+    tail = rider_point(rider, console.fraction - 0.7)
+    <g class="rider look-{@looks[rider.id].name}">
+      <line x1={tail.x} y1={tail.y} x2={head.x} y2={head.y}/>
+      <circle cx={head.x} cy={head.y} r="3.6"/>
+    </g>
+  }
+}
+
+view Vans() {
+  for van in console.planned.vans key van.id {
+    // A van is drawn beside the street, so that a cabinet doesn't hide it when it stops.
+    point = van.position(console.fraction)
+    <g class="van" transform="translate({point.x + 38.0} {point.y - 26.0})">
+      <path d="M -16 -10 h 21 l 7 7 l 4 1 v 10 h -32 z"/>
+      <circle cx="-8" cy="9" r="3.5"/>
+      <circle cx="9" cy="9" r="3.5"/>
+      <text x="-4" y="4">"{van.id + 1}"</text>
+    </g>
+  }
+}
+
+// A ring with a segment for each slot, round the number of packs that are ready.
+view CabinetMarker(site: Site) {
+  live ready = console.planned.ready_at(site).size
+  live waiting = console.planned.waiting_at(site)
+  live is_dark = console.planned.cabinets[site.cabinet()].limit() == 0
+
+  <g
+    class="marker"
+    class.dark-site={@is_dark}
+    class.sold-out={@ready == 0}
+    transform="translate({site.x} {site.y})"
+    role="button"
+    tabindex="0"
+    aria-label={site.title}
+    aria-pressed={console.selected == site}
+    on.click={console.select(site)}
+    on.keydown.enter={console.select(site)}
+  >
+    <circle class="halo" r="37"/>
+    <circle class="hub" r="30"/>
+    for number, order in console.plans[site.cabinet()] key number {
+      <path
+        class="segment duty-{order.duty.name}"
+        d="M 1.3 -24 A 24 24 0 0 1 10.9 -21.4"
+        transform="rotate({number * 30})"
+      />
+    }
+    <text class="count" y="7">"{@ready}"</text>
+    <text class="site-name" y="54">{site.title}</text>
+    if @is_dark { <text class="no-power" y="71">"No power"</text> }
+    if @waiting > 0 {
+      <g class="queue" transform="translate(-74 -32)">
+        <rect x="-40" y="-11" width="80" height="22" rx="11"/>
+        <text y="5">"{@waiting} waiting"</text>
+      </g>
+    }
+  </g>
+}

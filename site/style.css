@@ -57,3 +57,7 @@ html, body { background: var(--night); color: var(--ink); font-variant-numeric: 
 .legend li { display: flex; align-items: center; gap: 6px; margin: 0 }
 .swatch { display: inline-block; flex: none; width: 9px; height: 9px; border-radius: 2px; background: var(--tone) }
 .swatch.round { border-radius: 50% }
+
+.panel h2, .panel h3 { margin: 0 }
+.panel h3 { font-size: 11px; font-weight: 700; letter-spacing: 0.08em; text-transform: uppercase; color: var(--dim) }
+input[type="range"] { width: 100%; margin: 0 }

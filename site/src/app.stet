@@ -1,4 +1,6 @@
 import widgets/tooltips
+import ./console
+import ./views/cabinet_panel { CabinetPanel }
 import ./views/map { CityMap }
 import ./views/top_bar { TopBar }
 
@@ -7,6 +9,7 @@ view Page() {
     <TopBar/>
     <main>
       <section class="panel stage" aria-label="The city"><CityMap/></section>
+      <CabinetPanel site={console.selected}/>
     </main>
     <tooltips.Tooltips/>
   </div>

@@ -1,6 +1,7 @@
 // The console's state. Two cities run side by side with the same riders, and get the same commands.
 // The page shows the planner's, and uses the one with ordinary cabinets as a yardstick.
 import ./city/city { City }
+import ./city/command { Command }
 import ./city/sites { Site }
 import ./rules/policy { Policy }
 
@@ -40,6 +41,11 @@ pub fn toggle_playing() { @is_playing = not @is_playing }
 pub fn set_speed(chosen: Speed) { @speed = chosen }
 
 pub fn select(site: Site) { @selected = site }
+
+pub fn give(command: Command) {
+  command.apply(edit @planned)
+  command.apply(edit @ordinary)
+}
 
 pub fn advance(minutes: Size) {
   @planned.run(minutes)

@@ -1,5 +1,7 @@
 // Steps that the page tests share.
 import test_tabs { BrowserTab, css, open_tab }
+import ./city/city { City }
+import ./rules/policy { Policy }
 
 // The console at 16:30, before its clock has moved.
 pub fn open_paused() -> BrowserTab {
@@ -12,4 +14,22 @@ pub fn open_paused() -> BrowserTab {
 pub fn text_of(tab: BrowserTab, selector: Str) -> Text {
   [only] = tab.texts(css(selector)) else panic("not just one element matches")
   only
+}
+
+// The first number in a text such as "P-012" or "85%".
+pub fn number_in(text: Str) -> Int {
+  digits = text.bytes[text.bytes.find_where(byte => byte.is_digit()) else 0..]
+  end = digits.find_where(byte => not byte.is_digit()) else digits.size
+  digits[..end].utf8_lossy().to_int() else panic("the text has no number")
+}
+
+pub fn numbers_of(tab: BrowserTab, selector: Str) -> List<Int> {
+  tab.texts(css(selector)).map(text => number_in(text))
+}
+
+// The city that the page should be showing after `minutes`, if nobody has given a command.
+pub fn expected_city(minutes: Size, policy: Policy = :planned) -> City {
+  var city = City(policy, 2)
+  city.run(16 * 60 + 30 + minutes)
+  city
 }

@@ -25,3 +25,8 @@ pub fn Site.junction(self) -> Junction { junctions[Int(self)] }
 pub fn Site.usual_demand(self, now: Minute, hours: Size) -> F64 {
   F64(@packs_a_day) * day.share_of_riding(now, hours)
 }
+
+// The site that's `steps` further on in the list, which wraps round.
+pub fn Site.beside(self, steps: Int) -> Site {
+  Site.all[(Int(self) + steps).floor_mod(Site.all.size)]
+}

@@ -37,7 +37,7 @@ pub fn Van.spend_minute(edit self) -> Bool {
 // The van makes for the cabinet with the most jobs that no van is going to. If there are none, it
 // goes on with its round.
 pub fn Van.move_on(edit self, fleet: Fleet, taken: [Site]) {
-  round = List.filled_by(Site.all.size, i => Site.all[(Int(@goal) + 1 + i) % Site.all.size])
+  round = List.filled_by(Site.all.size, i => @goal.beside(i + 1))
   free = round.filter(site => not taken.has(site))
   @goal = free.min_by(site => -service.jobs_at(fleet, site.cabinet(), @id)) else @goal
   @minutes_stopped = 0

@@ -13,18 +13,18 @@ const gentle_watts = 500
 pub const spare_packs = 2
 
 // A slot's duty is what its pack is doing, and why.
-pub table Duty | label: Str      | reason: Str {
-  fast         | "Fast charge"   | "Riders are expected soon, and it's among the quickest to get ready."
-  matching     | "Matching"      | "It's being brought level with a fuller pack, to make a pair."
-  gentle       | "Gentle charge" | "It isn't needed yet, so it charges slowly and stays cool."
-  topping_up   | "Topping up"    | "It's ready, and takes what power is left over."
-  ready        | "Ready"         | "It can be handed out."
-  queued       | "Queued"        | "It's waiting for power."
-  resting      | "Resting"       | "It's worn, and fresher packs can cover the next three hours."
-  cooling      | "Cooling"       | "It has to cool to 40 °C before it can charge."
-  overheated   | "Overheated"    | "It's locked until it's below 52 °C."
-  recalled     | "Recalled"      | "It's locked until a service van collects it."
-  empty        | "Empty"         | "A service van will bring a pack when it has one."
+pub table Duty | label: Str    | reason: Str {
+  fast         | "Fast charge" | "Riders are expected soon, and it's among the quickest to get ready."
+  matching     | "Matching"    | "It's being brought level with a fuller pack, to make a pair."
+  gentle       | "Slow charge" | "It isn't needed yet, so it charges slowly and stays cool."
+  topping_up   | "Topping up"  | "It's ready, and takes what power is left over."
+  ready        | "Ready"       | "It can be handed out."
+  queued       | "Queued"      | "It's waiting for power."
+  resting      | "Resting"     | "It's worn, and fresher packs can cover the next three hours."
+  cooling      | "Cooling"     | "It has to cool to 40 °C before it can charge."
+  overheated   | "Overheated"  | "It's locked until it's below 52 °C."
+  recalled     | "Recalled"    | "It's locked until a service van collects it."
+  empty        | "Empty"       | "A service van will bring a pack when it has one."
 }
 
 pub data Order { duty: Duty, watts: Watts = 0 }

@@ -1,4 +1,5 @@
-.map { display: grid; width: 100%; user-select: none }
+/* The zoomable frame shrinks to its content, so the map asks for more room than it can get. */
+.map { display: grid; width: 100vw; max-width: 100%; user-select: none }
 .map svg { grid-area: 1 / 1; position: relative; width: 100% }
 .traffic { will-change: transform }
 .legend { padding: 9px 14px }

@@ -1,0 +1,116 @@
+// One cabinet close up: what it expects, where its power goes, and what's in each slot.
+import icons { Icon }
+import ../city/cabinet { Supply, full_supply }
+import ../city/day
+import ../city/sites { Site }
+import ../console
+import ../rules/planner { Order }
+import ./slot { Slot }
+import ./words
+
+pub view CabinetPanel(site: Site) {
+  live orders = console.plans[site.cabinet()]
+
+  <section class="panel cabinet" aria-label="Selected cabinet">
+    <header>
+      <h2>{site.title}</h2>
+      <button
+        class="ghost icon small"
+        aria-label="Previous cabinet"
+        on.click={console.select(site.beside(-1))}
+      >
+        <Icon name={icons.chevron_left}/>
+      </button>
+      <button
+        class="ghost icon small"
+        aria-label="Next cabinet"
+        on.click={console.select(site.beside(1))}
+      >
+        <Icon name={icons.chevron_right}/>
+      </button>
+    </header>
+    <Demand site={site}/>
+    <div class="slots">
+      for number, order in @orders key number {
+        <Slot id={console.planned.fleet.at(:slot(site.cabinet(), number))} order={order}/>
+      }
+    </div>
+    <Power site={site} orders={@orders}/>
+    <History site={site}/>
+  </section>
+}
+
+view Demand(site: Site) {
+  <dl class="demand">
+    <div><dd>"{console.planned.ready_at(site).size}"</dd><dt>"packs ready"</dt></div>
+    <div><dd>"{console.planned.outlook(site).next_hour}"</dd><dt>"needed in the hour"</dt></div>
+    <div><dd>"{console.planned.waiting_at(site)}"</dd><dt>"riders waiting"</dt></div>
+  </dl>
+}
+
+view Power(site: Site, orders: [Order]) {
+  live cabinet = console.planned.cabinets[site.cabinet()]
+  live drawn = orders.sum(order => order.watts)
+
+  fn set_supply(watts: Int) {
+    console.give(:set_supply(site, Supply.of(watts) else return))
+  }
+
+  <div class="power">
+    <div class="power-heading">
+      <h3>"Power"</h3>
+      <span class="draw" class.cut={@cabinet.is_cut}>
+        if @cabinet.is_cut {
+          "Cut off"
+        } else {
+          "Drawing {words.kilowatts(@drawn)} of {words.kilowatts(@cabinet.supply)}"
+        }
+      </span>
+      <button class="small" on.click={console.give(:set_cut(site, not @cabinet.is_cut))}>
+        if @cabinet.is_cut {
+          <Icon name={icons.zap}/>"Restore power"
+        } else {
+          <Icon name={icons.zap_off}/>"Cut power"
+        }
+      </button>
+    </div>
+    <div class="power-bar" aria-hidden="true">
+      for number, order in orders key number {
+        if order.watts > 0 {
+          <i
+            class="share duty-{order.duty.name}"
+            style.width="{percent_of_supply(order.watts)}%"
+          ></i>
+        }
+      }
+      <i class="withheld" style.width="{percent_of_supply(full_supply - @cabinet.limit())}%"></i>
+    </div>
+    <input
+      type="range"
+      aria-label="Power limit"
+      aria-valuetext={words.kilowatts(@cabinet.supply)}
+      min="0"
+      max={full_supply}
+      step="300"
+      disabled={@cabinet.is_cut}
+      value={Int(@cabinet.supply)}
+      on.input={set_supply(value)}
+    />
+  </div>
+}
+
+fn percent_of_supply(watts: Int) -> F64 { F64(watts) * 100.0 / F64(full_supply) }
+
+view History(site: Site) {
+  live events = console.planned.cabinets[site.cabinet()].events
+
+  <h3>"Latest here"</h3>
+  <ol class="history">
+    for event in @events {
+      <li class.refusal={event.happening is :turned_away(_, _)}>
+        <time>{day.clock_text(event.at)}</time>
+        <span>{words.story(event.happening)}</span>
+      </li>
+    }
+  </ol>
+}

@@ -1,0 +1,56 @@
+import test_tabs { css, role }
+import ../helpers { expected_city, numbers_of, open_paused, text_of }
+
+with test_tabs
+
+test "choosing a cabinet on the map shows that cabinet's packs" {
+  tab = open_paused()
+  tab.click("+1 hour")
+  tab.click(role(:button, "East Station"))
+  expect text_of(tab, ".cabinet h2") == "East Station"
+
+  city = expected_city(60)
+  ids = List.filled_by(12, number => city.fleet.at(:slot(5, number)) else never)
+  packs = ids.map(id => city.fleet.packs[id])
+  expect numbers_of(tab, ".slot .serial") == ids.map(id => id + 1)
+  expect numbers_of(tab, ".slot .percent") == packs.map(pack => pack.charge / 900)
+  expect numbers_of(tab, ".slot .degrees") == packs.map(pack => pack.temperature / 1000)
+  ready = packs.count(pack => pack.charge >= 72_000)
+  expect numbers_of(tab, ".demand dd")
+    == [ready, city.outlook(:station).next_hour, city.waiting_at(:station)]
+}
+
+test "the arrows go round the cabinets in both directions" {
+  tab = open_paused()
+  tab.click("Previous cabinet")
+  tab.click("Previous cabinet")
+  expect text_of(tab, ".cabinet h2") == "Huanglong"
+  tab.click("Next cabinet")
+  expect text_of(tab, ".cabinet h2") == "Wulin Square"
+}
+
+test "a lower limit is concentrated, and the slots' watts add up to the draw" {
+  tab = open_paused()
+  tab.click("+1 hour")
+  tab.type("Power limit", "1500")
+  expect text_of(tab, ".draw") == "Drawing 1.5 kW of 1.5 kW"
+  watts = numbers_of(tab, ".charging .watts")
+  expect watts.sum() == 1500 and watts.size <= 3
+}
+
+test "a cut stops this cabinet's charging alone, and its limit is back afterward" {
+  tab = open_paused()
+  tab.type("Power limit", "3000")
+  tab.click("Cut power")
+  expect text_of(tab, ".draw") == "Cut off" and tab.is_disabled("Power limit")
+  expect tab.count(css(".charging")) == 0 and tab.count(css(".no-power")) == 1
+
+  tab.click("Next cabinet")
+  expect tab.count(css(".charging")) > 0 and tab.value("Power limit") == "4200"
+  tab.click("Previous cabinet")
+  for _ in 0..3 { tab.click("+1 hour") }
+  expect numbers_of(tab, ".demand dd")[0] <= 1 and tab.count(css(".history .refusal")) > 0
+
+  tab.click("Restore power")
+  expect text_of(tab, ".draw") == "Drawing 3.0 kW of 3.0 kW"
+}

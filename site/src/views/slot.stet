@@ -1,0 +1,44 @@
+// One door of a cabinet.
+import icons { Icon }
+import ../console
+import ../rules/custody { PackId }
+import ../rules/pack { Pack, warmest_to_charge }
+import ../rules/planner { Order }
+import ./words
+
+pub view Slot(id: PackId?, order: Order) {
+  if id is some(held) {
+    pack = console.planned.fleet.packs[held]
+    <div
+      class="slot duty-{order.duty.name}"
+      class.charging={order.watts > 0}
+      data-tip={order.duty.reason}
+    >
+      <Battery pack={pack}/>
+      <span class="percent">"{pack.percent()}%"</span>
+      <span class="degrees" class.warm={pack.temperature > warmest_to_charge}>
+        "{pack.degrees()}°"
+      </span>
+      <span class="duty">
+        if pack.is_locked() { <Icon name={icons.lock}/> }
+        {order.duty.label}
+      </span>
+      <span class="serial">{words.serial(held)}</span>
+      <span class="watts">
+        if order.watts > 0 { "{order.watts} W" } else if pack.is_worn() { "worn" }
+      </span>
+    </div>
+  } else {
+    <div class="slot duty-empty" data-tip={order.duty.reason}>
+      <span class="duty">{order.duty.label}</span>
+    </div>
+  }
+}
+
+// The notch is at the minimum charge.
+view Battery(pack: Pack) {
+  <span class="battery" aria-hidden="true">
+    <i class="level" style.height="{pack.percent()}%"></i>
+    <i class="notch" style.bottom="{console.planned.terms.minimum}%"></i>
+  </span>
+}

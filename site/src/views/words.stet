@@ -1,0 +1,35 @@
+// How the page words things.
+import ../city/cabinet { Happening }
+import ../city/rider
+import ../rules/custody { PackId }
+import ../rules/service { Work }
+
+pub fn serial(id: PackId) -> Text { "P-{(id + 1).zero_pad(3)}" }
+
+pub fn kilowatts(watts: Int) -> Text { "{(F64(watts) / 1000.0).to_fixed(1)} kW" }
+
+pub fn story(happening: Happening) -> Text {
+  match happening {
+    :swapped(id, packs) => {
+      taken = packs.map(pack => "{serial(pack.id)} at {pack.percent}%").join(" and ")
+      "{rider.name_of(id)} took {taken}"
+    }
+    :turned_away(id, true) => "{rider.name_of(id)} found no matched pair, and kept the old one"
+    :turned_away(id, false) => "{rider.name_of(id)} found nothing ready, and kept the old pack"
+    :serviced(van, work) => "Van {van + 1} {work_done(work)}"
+  }
+}
+
+fn work_done(work: Work) -> Text {
+  var deeds = List<Text>()
+  if work.collected > 0 {
+    deeds.push("collected {work.collected.with_noun("recalled pack", "recalled packs")}")
+  }
+
+  if work.stocked > 0 {
+    deeds.push("left {work.stocked.with_noun("spare", "spares")}")
+  }
+
+  if work.has_rotated { deeds.push("traded a fresh pack for a worn one") }
+  deeds.join(" and ")
+}

@@ -37,6 +37,7 @@ html, body { background: var(--night); color: var(--ink); font-variant-numeric: 
   align-items: start;
 }
 
+.controls { grid-area: controls; display: grid; gap: 12px }
 .panel.stage { grid-area: middle; padding: 0; overflow: hidden }
 
 .panel { background: var(--panel); border: 1px solid var(--edge); border-radius: 12px; padding: 14px; min-width: 0 }

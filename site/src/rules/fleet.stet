@@ -194,3 +194,7 @@ pub fn Fleet.restow(edit self, id: PackId, to: Place) {
 
   if @at(to) is some(other) { @custody.exchange(id, other) } else { @custody.move(id, to) }
 }
+
+pub fn Fleet.is_recalled(self, batch: Batch) -> Bool {
+  @packs.any(pack => pack.batch == batch and pack.is_recalled)
+}

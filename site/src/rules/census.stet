@@ -1,0 +1,40 @@
+// Counting packs by where they are.
+import ./custody { Place }
+import ./fleet { Fleet }
+import ./pack { Batch }
+
+pub data Census { on_scooters: Size = 0, in_slots: Size = 0, in_vans: Size = 0 }
+
+pub fn Census.total(self) -> Int { @on_scooters + @in_slots + @in_vans }
+
+fn count(places: [Place]) -> Census {
+  claim result.total() == places.size
+
+  var census = Census {}
+  for place in places {
+    match place {
+      :scooter(_, _) => census.on_scooters += 1
+      :slot(_, _) => census.in_slots += 1
+      :van(_, _) => census.in_vans += 1
+    }
+  }
+
+  census
+}
+
+pub fn of_fleet(fleet: Fleet) -> Census {
+  claim result.total() == fleet.packs.size
+
+  count(fleet.custody.places)
+}
+
+pub fn of_batch(fleet: Fleet, batch: Batch) -> Census {
+  claim result.total() == fleet.packs.count(pack => pack.batch == batch)
+
+  var places = List<Place>()
+  for id, pack in fleet.packs {
+    if pack.batch == batch { places.push(fleet.place(id)) }
+  }
+
+  count(places)
+}

@@ -1,0 +1,57 @@
+// Where each production batch is, and the buttons that recall one.
+import ../console
+import ../rules/census { Census }
+import ../rules/pack { Batch }
+
+pub view Recalls() {
+  live all = census.of_fleet(console.planned.fleet)
+
+  <section class="panel" aria-label="Batches">
+    <h3>"Where the {@all.total()} packs are"</h3>
+    <dl class="census">
+      <div class="on-scooters">
+        <dd>"{@all.on_scooters}"</dd><dt><i class="swatch"></i>"scooters"</dt>
+      </div>
+      <div class="in-slots"><dd>"{@all.in_slots}"</dd><dt><i class="swatch"></i>"slots"</dt></div>
+      <div class="in-vans"><dd>"{@all.in_vans}"</dd><dt><i class="swatch"></i>"vans"</dt></div>
+    </dl>
+    <ul>
+      for batch in Batch.all { <BatchRow batch={batch}/> }
+    </ul>
+  </section>
+}
+
+view BatchRow(batch: Batch) {
+  live found = census.of_batch(console.planned.fleet, batch)
+  live is_recalled = console.planned.fleet.is_recalled(batch)
+
+  <li class="batch" class.recalled={@is_recalled}>
+    <span class="name"><strong>"Batch {batch.letter}"</strong>" "<small>{batch.made}</small></span>
+    <div class="spread" role="img" aria-label={progress(@found)}>
+      <i class="on-scooters" style.width="{share(@found.on_scooters, @found)}%"></i>
+      <i class="in-slots" style.width="{share(@found.in_slots, @found)}%"></i>
+      <i class="in-vans" style.width="{share(@found.in_vans, @found)}%"></i>
+    </div>
+    <button
+      class="small"
+      aria-label={
+        if @is_recalled {
+          "Lift the recall of batch {batch.letter}"
+        } else {
+          "Recall batch {batch.letter}"
+        }
+      }
+      on.click={console.give(:set_recalled(batch, not @is_recalled))}
+    >
+      if @is_recalled { "Lift" } else { "Recall" }
+    </button>
+    if @is_recalled { <p class="progress">{progress(@found)}</p> }
+  </li>
+}
+
+fn share(count: Size, found: Census) -> F64 { F64(count) * 100.0 / F64(found.total()) }
+
+fn progress(found: Census) -> Text {
+  if found.in_vans == found.total() { return "All {found.total()} are back in the vans" }
+  "{found.on_scooters} on scooters, {found.in_slots} in slots, {found.in_vans} in vans"
+}

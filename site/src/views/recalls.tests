@@ -1,0 +1,38 @@
+import test_tabs { css }
+import ../helpers { number_in, numbers_of, open_paused, text_of }
+
+with test_tabs
+
+test "a recalled batch is locked at once, comes back gradually, and can be released" {
+  tab = open_paused()
+  expect numbers_of(tab, ".census dd") == [150, 96, 42]
+  tab.click("Recall batch C")
+  [riding, locked, back] =
+    text_of(tab, ".progress").split(',').list().map(part => number_in(part)) else never
+  expect riding + locked + back == 48
+  expect tab.count(css(".segment.duty-recalled")) == locked
+    and tab.count(css(".rider.look-recalled")) > riding / 2
+
+  tab.click("+1 hour")
+  expect 0 < number_in(text_of(tab, ".progress")) < riding
+  for _ in 0..9 {
+    tab.click("+1 hour")
+    expect numbers_of(tab, ".census dd").sum() == 288
+  }
+
+  expect text_of(tab, ".progress") == "All 48 are back in the vans"
+  expect tab.count(css(".rider.look-recalled")) == 0
+  expect tab.count(css(".segment.duty-empty")) == 96 - numbers_of(tab, ".census dd")[1]
+
+  tab.click("Lift the recall of batch C")
+  for _ in 0..3 { tab.click("+1 hour") }
+  expect tab.count(css(".progress")) == 0 and numbers_of(tab, ".census dd") == [150, 96, 42]
+}
+
+test "recalling every batch stops all charging, and strands no pack" {
+  tab = open_paused()
+  for letter in ["A", "B", "C", "D", "E", "F"] { tab.click("Recall batch {letter}") }
+  for _ in 0..3 { tab.click("+1 hour") }
+  expect numbers_of(tab, ".marker .count").sum() == 0 and tab.count(css(".charging")) == 0
+  expect numbers_of(tab, ".census dd")[0] == 150 and numbers_of(tab, ".census dd").sum() == 288
+}

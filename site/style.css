@@ -25,9 +25,19 @@
   --resting: #a79bf0;
 }
 
+/* The look's grays are tinted to match the panels. */
+:root, .dark {
+  --background: var(--night);
+  --popover: #172938;
+  --secondary: #1b2f40;
+  --muted: #1b2f40;
+  --accent: #254056;
+  --border: var(--edge);
+}
+
 html, body { background: var(--night); color: var(--ink); font-variant-numeric: tabular-nums }
 
-.console { max-width: 1800px; margin: 0 auto; padding: 0 14px 14px; background: none; color: inherit }
+.console { max-width: 1560px; margin: 0 auto; padding: 0 14px 14px; background: none; color: inherit }
 
 .console > main {
   display: grid;
@@ -38,7 +48,8 @@ html, body { background: var(--night); color: var(--ink); font-variant-numeric: 
 }
 
 .controls { grid-area: controls; display: grid; gap: 12px }
-.panel.stage { grid-area: middle; padding: 0; overflow: hidden }
+.middle { grid-area: middle; display: grid; gap: 12px; min-width: 0 }
+.panel.stage { padding: 0; overflow: hidden }
 
 .panel { background: var(--panel); border: 1px solid var(--edge); border-radius: 12px; padding: 14px; min-width: 0 }
 

@@ -2,15 +2,21 @@ import widgets/tooltips
 import ./console
 import ./views/cabinet_panel { CabinetPanel }
 import ./views/controls { Controls }
+import ./views/day_charts { DayCharts }
 import ./views/map { CityMap }
 import ./views/recalls { Recalls }
+import ./views/scoreboard { Scoreboard }
 import ./views/top_bar { TopBar }
 
 view Page() {
   <div class="console dark">
     <TopBar/>
     <main>
-      <section class="panel stage" aria-label="The city"><CityMap/></section>
+      <div class="middle">
+        <Scoreboard/>
+        <section class="panel stage" aria-label="The city"><CityMap/></section>
+        <DayCharts/>
+      </div>
       <CabinetPanel site={console.selected}/>
       <div class="controls"><Controls/><Recalls/></div>
     </main>

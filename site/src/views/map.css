@@ -1,7 +1,7 @@
 /* The zoomable frame shrinks to its content, so the map asks for more room than it can get. */
 .map { display: grid; width: 100vw; max-width: 100%; user-select: none }
 .map svg { grid-area: 1 / 1; position: relative; width: 100% }
-.traffic { will-change: transform }
+.traffic { will-change: transform; pointer-events: none }
 .legend { padding: 9px 14px }
 
 .look-riding { --tone: #cfe9ff }
@@ -15,7 +15,6 @@
 .rider line { stroke: var(--tone); stroke-width: 5; stroke-linecap: round; opacity: 0.25 }
 .rider.look-low circle, .rider.look-flat circle, .rider.look-recalled circle { r: 5px }
 
-.van { pointer-events: none }
 .van path { fill: #fff; stroke: var(--night); stroke-width: 2; stroke-linejoin: round }
 .van circle { fill: var(--night); stroke: #fff; stroke-width: 1.5 }
 .van text { fill: var(--night); font-size: 13px; font-weight: 700; text-anchor: middle }

@@ -26,13 +26,14 @@ fn look_of(rider: Rider, fleet: Fleet) -> Look {
 
 pub view CityMap() {
   <Zoomable label="Map of Hangzhou" most={4.0}>
-    // The traffic has a layer of its own, so that a frame doesn't have to repaint the rest.
+    // The traffic has layers of its own, so that a frame doesn't have to repaint the rest.
     <div class="map">
       <svg viewBox={frame} aria-hidden="true"><Scenery/></svg>
-      <svg class="traffic" viewBox={frame} aria-hidden="true"><Riders/><Vans/></svg>
+      <svg class="traffic" viewBox={frame} aria-hidden="true"><Riders/></svg>
       <svg viewBox={frame} role="group" aria-label="Cabinets">
         for site in Site.all { <CabinetMarker site={site}/> }
       </svg>
+      <svg class="traffic" viewBox={frame} aria-hidden="true"><Vans/></svg>
     </div>
   </Zoomable>
   <ul class="legend" aria-label="Key to the map">

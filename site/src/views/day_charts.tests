@@ -1,0 +1,37 @@
+import test_tabs { BrowserTab, css }
+import ../helpers { expected_city, numbers_of, open_paused }
+
+with test_tabs
+
+fn attribute_of(tab: BrowserTab, selector: Str, name: Str) -> Text {
+  tab.attribute(css(selector), name) else panic("there's no such attribute")
+}
+
+test "each line ends at the present, at its city's number of ready packs" {
+  tab = open_paused()
+  tab.click("+1 hour")
+
+  // At 17:30 the plot is 210 units across, and a pack is a unit up from 96.
+  (ours, theirs) = (numbers_of(tab, ".ours")[0], numbers_of(tab, ".theirs b")[0])
+  expect ours != theirs
+  expect attribute_of(tab, ".planned-line", "points").ends_with(" {210.0},{F64(96 - ours)}")
+  expect attribute_of(tab, ".ordinary-line", "points").ends_with(" {210.0},{F64(96 - theirs)}")
+}
+
+test "an hour's bars are drawn to the scale that the axis gives" {
+  tab = open_paused()
+  for _ in 0..4 { tab.click("+1 hour") }
+  [top, _, bottom] = numbers_of(tab, "figure:last-child .tick") else never
+  ours = expected_city(240).today.hours[19]
+  theirs = expected_city(240, policy: :ordinary).today.hours[19]
+  expect ours.turned_away > 0 and ours.turned_away != theirs.turned_away
+
+  for (bar, riders) in [
+    ("served", ours.served),
+    ("away", ours.turned_away),
+    ("ordinary-away", theirs.turned_away),
+  ] {
+    drawn = attribute_of(tab, ".hour[data-tip^='19:00'] .{bar}", "height").to_float() else never
+    expect (drawn / 96.0 * F64(top + bottom) - F64(riders)).abs() < 0.01
+  }
+}

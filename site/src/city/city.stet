@@ -4,7 +4,7 @@ import ../rules/fleet { Fleet, respects_locks }
 import ../rules/handout
 import ../rules/planner { Brief, Order, Outlook }
 import ../rules/policy { Policy }
-import ../rules/service { Work }
+import ../rules/service { Rotation, Work }
 import ../rules/terms { Terms }
 import ./cabinet { Cabinet, Handed }
 import ./day { Minute, Weather }
@@ -155,9 +155,15 @@ fn City.move_vans(edit self) {
 
   for id in 0..@vans.size {
     if not @vans[id].spend_minute() { continue }
-    cabinet = @vans[id].goal.cabinet()
-    work = service.visit(edit @fleet, cabinet, id, @policy)
-    if work != Work {} { @cabinets[cabinet].record(@now, :serviced(id, work)) }
+    site = @vans[id].goal
+    rotation: Rotation = if site.is_busy() { :take_worn } else { :leave_worn }
+    work = service.visit(
+      edit @fleet,
+      site.cabinet(),
+      id,
+      if @policy == :planned { rotation } else { none },
+    )
+    if work != Work {} { @cabinets[site.cabinet()].record(@now, :serviced(id, work)) }
     taken = @vans.map(van => van.goal)
     @vans[id].move_on(@fleet, taken)
   }

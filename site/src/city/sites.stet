@@ -21,6 +21,8 @@ pub fn Site.cabinet(self) -> CabinetId { Int(self) }
 
 pub fn Site.junction(self) -> Junction { junctions[Int(self)] }
 
+pub fn Site.is_busy(self) -> Bool { @packs_a_day >= 55 }
+
 // How many packs riders usually take here in the `hours` from now.
 pub fn Site.usual_demand(self, now: Minute, hours: Size) -> F64 {
   F64(@packs_a_day) * day.share_of_riding(now, hours)

@@ -1,13 +1,17 @@
 // What a service van's crew does at a cabinet.
 import ./custody { CabinetId, PackId, Place, VanId, slots_a_cabinet }
 import ./fleet { Fleet, respects_locks }
-import ./policy { Policy }
 
 pub const racks_a_van = 60
 
-// How many recalled packs the crew took away, how many spares they put in, and whether one of those
-// relieved a worn pack.
-pub data Work { collected: Size = 0, stocked: Size = 0, has_rotated: Bool = false }
+// Only packs below this charge are rotated, so that it never takes a ready pack from a rider.
+const rotates_below_percent = 35
+
+// Vans carry worn packs from busy cabinets to quiet ones, and fresh packs the other way.
+pub type Rotation = take_worn | leave_worn
+
+// How many recalled packs the crew took away, how many spares they put in, and what they rotated.
+pub data Work { collected: Size = 0, stocked: Size = 0, rotated: Rotation? = none }
 
 pub fn cargo(fleet: Fleet, van: VanId) -> List<PackId> {
   var found = List<PackId>()
@@ -18,8 +22,12 @@ pub fn cargo(fleet: Fleet, van: VanId) -> List<PackId> {
   found
 }
 
-fn freshest_spare(fleet: Fleet, van: VanId) -> PackId? {
-  cargo(fleet, van).filter(id => not fleet.packs[id].is_locked()).min_by(id => fleet.packs[id].wear)
+fn spares(fleet: Fleet, van: VanId) -> List<PackId> {
+  cargo(fleet, van).filter(id => not fleet.packs[id].is_locked())
+}
+
+fn fullest_spare(fleet: Fleet, van: VanId) -> PackId? {
+  spares(fleet, van).max_by(id => fleet.packs[id].charge)
 }
 
 fn free_rack(fleet: Fleet, van: VanId) -> Place? {
@@ -32,7 +40,7 @@ fn free_rack(fleet: Fleet, van: VanId) -> Place? {
 
 // How many of the cabinet's slots are waiting for something that this van can do.
 pub fn jobs_at(fleet: Fleet, cabinet: CabinetId, van: VanId) -> Size {
-  has_spare = freshest_spare(fleet, van) is not none
+  has_spare = fullest_spare(fleet, van) is not none
   can_collect = has_spare or free_rack(fleet, van) is not none
   var jobs = 0
   for number in 0..slots_a_cabinet {
@@ -47,7 +55,7 @@ pub fn jobs_at(fleet: Fleet, cabinet: CabinetId, van: VanId) -> Size {
   jobs
 }
 
-pub fn visit(edit fleet: Fleet, cabinet: CabinetId, van: VanId, policy: Policy) -> Work {
+pub fn visit(edit fleet: Fleet, cabinet: CabinetId, van: VanId, rotation: Rotation?) -> Work {
   claim respects_locks(old fleet, fleet)
 
   var work = Work {}
@@ -55,7 +63,7 @@ pub fn visit(edit fleet: Fleet, cabinet: CabinetId, van: VanId, policy: Policy) 
     slot = Place.slot(cabinet, number)
     held = fleet.at(slot)
     if held is some(id) and not fleet.packs[id].is_recalled { continue }
-    if freshest_spare(fleet, van) is some(spare) {
+    if fullest_spare(fleet, van) is some(spare) {
       fleet.restow(spare, slot)
       work.stocked += 1
     } else if held is some(id) and free_rack(fleet, van) is some(rack) {
@@ -65,25 +73,29 @@ pub fn visit(edit fleet: Fleet, cabinet: CabinetId, van: VanId, policy: Policy) 
     if held is not none and fleet.at(slot) != held { work.collected += 1 }
   }
 
-  if policy == :planned and worn_pack_to_rest(fleet, cabinet, van) is some((worn, spare)) {
-    fleet.restow(spare, fleet.place(worn))
-    work.has_rotated = true
+  if rotation is some(way) and packs_to_trade(fleet, cabinet, van, way) is some((leaving, spare)) {
+    fleet.restow(spare, fleet.place(leaving))
+    work.rotated = way
   }
 
   work
 }
 
-// The cabinet's most worn pack, and a fresh spare to take its turn. The spare must have as much
-// charge, so that rotating never costs a rider a pack.
-fn worn_pack_to_rest(fleet: Fleet, cabinet: CabinetId, van: VanId) -> (PackId, PackId)? {
-  spare = try freshest_spare(fleet, van)
-  if fleet.packs[spare].is_worn() { return none }
-  var tired = List<PackId>()
+// A low pack to take from the cabinet, and a spare to leave. One is worn and the other isn't.
+fn packs_to_trade(
+  fleet: Fleet,
+  cabinet: CabinetId,
+  van: VanId,
+  way: Rotation,
+) -> (PackId, PackId)? {
+  var low = List<PackId>()
   for number in 0..slots_a_cabinet {
     id = fleet.at(:slot(cabinet, number)) else continue
-    pack = fleet.packs[id]
-    if pack.is_worn() and pack.charge <= fleet.packs[spare].charge { tired.push(id) }
+    if fleet.packs[id].percent() < rotates_below_percent { low.push(id) }
   }
 
-  (try tired.max_by(id => fleet.packs[id].wear), spare)
+  takes_worn = way == :take_worn
+  leaving = low.first_where(id => fleet.packs[id].is_worn() == takes_worn)
+  suitable = spares(fleet, van).filter(id => fleet.packs[id].is_worn() != takes_worn)
+  (try leaving, try suitable.min_by(id => fleet.packs[id].charge))
 }

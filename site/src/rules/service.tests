@@ -12,25 +12,30 @@ test "the crew collects every recalled pack, and replaces those that it has spar
   recalled = sample(50, is_recalled: true)
   var fleet = stop_with([recalled, recalled], [recalled, sample(60)])
   expect jobs_at(fleet, 0, 0) == 2
-  expect visit(edit fleet, 0, 0, :planned) == Work { collected: 2, stocked: 1 }
+  expect visit(edit fleet, 0, 0, none) == Work { collected: 2, stocked: 1 }
   expect fleet.at(:slot(0, 0)) == 16 and fleet.at(:slot(0, 1)) is none
   expect cargo(fleet, 0) == [15, 0, 1] and jobs_at(fleet, 0, 0) == 0
 
   fleet.set_recalled(:a, false)
-  expect visit(edit fleet, 0, 0, :planned) == Work { stocked: 1 }
+  expect visit(edit fleet, 0, 0, none) == Work { stocked: 1 }
   expect fleet.at(:slot(0, 1)) is not none
 }
 
 test "a van that's full of recalled packs leaves the rest locked in their slots" {
   recalled = sample(50, is_recalled: true)
   var fleet = stop_with([recalled], List.filled(racks_a_van, recalled))
-  expect jobs_at(fleet, 0, 0) == 0 and visit(edit fleet, 0, 0, :planned) == Work {}
+  expect jobs_at(fleet, 0, 0) == 0 and visit(edit fleet, 0, 0, none) == Work {}
 }
 
-test "the most worn low pack takes a rest in the van, but a charged one stays" {
-  first = [sample(30, cycles: 650), sample(30, cycles: 700), sample(95, cycles: 800)]
-  var fleet = stop_with(first, [sample(60, cycles: 300), sample(60, cycles: 100)])
-  expect visit(edit fleet, 0, 0, :ordinary) == Work {}
-  expect visit(edit fleet, 0, 0, :planned) == Work { has_rotated: true }
-  expect fleet.at(:slot(0, 1)) == 16 and cargo(fleet, 0) == [15, 1]
+test "a low worn pack is taken from a busy cabinet, and left at a quiet one" {
+  first = [sample(95, cycles: 800), sample(30, cycles: 100), sample(30, cycles: 700)]
+  var fleet = stop_with(first, [sample(60, cycles: 650), sample(60, cycles: 300)])
+  expect visit(edit fleet, 0, 0, none) == Work {}
+  expect visit(edit fleet, 0, 0, :take_worn) == Work { rotated: :take_worn }
+  expect fleet.at(:slot(0, 2)) == 16 and cargo(fleet, 0) == [15, 2]
+
+  // The worn pack that's left is charged, so it stays.
+  expect visit(edit fleet, 0, 0, :take_worn) == Work {}
+  expect visit(edit fleet, 0, 0, :leave_worn) == Work { rotated: :leave_worn }
+  expect fleet.at(:slot(0, 1)) == 2 and cargo(fleet, 0) == [15, 1]
 }

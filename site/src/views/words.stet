@@ -30,6 +30,7 @@ fn work_done(work: Work) -> Text {
     deeds.push("left {work.stocked.with_noun("spare", "spares")}")
   }
 
-  if work.has_rotated { deeds.push("traded a fresh pack for a worn one") }
+  if work.rotated == :take_worn { deeds.push("took a worn pack off to a quieter cabinet") }
+  if work.rotated == :leave_worn { deeds.push("brought a worn pack here for lighter work") }
   deeds.join(" and ")
 }

@@ -23,6 +23,7 @@
   --recalled: #ee82f5;
   --idle: #6f8496;
   --resting: #a79bf0;
+  --followed: #6ff3ff;
 }
 
 /* The look's grays are tinted to match the panels. */
@@ -48,6 +49,7 @@ html, body { background: var(--night); color: var(--ink); font-variant-numeric: 
 }
 
 .controls { grid-area: controls; display: grid; gap: 12px }
+.close-up { grid-area: cabinet; display: grid; gap: 12px }
 .middle { grid-area: middle; display: grid; gap: 12px; min-width: 0 }
 .panel.stage { padding: 0; overflow: hidden }
 

@@ -4,6 +4,7 @@ import ./views/cabinet_panel { CabinetPanel }
 import ./views/controls { Controls }
 import ./views/day_charts { DayCharts }
 import ./views/map { CityMap }
+import ./views/pack_card { PackCard }
 import ./views/recalls { Recalls }
 import ./views/scoreboard { Scoreboard }
 import ./views/top_bar { TopBar }
@@ -17,7 +18,7 @@ view Page() {
         <section class="panel stage" aria-label="The city"><CityMap/></section>
         <DayCharts/>
       </div>
-      <CabinetPanel site={console.selected}/>
+      <div class="close-up"><CabinetPanel site={console.selected}/><PackCard/></div>
       <div class="controls"><Controls/><Recalls/></div>
     </main>
     <tooltips.Tooltips/>

@@ -3,6 +3,7 @@
 import ./city/city { City }
 import ./city/command { Command }
 import ./city/sites { Site }
+import ./rules/custody { PackId }
 import ./rules/policy { Policy }
 
 const seed = 2
@@ -29,6 +30,7 @@ pub var ordinary = ordinary_opening
 pub var is_playing = true
 pub var speed = Speed.normal
 pub var selected = Site.hubin
+pub var followed: PackId? = none
 
 // How far the picture is through the latest minute, so that vehicles glide between steps.
 pub var fraction = 0.0
@@ -41,6 +43,14 @@ pub fn toggle_playing() { @is_playing = not @is_playing }
 pub fn set_speed(chosen: Speed) { @speed = chosen }
 
 pub fn select(site: Site) { @selected = site }
+
+// Following a pack that's in a cabinet opens that cabinet too.
+pub fn follow(pack: PackId?) {
+  @followed = pack
+  if pack is some(id) and @planned.fleet.place(id) is :slot(cabinet, _) {
+    @selected = Site.all[cabinet]
+  }
+}
 
 pub fn give(command: Command) {
   command.apply(edit @planned)

@@ -102,7 +102,8 @@ pub fn Rider.spend_minute(edit self, fleet: Fleet, now: Minute) -> Watts {
 fn Rider.next_errand(edit self, fleet: Fleet, now: Minute) -> Errand {
   is_out = @is_on_shift(now)
   heeds_recall = @has_recalled_pack(fleet) and @luck.below(minutes_to_notice) == 0
-  if heeds_recall or (is_out and @percent(fleet) < @swaps_below_percent) {
+  is_overheating = fleet.packs_on(@id).any(id => fleet.packs[id].is_overheated())
+  if heeds_recall or is_overheating or (is_out and @percent(fleet) < @swaps_below_percent) {
     return :seeking(@nearest(Site.all))
   }
 

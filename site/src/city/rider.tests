@@ -42,3 +42,10 @@ test "a rider who gives up goes where there are packs, or else to the next cabin
   rider.look_elsewhere(:wulin, [])
   expect rider.errand == :seeking(:gongchen)
 }
+
+test "a rider brings in an overheated pack at once" {
+  var rider = rider_at(640, 258), fleet = scooter_with(100)
+  fleet.overheat(0)
+  _ = rider.spend_minute(fleet, evening)
+  expect rider.errand == :seeking(:wulin)
+}

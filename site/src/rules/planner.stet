@@ -22,8 +22,8 @@ pub table Duty | label: Str    | reason: Str {
   queued       | "Queued"      | "It's waiting for power."
   resting      | "Resting"     | "It's worn, and fresher packs can cover the next three hours."
   cooling      | "Cooling"     | "It has to cool to 40 °C before it can charge."
-  overheated   | "Overheated"  | "It's locked until it's below 52 °C."
-  recalled     | "Recalled"    | "It's locked until a service van collects it."
+  overheated   | "Overheated"  | "It can't be charged or handed out while it's at 52 °C or more."
+  recalled     | "Recalled"    | "It can't be charged or handed out until the recall is lifted."
   empty        | "Empty"       | "A service van will bring a pack when it has one."
 }
 

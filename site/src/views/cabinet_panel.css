@@ -1,4 +1,4 @@
-.cabinet { grid-area: cabinet; display: grid; gap: 10px }
+.cabinet { display: grid; gap: 10px }
 header { display: flex; align-items: center; gap: 2px }
 h2 { flex: 1; font-size: 19px }
 

@@ -34,3 +34,6 @@
 .no-power { fill: var(--hot); font-size: 14px }
 .queue rect { fill: var(--fast) }
 .queue text { fill: var(--night); font-size: 14px }
+
+.beacon circle { fill: none; stroke: var(--followed); stroke-width: 3 }
+.beacon text { fill: var(--followed); font-size: 16px; font-weight: 700; text-anchor: middle; stroke: var(--night); stroke-width: 5; paint-order: stroke }

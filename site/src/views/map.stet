@@ -3,9 +3,12 @@ import extra/zoomable { Zoomable }
 import ../city/rider { Rider }
 import ../city/sites { Site }
 import ../city/streets { Point }
+import ../city/van { Van }
 import ../console
+import ../rules/custody { PackId }
 import ../rules/fleet { Fleet }
 import ./scenery { Scenery }
+import ./words
 
 const frame = "0 10 1000 710"
 
@@ -33,7 +36,10 @@ pub view CityMap() {
       <svg viewBox={frame} role="group" aria-label="Cabinets">
         for site in Site.all { <CabinetMarker site={site}/> }
       </svg>
-      <svg class="traffic" viewBox={frame} aria-hidden="true"><Vans/></svg>
+      <svg class="traffic" viewBox={frame} aria-hidden="true">
+        <Vans/>
+        if console.followed is some(id) { <Beacon id={id}/> }
+      </svg>
     </div>
   </Zoomable>
   <ul class="legend" aria-label="Key to the map">
@@ -63,17 +69,42 @@ view Riders() {
   }
 }
 
+// A van is drawn beside the street, so that it doesn't cover a cabinet when it stops.
+fn van_point(van: Van, fraction: F64) -> Point {
+  point = van.position(fraction)
+  Point { x: point.x + 44.0, y: point.y - 26.0 }
+}
+
 view Vans() {
   for van in console.planned.vans key van.id {
-    // A van is drawn beside the street, so that a cabinet doesn't hide it when it stops.
-    point = van.position(console.fraction)
-    <g class="van" transform="translate({point.x + 38.0} {point.y - 26.0})">
+    point = van_point(van, console.fraction)
+    <g class="van" transform="translate({point.x} {point.y})">
       <path d="M -16 -10 h 21 l 7 7 l 4 1 v 10 h -32 z"/>
       <circle cx="-8" cy="9" r="3.5"/>
       <circle cx="9" cy="9" r="3.5"/>
       <text x="-4" y="4">"{van.id + 1}"</text>
     </g>
   }
+}
+
+// A ring round whatever holds the followed pack.
+view Beacon(id: PackId) {
+  live point = match console.planned.fleet.place(id) {
+    :slot(cabinet, _) => streets.point_of(Site.all[cabinet].junction())
+    :scooter(scooter, _) => rider_point(console.planned.riders[scooter], console.fraction)
+    :van(van, _) => van_point(console.planned.vans[van], console.fraction)
+  }
+
+  live radius = match console.planned.fleet.place(id) {
+    :slot(_, _) => 33
+    :scooter(_, _) => 13
+    :van(_, _) => 23
+  }
+
+  <g class="beacon" transform="translate({@point.x} {@point.y})">
+    <circle r={@radius}/>
+    <text y={-@radius - 9}>{words.serial(id)}</text>
+  </g>
 }
 
 // A ring with a segment for each slot, round the number of packs that are ready.

@@ -15,6 +15,8 @@
   white-space: nowrap;
 }
 
+button.slot:hover { border-color: var(--ink) }
+.slot[aria-pressed="true"] { outline: 2px solid var(--followed); outline-offset: 1px }
 .slot.duty-fast { box-shadow: 0 0 12px -3px var(--tone) }
 .slot.duty-recalled, .slot.duty-overheated {
   border-color: var(--tone);

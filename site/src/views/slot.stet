@@ -9,8 +9,10 @@ import ./words
 pub view Slot(id: PackId?, order: Order) {
   if id is some(held) {
     pack = console.planned.fleet.packs[held]
-    <div
-      class="slot duty-{order.duty.name}"
+    <button
+      aria-pressed={console.followed == held}
+      on.click={console.follow(if console.followed == held { none } else { held })}
+      class="plain slot duty-{order.duty.name}"
       class.charging={order.watts > 0}
       data-tip={order.duty.reason}
     >
@@ -27,7 +29,7 @@ pub view Slot(id: PackId?, order: Order) {
       <span class="watts">
         if order.watts > 0 { "{order.watts} W" } else if pack.is_worn() { "worn" }
       </span>
-    </div>
+    </button>
   } else {
     <div class="slot duty-empty" data-tip={order.duty.reason}>
       <span class="duty">{order.duty.label}</span>

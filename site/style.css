@@ -51,7 +51,6 @@ html, body { background: var(--night); color: var(--ink); font-variant-numeric: 
 .controls { grid-area: controls; display: grid; gap: 12px }
 .close-up { grid-area: cabinet; display: grid; gap: 12px }
 .middle { grid-area: middle; display: grid; gap: 12px; min-width: 0 }
-.panel.stage { padding: 0; overflow: hidden }
 
 .panel { background: var(--panel); border: 1px solid var(--edge); border-radius: 12px; padding: 14px; min-width: 0 }
 

@@ -3,10 +3,10 @@ import ./console
 import ./views/cabinet_panel { CabinetPanel }
 import ./views/controls { Controls }
 import ./views/day_charts { DayCharts }
-import ./views/map { CityMap }
 import ./views/pack_card { PackCard }
 import ./views/recalls { Recalls }
 import ./views/scoreboard { Scoreboard }
+import ./views/stage { Stage }
 import ./views/top_bar { TopBar }
 
 view Page() {
@@ -15,7 +15,7 @@ view Page() {
     <main>
       <div class="middle">
         <Scoreboard/>
-        <section class="panel stage" aria-label="The city"><CityMap/></section>
+        <Stage/>
         <DayCharts/>
       </div>
       <div class="close-up"><CabinetPanel site={console.selected}/><PackCard/></div>

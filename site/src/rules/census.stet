@@ -1,7 +1,7 @@
 // Counting packs by where they are.
 import ./custody { Place }
 import ./fleet { Fleet }
-import ./pack { Batch }
+import ./pack { Pack }
 
 pub data Census { on_scooters: Size = 0, in_slots: Size = 0, in_vans: Size = 0 }
 
@@ -28,12 +28,12 @@ pub fn of_fleet(fleet: Fleet) -> Census {
   count(fleet.custody.places)
 }
 
-pub fn of_batch(fleet: Fleet, batch: Batch) -> Census {
-  claim result.total() == fleet.packs.count(pack => pack.batch == batch)
+pub fn of_those(fleet: Fleet, is_wanted: fn(Pack) -> Bool) -> Census {
+  claim result.total() == fleet.packs.count(is_wanted)
 
   var places = List<Place>()
   for id, pack in fleet.packs {
-    if pack.batch == batch { places.push(fleet.place(id)) }
+    if is_wanted(pack) { places.push(fleet.place(id)) }
   }
 
   count(places)

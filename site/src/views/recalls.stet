@@ -22,7 +22,7 @@ pub view Recalls() {
 }
 
 view BatchRow(batch: Batch) {
-  live found = census.of_batch(console.planned.fleet, batch)
+  live found = census.of_those(console.planned.fleet, pack => pack.batch == batch)
   live is_recalled = console.planned.fleet.is_recalled(batch)
 
   <li class="batch" class.recalled={@is_recalled}>

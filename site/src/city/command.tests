@@ -43,7 +43,7 @@ fn expect_rules_kept(before: City, after: City) {
     is_unsafe = pack.is_recalled or pack.temperature >= 52_000
     if gained > 0 {
       :slot(cabinet, _) = from else panic("a pack was charged outside a cabinet")
-      expect not is_unsafe and pack.temperature <= 40_000
+      expect not is_unsafe and pack.temperature < 40_000
       drawn[cabinet] += gained
     }
 

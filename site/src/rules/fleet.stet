@@ -1,7 +1,7 @@
 // Every pack and where it is. Other files can read a Fleet, but they can only change it through the
 // methods here. So the planner merely proposes, and these methods refuse what breaks a rule.
 import ./custody { CabinetId, Custody, PackId, Place, ScooterId, slots_a_cabinet }
-import ./pack { Airflow, Batch, Pack, Temperature, Watts, warmest_to_charge }
+import ./pack { Airflow, Batch, Pack, Temperature, Watts }
 import ./terms { Terms }
 
 // How hot a pack gets when the operator simulates a cell fault.
@@ -126,7 +126,7 @@ pub fn Fleet.charge(edit self, cabinet: CabinetId, plan: [Watts], limit: Size) -
   claim @packs.sum(pack => pack.charge) == old @packs.sum(pack => pack.charge) + result
   claim identical(@custody, old @custody) and respects_locks(old self, self)
   claim every id, pack in old @packs {
-    if pack.is_locked() or pack.temperature > warmest_to_charge { @packs[id] == pack }
+    if pack.is_locked() or pack.degrees() >= 40 { @packs[id] == pack }
   }
 
   var drawn: Size = 0

@@ -10,7 +10,7 @@ pub const fastest_watts = 1200
 
 // Temperatures are in thousandths of a degree Celsius.
 pub const degree = 1000
-pub const warmest_to_charge = 40_000
+pub const too_warm_from = 40_000
 pub const overheated_from = 52_000
 const hottest = 90_000
 
@@ -50,6 +50,9 @@ pub fn Pack.cycles(self) -> Int { @wear / capacity }
 
 pub fn Pack.is_worn(self) -> Bool { @cycles() >= worn_from_cycles }
 
+// A pack that has been ridden hard comes back too warm to charge.
+pub fn Pack.is_too_warm(self) -> Bool { @temperature >= too_warm_from }
+
 pub fn Pack.is_overheated(self) -> Bool { @temperature >= overheated_from }
 
 // A locked pack may be neither charged nor handed out.
@@ -60,9 +63,9 @@ pub fn Pack.is_locked(self) -> Bool {
 }
 
 pub fn Pack.may_charge(self) -> Bool {
-  claim result == (not @is_recalled and @temperature <= 40 * 1000)
+  claim result == (not @is_recalled and @temperature < 40 * 1000)
 
-  not @is_locked() and @temperature <= warmest_to_charge
+  not @is_locked() and not @is_too_warm()
 }
 
 // The cells' resistance, as a percentage of a new pack's. It's why worn packs run hot.

@@ -8,7 +8,7 @@ test "an hour at 750 W adds half a charge" {
 
 test "a pack takes nothing while it's warm, overheated, recalled or full" {
   for unfit in [
-    sample(20, degrees: 41),
+    sample(20, degrees: 40),
     sample(20, degrees: 60),
     sample(20, is_recalled: true),
     sample(100),
@@ -19,10 +19,10 @@ test "a pack takes nothing while it's warm, overheated, recalled or full" {
 }
 
 test "charging hot wears a pack more than charging cool" {
-  var cool = sample(20, degrees: 30), hot = sample(20, degrees: 40)
+  var cool = sample(20, degrees: 30), hot = sample(20, degrees: 39)
   _ = cool.take_in(1000)
   _ = hot.take_in(1000)
-  expect (cool.wear, hot.wear) == (1000, 1500)
+  expect (cool.wear, hot.wear) == (1000, 1400)
 }
 
 test "a worn pack runs hotter than a new one" {

@@ -2,7 +2,7 @@
 import ./custody { CabinetId, SlotNumber, slots_a_cabinet }
 import ./fleet { Fleet }
 import ./handout
-import ./pack { Pack, Watts, capacity, fastest_watts, warmest_to_charge }
+import ./pack { Pack, Watts, capacity, fastest_watts, too_warm_from }
 import ./policy { Policy }
 import ./terms { Terms }
 
@@ -21,7 +21,7 @@ pub table Duty | label: Str    | reason: Str {
   ready        | "Ready"       | "It can be handed out."
   queued       | "Queued"      | "It's waiting for power."
   resting      | "Resting"     | "It's worn, and fresher packs can cover the next three hours."
-  cooling      | "Cooling"     | "It has to cool to 40 °C before it can charge."
+  cooling      | "Cooling"     | "It has to cool below 40 °C before it can charge."
   overheated   | "Overheated"  | "It can't be charged or handed out while it's at 52 °C or more."
   recalled     | "Recalled"    | "It can't be charged or handed out until the recall is lifted."
   empty        | "Empty"       | "A service van will bring a pack when it has one."
@@ -129,7 +129,7 @@ fn request(stocked: Stocked, duty: Duty, watts: Watts) -> Request {
 // counted on to take away the heat of a gentle charge.
 fn cool_watts(pack: Pack) -> Watts {
   var watts: Watts = fastest_watts
-  while watts > gentle_watts and pack.temperature + pack.heat_from(watts) > warmest_to_charge {
+  while watts > gentle_watts and pack.temperature + pack.heat_from(watts) >= too_warm_from {
     watts -= 100
   }
 

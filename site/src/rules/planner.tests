@@ -32,12 +32,12 @@ test "a worn pack is woken for a rush that's still hours away" {
 }
 
 test "warm, overheated and recalled packs get nothing, even in a rush" {
-  packs = [sample(70, degrees: 41), sample(90, degrees: 52), sample(90, is_recalled: true)]
+  packs = [sample(70, degrees: 40), sample(90, degrees: 52), sample(90, is_recalled: true)]
   expect orders_for(packs, 4000, rush) == [(:cooling, 0), (:overheated, 0), (:recalled, 0)]
 }
 
 test "a pack at the heat limit isn't hurried" {
-  expect orders_for([sample(50, degrees: 40)], 4000, rush) == [(:fast, 500)]
+  expect orders_for([Pack { ..sample(50), temperature: 39_950 }], 4000, rush) == [(:fast, 500)]
 }
 
 test "when no two ready packs match, the closest are brought level first" {

@@ -40,7 +40,7 @@ test "a heatwave warms the air, and leaves more packs cooling" {
   in_summer = expected_city(60).fleet
   var warm = 0
   for id, pack in in_summer.packs {
-    if in_summer.place(id) is :slot(_, _) and pack.temperature > 40_000 { warm += 1 }
+    if in_summer.place(id) is :slot(_, _) and pack.temperature >= 40_000 { warm += 1 }
   }
 
   expect tab.count(css(".segment.duty-cooling")) > warm

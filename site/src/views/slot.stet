@@ -2,7 +2,7 @@
 import icons { Icon }
 import ../console
 import ../rules/custody { PackId }
-import ../rules/pack { Pack, warmest_to_charge }
+import ../rules/pack { Pack }
 import ../rules/planner { Order }
 import ./words
 
@@ -18,9 +18,7 @@ pub view Slot(id: PackId?, order: Order) {
     >
       <Battery pack={pack}/>
       <span class="percent">"{pack.percent()}%"</span>
-      <span class="degrees" class.warm={pack.temperature > warmest_to_charge}>
-        "{pack.degrees()}°"
-      </span>
+      <span class="degrees" class.warm={pack.is_too_warm()}>"{pack.degrees()}°"</span>
       <span class="duty">
         if pack.is_locked() { <Icon name={icons.lock}/> }
         {order.duty.label}

@@ -34,3 +34,44 @@ test "each cabinet's number on the map is how many of its segments are green" {
     expect text_of(tab, "{marker} .count") == "{green}"
   }
 }
+
+test "the keys do what the guide says, but not while someone is searching" {
+  tab = open_paused()
+  for key in ["h", "m", "n", "c"] { tab.press(key) }
+  expect text_of(tab, ".time") == "17:31"
+  expect text_of(tab, ".cabinet h2") == "Hefang Street" and text_of(tab, ".draw") == "Cut off"
+
+  tab.click("All packs")
+  tab.press_in(css(".packs input[type=search]"), "h")
+  expect text_of(tab, ".time") == "17:31"
+}
+
+test "the guide opens and closes" {
+  tab = open_paused()
+  tab.click("How it works")
+  expect tab.is_visible("Every pack is in exactly one slot, scooter or van.")
+  tab.press("escape")
+  expect not tab.is_visible("Every pack is in exactly one slot, scooter or van.")
+}
+
+test "starting over asks first, and then undoes everything" {
+  tab = open_paused()
+  opening = text_of(tab, "main")
+  for control in ["Cut all", "Recall batch B", "Heatwave", "+1 hour"] { tab.click(control) }
+  tab.type("Minimum charge", "55")
+  tab.click(css(".slots > :first-child"))
+  tab.click("Start over")
+  tab.click("Cancel")
+  expect text_of(tab, ".time") == "17:30"
+
+  tab.click("Start over")
+  tab.click("Start again")
+  expect text_of(tab, "main") == opening and tab.value("Minimum charge") == "80"
+}
+
+test "clicking about at random breaks nothing" {
+  set_time_limit(120s)
+  tab = open_tab("/")
+  tab.set_frame_rate(2)
+  tab.run_random_steps(60)
+}

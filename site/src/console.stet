@@ -1,9 +1,12 @@
 // The console's state. Two cities run side by side with the same riders, and get the same commands.
 // The page shows the planner's, and uses the one with ordinary cabinets as a yardstick.
+import widgets/toasts
 import ./city/city { City }
 import ./city/command { Command }
 import ./city/sites { Site }
+import ./rules/census
 import ./rules/custody { PackId }
+import ./rules/pack { Batch }
 import ./rules/policy { Policy }
 
 const seed = 2
@@ -57,9 +60,30 @@ pub fn give(command: Command) {
   command.apply(edit @ordinary)
 }
 
+pub fn toggle_power(site: Site) {
+  give(:set_cut(site, not @planned.cabinets[site.cabinet()].is_cut))
+}
+
 pub fn advance(minutes: Size) {
+  under_way = Batch.all.filter(batch => @planned.fleet.is_recalled(batch) and not is_back(batch))
   @planned.run(minutes)
   @ordinary.run(minutes)
+  for batch in under_way {
+    if is_back(batch) {
+      toasts.show("Every pack of batch {batch.letter} is back.", kind: :success)
+    }
+  }
+}
+
+fn is_back(batch: Batch) -> Bool {
+  found = census.of_those(@planned.fleet, pack => pack.batch == batch)
+  found.in_vans == found.total()
+}
+
+pub fn start_over() {
+  @planned = planned_opening
+  @ordinary = ordinary_opening
+  @followed = none
 }
 
 task play {

@@ -66,7 +66,7 @@ view Power(site: Site, orders: [Order]) {
           "Drawing {words.kilowatts(@drawn)} of {words.kilowatts(@cabinet.supply)}"
         }
       </span>
-      <button class="small" on.click={console.give(:set_cut(site, not @cabinet.is_cut))}>
+      <button class="small" on.click={console.toggle_power(site)}>
         if @cabinet.is_cut {
           <Icon name={icons.zap}/>"Restore power"
         } else {

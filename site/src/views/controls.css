@@ -8,3 +8,4 @@ section > h3 { padding-top: 8px }
 .setting small { font-size: 11.5px; line-height: 1.3; color: var(--dim) }
 .segmented { display: flex; width: auto }
 .segmented button { flex: 1; padding-inline: 6px }
+.prompt { margin: 0 0 4px; padding-bottom: 12px; border-bottom: 1px solid var(--edge); font-size: 13px; line-height: 1.4 }

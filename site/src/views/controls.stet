@@ -8,6 +8,9 @@ import ../rules/terms { Terms }
 
 pub view Controls() {
   <section class="panel" aria-label="City settings">
+    <p class="prompt">
+      "You’re the operator. Cut the power, recall a batch or call a heatwave, and watch the planner cope."
+    </p>
     <Grid/>
     <Handout/>
     <h3>"Weather"</h3>

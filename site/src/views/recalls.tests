@@ -18,6 +18,8 @@ test "a recalled batch is locked at once, comes back gradually, and can be relea
   for _ in 0..9 {
     tab.click("+1 hour")
     expect numbers_of(tab, ".census dd").sum() == 288
+    expect tab.count(css(".toast"))
+      == if text_of(tab, ".progress").starts_with("All") { 1 } else { 0 }
   }
 
   expect text_of(tab, ".progress") == "All 48 are back in the vans"

@@ -1,7 +1,9 @@
 // The page's name, its clock, and the buttons that move time.
 import icons { Icon }
+import widgets/dialog
 import ../city/day
 import ../console { Speed }
+import ./guide { Guide }
 
 pub view TopBar() {
   <header class="top-bar">
@@ -33,7 +35,16 @@ fn rush_text(now: day.Minute) -> Text {
   if minutes < 100 { "Rush in {minutes} min" } else { "Rush in {(minutes + 30) / 60} h" }
 }
 
+fn ask_to_start_over() {
+  detail = "The city goes back to 16:30 on day 1, with no cuts or recalls."
+  if await dialog.confirm("Start the evening again?", detail: detail, accept: "Start again") {
+    console.start_over()
+  }
+}
+
 view Transport() {
+  var shows_guide = false
+
   <div class="transport">
     <button class="primary play" on.click={console.toggle_playing()}>
       if console.is_playing {
@@ -55,5 +66,15 @@ view Transport() {
     </div>
     <button class="ghost" on.click={console.advance(1)}>"+1 min"</button>
     <button class="ghost" on.click={console.advance(60)}>"+1 hour"</button>
+    <button
+      class="ghost icon"
+      aria-label="Start over"
+      data-tip="Start over"
+      on.click={await ask_to_start_over()}
+    >
+      <Icon name={icons.rotate_ccw}/>
+    </button>
+    <button on.click={@shows_guide = true}>"How it works"</button>
+    if @shows_guide { <Guide on.close={@shows_guide = false}/> }
   </div>
 }

@@ -27,13 +27,15 @@
 }
 
 /* The look's grays are tinted to match the panels. */
-:root, .dark {
+.dark {
   --background: var(--night);
   --popover: #172938;
   --secondary: #1b2f40;
   --muted: #1b2f40;
   --accent: #254056;
   --border: var(--edge);
+  --card: var(--panel);
+  --muted-foreground: var(--dim);
 }
 
 html, body { background: var(--night); color: var(--ink); font-variant-numeric: tabular-nums }
@@ -52,11 +54,27 @@ html, body { background: var(--night); color: var(--ink); font-variant-numeric: 
 .close-up { grid-area: cabinet; display: grid; gap: 12px }
 .middle { grid-area: middle; display: grid; gap: 12px; min-width: 0 }
 
+@media (max-width: 1240px) {
+  .console > main {
+    grid-template-columns: minmax(0, 1fr) 372px;
+    grid-template-areas: "middle cabinet" "controls controls";
+  }
+
+  .controls { grid-template-columns: repeat(auto-fit, minmax(272px, 1fr)); align-items: start }
+}
+
+/* In one column, the cabinet comes straight after the map, and the charts come last. */
+@media (max-width: 960px) {
+  .console { padding-inline: 8px }
+  .console > main { display: flex; flex-direction: column; align-items: stretch }
+  .middle { display: contents }
+  .middle > :last-child { order: 1 }
+}
+
 .panel { background: var(--panel); border: 1px solid var(--edge); border-radius: 12px; padding: 14px; min-width: 0 }
 
-/* A duty has the same color on the map, in a slot and in the table. */
-.duty-ready, .duty-topping_up { --tone: var(--ready) }
-.duty-matching { --tone: var(--ready) }
+/* A duty has the same color on the map, in a slot and in the guide. */
+.duty-ready, .duty-topping_up, .duty-matching { --tone: var(--ready) }
 .duty-fast { --tone: var(--fast) }
 .duty-gentle { --tone: var(--gentle) }
 .duty-cooling { --tone: var(--cooling) }

@@ -1,4 +1,4 @@
-import test_tabs { css, open_tab, wait }
+import test_tabs { css, open_blank_tab, open_tab, wait }
 import ./helpers { open_paused, text_of }
 
 with test_tabs
@@ -74,4 +74,19 @@ test "clicking about at random breaks nothing" {
   tab = open_tab("/")
   tab.set_frame_rate(2)
   tab.run_random_steps(60)
+}
+
+test "the page fits a phone, and a cabinet can be tapped on its map" {
+  set_time_limit(120s)
+  tab = open_blank_tab()
+  tab.add_touch_screen()
+  tab.resize(390, 800)
+  tab.visit("/")
+  tab.tap("Pause")
+  tab.tap(css(".marker[aria-label=Binjiang]"))
+  expect text_of(tab, ".cabinet h2") == "Binjiang"
+  for view in ["Map", "All packs", "Wear"] {
+    tab.tap(view)
+    expect not tab.overflows_horizontally(css("html"))
+  }
 }

@@ -37,3 +37,11 @@
 
 .beacon circle { fill: none; stroke: var(--followed); stroke-width: 3 }
 .beacon text { fill: var(--followed); font-size: 16px; font-weight: 700; text-anchor: middle; stroke: var(--night); stroke-width: 5; paint-order: stroke }
+
+/* On a phone the map is drawn small, so the cabinets are drawn larger. */
+@media (max-width: 640px) {
+  .marker > :not(.queue, text), .marker .count { scale: 1.45 }
+  .site-name { font-size: 26px; translate: 0 20px }
+  .no-power { font-size: 22px; translate: 0 28px }
+  .queue { scale: 1.5 }
+}

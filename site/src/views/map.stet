@@ -124,6 +124,7 @@ view CabinetMarker(site: Site) {
     aria-pressed={console.selected == site}
     on.click={console.select(site)}
     on.keydown.enter={console.select(site)}
+    on.keydown.space.prevent={console.select(site)}
   >
     <circle class="halo" r="37"/>
     <circle class="hub" r="30"/>

@@ -9,13 +9,13 @@ pub view PackTable() {
     id => pack_facts.facts_of(id, console.planned, console.plans),
   )
   live columns = [
-    column("serial", "Pack", width: 72),
-    column("batch", "Batch", filter: true, width: 76),
-    column("place", "Where", width: 186),
-    column("state", "State", filter: true, width: 108),
-    column("percent", "Charge", width: 88, searchable: false),
-    column("degrees", "°C", width: 60, searchable: false),
-    column("cycles", "Cycles", width: 84, searchable: false),
+    column("serial", "Pack", width: 62),
+    column("batch", "Batch", filter: true, width: 66),
+    column("place", "Where", width: 148),
+    column("state", "State", filter: true, width: 84),
+    column("percent", "Charge", width: 76, searchable: false),
+    column("degrees", "°C", width: 48, searchable: false),
+    column("cycles", "Cycles", width: 70, searchable: false),
   ]
 
   live table = data_table.table(@rows, row => row.serial, @columns, is_paged: false)

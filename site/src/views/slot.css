@@ -28,7 +28,7 @@ button.slot:hover { border-color: var(--ink) }
 .percent { grid-area: percent; font-size: 17px; font-weight: 700; color: var(--ink) }
 .degrees { grid-area: degrees; font-size: 12px; text-align: end; color: var(--dim) }
 .degrees.warm { color: var(--hot); font-weight: 700 }
-.duty { grid-area: duty; display: flex; align-items: center; gap: 3px; font-size: 11.5px; font-weight: 600; color: var(--tone) }
+.duty { grid-area: duty; font-size: 11.5px; font-weight: 600; color: var(--tone) }
 .serial, .watts { font-size: 10.5px; font-weight: 400; color: var(--dim) }
 .serial { grid-area: 3 / 2 / auto / 4 }
 .watts { grid-area: 3 / 2 / auto / 4; text-align: end }

@@ -19,13 +19,16 @@ pub view Slot(id: PackId?, order: Order) {
       <Battery pack={pack}/>
       <span class="percent">"{pack.percent()}%"</span>
       <span class="degrees" class.warm={pack.is_too_warm()}>"{pack.degrees()}°"</span>
-      <span class="duty">
-        if pack.is_locked() { <Icon name={icons.lock}/> }
-        {order.duty.label}
-      </span>
+      <span class="duty">{order.duty.label}</span>
       <span class="serial">{words.serial(held)}</span>
       <span class="watts">
-        if order.watts > 0 { "{order.watts} W" } else if pack.is_worn() { "worn" }
+        if order.watts > 0 {
+          "{order.watts} W"
+        } else if pack.is_locked() {
+          <Icon name={icons.lock}/>
+        } else if pack.is_worn() {
+          "worn"
+        }
       </span>
     </button>
   } else {

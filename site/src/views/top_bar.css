@@ -14,3 +14,12 @@ hgroup p { margin: 0; font-size: 12px; color: var(--dim) }
 
 .transport { display: flex; flex-wrap: wrap; align-items: center; gap: 6px }
 .play { width: 88px }
+
+@media (min-width: 961px) and (max-width: 1240px) {
+  hgroup p { display: none }
+}
+
+@media (max-width: 640px) {
+  .transport { gap: 6px 4px }
+  .clock { flex: 1; justify-content: space-between }
+}

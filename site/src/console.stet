@@ -75,10 +75,7 @@ pub fn advance(minutes: Size) {
   }
 }
 
-fn is_back(batch: Batch) -> Bool {
-  found = census.of_those(@planned.fleet, pack => pack.batch == batch)
-  found.in_vans == found.total()
-}
+fn is_back(batch: Batch) -> Bool { census.of_batch(@planned.fleet, batch).is_all_in_vans() }
 
 pub fn start_over() {
   @planned = planned_opening

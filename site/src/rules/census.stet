@@ -1,11 +1,13 @@
 // Counting packs by where they are.
 import ./custody { Place }
 import ./fleet { Fleet }
-import ./pack { Pack }
+import ./pack { Batch, Pack }
 
 pub data Census { on_scooters: Size = 0, in_slots: Size = 0, in_vans: Size = 0 }
 
 pub fn Census.total(self) -> Int { @on_scooters + @in_slots + @in_vans }
+
+pub fn Census.is_all_in_vans(self) -> Bool { @in_vans == @total() }
 
 fn count(places: [Place]) -> Census {
   claim result.total() == places.size
@@ -37,4 +39,8 @@ pub fn of_those(fleet: Fleet, is_wanted: fn(Pack) -> Bool) -> Census {
   }
 
   count(places)
+}
+
+pub fn of_batch(fleet: Fleet, batch: Batch) -> Census {
+  of_those(fleet, pack => pack.batch == batch)
 }

@@ -31,6 +31,20 @@ pub fn Fleet.place(self, id: PackId) -> Place { @custody.places[id] }
 
 pub fn Fleet.at(self, place: Place) -> PackId? { @custody.at(place) }
 
+pub fn Fleet.is_on_scooter(self, id: PackId) -> Bool { @place(id) is :scooter(_, _) }
+
+pub fn Fleet.is_recalled(self, batch: Batch) -> Bool {
+  @packs.any(pack => pack.batch == batch and pack.is_recalled)
+}
+
+pub spec fn Fleet.is_carried_by(self, id: PackId, scooter: ScooterId) -> Bool {
+  @place(id) is :scooter(holder, _) and holder == scooter
+}
+
+pub spec fn Fleet.is_in_cabinet(self, id: PackId, cabinet: CabinetId) -> Bool {
+  @place(id) is :slot(holder, _) and holder == cabinet
+}
+
 pub fn Fleet.needs_pair(self, scooter: ScooterId) -> Bool {
   @at(:scooter(scooter, :rear)) is not none
 }
@@ -89,12 +103,20 @@ pub fn Fleet.swap(
   // Whatever the rider leaves with came from this cabinet, is safe and has the minimum charge.
   claim if result {
     every id, pack in @packs {
-      if @place(id) is :scooter(holder, _) and holder == scooter {
+      if @is_carried_by(id, scooter) {
         (old self).can_hand_out(id, cabinet, terms)
           and not pack.is_recalled
           and not pack.is_overheated()
           and pack.percent() >= terms.minimum
       }
+    }
+  }
+
+  // No other rider's packs change, and nothing goes into a van.
+  claim every id in 0..@packs.size {
+    if @place(id) != old @place(id) {
+      (@is_carried_by(id, scooter) and old @is_in_cabinet(id, cabinet))
+        or (@is_in_cabinet(id, cabinet) and old @is_carried_by(id, scooter))
     }
   }
 
@@ -126,7 +148,9 @@ pub fn Fleet.charge(edit self, cabinet: CabinetId, plan: [Watts], limit: Size) -
   claim @packs.sum(pack => pack.charge) == old @packs.sum(pack => pack.charge) + result
   claim identical(@custody, old @custody) and respects_locks(old self, self)
   claim every id, pack in old @packs {
-    if pack.is_locked() or pack.degrees() >= 40 { @packs[id] == pack }
+    if pack.is_locked() or pack.degrees() >= 40 or not @is_in_cabinet(id, cabinet) {
+      @packs[id] == pack
+    }
   }
 
   var drawn: Size = 0
@@ -180,8 +204,6 @@ pub fn Fleet.overheat(edit self, id: PackId) {
   @packs[id].temperature = max(@packs[id].temperature, fault_temperature)
 }
 
-pub fn Fleet.is_on_scooter(self, id: PackId) -> Bool { @place(id) is :scooter(_, _) }
-
 // A van's crew puts a pack in another slot or rack, and whatever was there goes where it came from.
 // They never touch a scooter, so `swap` is the only way onto one.
 pub fn Fleet.restow(edit self, id: PackId, to: Place) {
@@ -193,8 +215,4 @@ pub fn Fleet.restow(edit self, id: PackId, to: Place) {
   }
 
   if @at(to) is some(other) { @custody.exchange(id, other) } else { @custody.move(id, to) }
-}
-
-pub fn Fleet.is_recalled(self, batch: Batch) -> Bool {
-  @packs.any(pack => pack.batch == batch and pack.is_recalled)
 }

@@ -22,7 +22,7 @@ pub view Recalls() {
 }
 
 view BatchRow(batch: Batch) {
-  live found = census.of_those(console.planned.fleet, pack => pack.batch == batch)
+  live found = census.of_batch(console.planned.fleet, batch)
   live is_recalled = console.planned.fleet.is_recalled(batch)
 
   <li class="batch" class.recalled={@is_recalled}>
@@ -52,6 +52,6 @@ view BatchRow(batch: Batch) {
 fn share(count: Size, found: Census) -> F64 { F64(count) * 100.0 / F64(found.total()) }
 
 fn progress(found: Census) -> Text {
-  if found.in_vans == found.total() { return "All {found.total()} are back in the vans" }
+  if found.is_all_in_vans() { return "All {found.total()} are back in the vans" }
   "{found.on_scooters} on scooters, {found.in_slots} in slots, {found.in_vans} in vans"
 }

@@ -33,3 +33,12 @@ pub fn expected_city(minutes: Size, policy: Policy = :planned) -> City {
   city.run(16 * 60 + 30 + minutes)
   city
 }
+
+pub fn attribute_of(tab: BrowserTab, selector: Str, name: Str) -> Text {
+  tab.attribute(css(selector), name) else panic("there's no such attribute")
+}
+
+// The whole percent in the style of a bar, such as "width: 28.57%".
+pub fn bar_percent(tab: BrowserTab, selector: Str) -> Int {
+  number_in(attribute_of(tab, selector, "style"))
+}

@@ -43,3 +43,17 @@ test "a rider waits ten minutes at a cabinet with nothing ready, and leaves with
   expect city.riders[arrived.id].errand is :seeking(site) and site != arrived.site()
   expect city.fleet.packs_on(arrived.id) == old_packs
 }
+
+test "riders on their way raise the forecast, and only those who have arrived are waiting" {
+  var city = City(:planned, 1)
+
+  // The hour after midnight has 6 parts in 837 of the day's 70 packs, which rounds up to 1.
+  expect city.outlook(:hubin) == Outlook { next_hour: 1, next_three_hours: 1 }
+
+  // Rider 0 takes a pair and rider 1 takes one pack. The app sends both to Hubin Road.
+  for id in 0..2 { city.riders[id].look_elsewhere(:wulin, [:hubin]) }
+  expect city.outlook(:hubin).next_hour == 3 and city.waiting_at(:hubin) == 0
+  for _ in 0..60 { _ = city.riders[0].spend_minute(city.fleet, 0) }
+  expect city.outlook(:hubin).next_hour == 3 and city.waiting_at(:hubin) == 1
+  expect city.outlook(:wulin).next_hour == 0 and city.waiting_at(:wulin) == 0
+}

@@ -1,5 +1,5 @@
 import test_tabs { css, role }
-import ../helpers { expected_city, numbers_of, open_paused, text_of }
+import ../helpers { bar_percent, expected_city, numbers_of, open_paused, text_of }
 
 with test_tabs
 
@@ -15,6 +15,10 @@ test "choosing a cabinet on the map shows that cabinet's packs" {
   expect numbers_of(tab, ".slot .serial") == ids.map(id => id + 1)
   expect numbers_of(tab, ".slot .percent") == packs.map(pack => pack.charge / 900)
   expect numbers_of(tab, ".slot .degrees") == packs.map(pack => pack.temperature / 1000)
+  for i, pack in packs {
+    expect bar_percent(tab, ".slot:nth-child({i + 1}) .level") == pack.charge / 900
+  }
+
   ready = packs.count(pack => pack.charge >= 72_000)
   expect numbers_of(tab, ".demand dd")
     == [ready, city.outlook(:station).next_hour, city.waiting_at(:station)]
@@ -36,6 +40,8 @@ test "a lower limit is concentrated, and the slots' watts add up to the draw" {
   expect text_of(tab, ".draw") == "Drawing 1.5 kW of 1.5 kW"
   watts = numbers_of(tab, ".charging .watts")
   expect watts.sum() == 1500 and watts.size <= 3
+  expect bar_percent(tab, ".share:first-child") == watts[0] * 100 / 4200
+  expect bar_percent(tab, ".withheld") == 64
 }
 
 test "a cut stops this cabinet's charging alone, and its limit is back afterward" {

@@ -1,11 +1,7 @@
-import test_tabs { BrowserTab, css }
-import ../helpers { expected_city, numbers_of, open_paused }
+import test_tabs
+import ../helpers { attribute_of, expected_city, numbers_of, open_paused }
 
 with test_tabs
-
-fn attribute_of(tab: BrowserTab, selector: Str, name: Str) -> Text {
-  tab.attribute(css(selector), name) else panic("there's no such attribute")
-}
 
 test "each line ends at the present, at its city's number of ready packs" {
   tab = open_paused()

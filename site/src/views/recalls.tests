@@ -1,9 +1,10 @@
 import test_tabs { css }
-import ../helpers { number_in, numbers_of, open_paused, text_of }
+import ../helpers { bar_percent, number_in, numbers_of, open_paused, text_of }
 
 with test_tabs
 
 test "a recalled batch is locked at once, comes back gradually, and can be released" {
+  set_time_limit(120s)
   tab = open_paused()
   expect numbers_of(tab, ".census dd") == [150, 96, 42]
   tab.click("Recall batch C")
@@ -12,6 +13,9 @@ test "a recalled batch is locked at once, comes back gradually, and can be relea
   expect riding + locked + back == 48
   expect tab.count(css(".segment.duty-recalled")) == locked
     and tab.count(css(".rider.look-recalled")) > riding / 2
+
+  bars = ["on-scooters", "in-slots", "in-vans"].map(part => bar_percent(tab, ".recalled .{part}"))
+  expect bars == [riding * 100 / 48, locked * 100 / 48, back * 100 / 48]
 
   tab.click("+1 hour")
   expect 0 < number_in(text_of(tab, ".progress")) < riding

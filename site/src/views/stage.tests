@@ -1,5 +1,5 @@
 import test_tabs { css, role }
-import ../helpers { expected_city, numbers_of, open_paused, text_of }
+import ../helpers { attribute_of, expected_city, number_in, numbers_of, open_paused, text_of }
 
 with test_tabs
 
@@ -23,6 +23,9 @@ test "picking a pack in the table follows it, and opens its cabinet" {
   serial = tab.texts(css(".packs .link"))[0]
   tab.click(role(:button, serial))
   expect text_of(tab, ".pack-card h2") == serial and text_of(tab, ".cabinet h2") == "Binjiang"
+  pack = expected_city(0).fleet.packs[number_in(serial) - 1]
+  expect text_of(tab, ".vitals")
+    == "{pack.charge / 900}% · {pack.temperature / 1000} °C · {pack.wear / 90_000} cycles · batch {pack.batch.letter}"
   tab.click("Map")
   expect text_of(tab, ".beacon") == serial
 }
@@ -44,4 +47,9 @@ test "the wear chart counts every pack once, and the worn ones that are on the r
 
   expect numbers_of(tab, ".band .total") == totals and totals.sum() == 2 * 288
   expect tab.texts(css(".worn-count")) == captions
+
+  worn_bars = ["nth-last-child(2)", "last-child"].map(
+    band => attribute_of(tab, "figure:first-of-type .band:{band} .on-scooters", "height")
+  )
+  expect worn_bars.sum(height => number_in(height)) == number_in(captions[0])
 }

@@ -53,7 +53,8 @@ These are only tested:
 
 - The map, the riders and the packs' physics are plausible inventions, and not measurements.
 - A cut stops charging, but the doors still open, so packs that are ready can be handed out.
-- A rider waits ten minutes, and then tries another cabinet. Each such visit counts as turned away.
+- A rider waits ten minutes, and then tries another cabinet, or parks if none is stocked and their
+  shift is over. Each such visit counts as turned away.
 - A recalled pack stays on its scooter until there's a good one to trade it for. If so many batches
   are recalled that the good packs or the vans' racks run out, the recall stalls until one is lifted.
 - Lifting a recall returns the batch to service at once, wherever its packs are.

@@ -147,7 +147,7 @@ fn City.turn_away(edit self, id: Size, site: Site) {
   )
   @today.count_turned_away(@now)
   @cabinets[site.cabinet()].record(@now, :turned_away(id, @fleet.needs_pair(id)))
-  @riders[id].look_elsewhere(site, stocked)
+  @riders[id].look_elsewhere(site, stocked, @now)
 }
 
 fn City.move_vans(edit self) {

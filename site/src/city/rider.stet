@@ -125,10 +125,14 @@ fn Rider.nearest(self, choices: [Site]) -> Site {
 pub fn Rider.ride_off(edit self) { @errand = :riding(@luck.below(streets.junction_count)) }
 
 // The rider gives up on `tried`, and makes for the nearest other cabinet that the app says is
-// stocked, or for any other if none is.
-pub fn Rider.look_elsewhere(edit self, tried: Site, stocked: [Site]) {
+// stocked. If there's none, a rider who's still on shift tries one at random, and the rest park.
+pub fn Rider.look_elsewhere(edit self, tried: Site, stocked: [Site], now: Minute) {
   others = stocked.filter(site => site != tried)
-  @errand = :seeking(
-    @nearest(if others.is_empty() { Site.all.filter(site => site != tried) } else { others })
-  )
+  @errand = if not others.is_empty() {
+    :seeking(@nearest(others))
+  } else if @is_on_shift(now) {
+    :seeking(tried.beside(@luck.between(1, Site.all.size - 1)))
+  } else {
+    :parked
+  }
 }

@@ -35,12 +35,20 @@ test "a rider brings in a recalled pack even when it's full and they're off work
   expect rider.errand is :waiting(_, _)
 }
 
-test "a rider who gives up goes where there are packs, or else to the next cabinet" {
+test "a rider who gives up goes where there are packs, or else tries any other cabinet or parks" {
   var rider = rider_at(510, 255)
-  rider.look_elsewhere(:wulin, [:wulin, :binjiang, :station])
+  rider.look_elsewhere(:wulin, [:wulin, :binjiang, :station], evening)
   expect rider.errand == :seeking(:station)
-  rider.look_elsewhere(:wulin, [])
-  expect rider.errand == :seeking(:gongchen)
+
+  var tried = Set<Site>()
+  for _ in 0..100 {
+    rider.look_elsewhere(:wulin, [], evening)
+    tried.add(rider.site() else panic("the rider parked during a shift"))
+  }
+
+  expect tried.size == 7 and not tried.has(:wulin)
+  rider.look_elsewhere(:wulin, [], 3 * 60 + 30)
+  expect rider.errand == :parked
 }
 
 test "a rider brings in an overheated pack at once" {

@@ -31,6 +31,24 @@ test "a worn pack is woken for a rush that's still hours away" {
   expect orders_for(packs, 4000, Outlook { next_hour: 0, next_three_hours: 9 })[2] == (:gentle, 500)
 }
 
+test "a worn pack rests only if the cabinet has the power to cover three hours without it" {
+  // Each low pack lacks 0.9 kWh, so every 300 W brings one to the minimum in three hours.
+  packs = [sample(20, cycles: 700), sample(100)] + List.filled(8, sample(20))
+  outlook = Outlook { next_hour: 1, next_three_hours: 4 }
+  expect orders_for(packs, 900, outlook)[0] == (:resting, 0)
+  for limit in [899, 600, 0] { expect orders_for(packs, limit, outlook)[0] == (:queued, 0) }
+}
+
+test "a worn pack still rests in a cut cabinet that has enough ready" {
+  packs = [sample(20, cycles: 700)] + List.filled(7, sample(100))
+  expect orders_for(packs, 0, Outlook { next_hour: 1, next_three_hours: 1 })[0] == (:resting, 0)
+}
+
+test "a worn pack doesn't rest while none is ready, even if nobody is expected" {
+  packs = [sample(70), sample(70), sample(20, cycles: 700)]
+  expect orders_for(packs, 4200, quiet) == [(:fast, 1200), (:fast, 1200), (:gentle, 500)]
+}
+
 test "warm, overheated and recalled packs get nothing, even in a rush" {
   packs = [sample(70, degrees: 40), sample(90, degrees: 52), sample(90, is_recalled: true)]
   expect orders_for(packs, 4000, rush) == [(:cooling, 0), (:overheated, 0), (:recalled, 0)]

@@ -1,4 +1,4 @@
-import test_tabs { css, role }
+import test_tabs { BrowserTab, css, role }
 import ../helpers { bar_percent, expected_city, numbers_of, open_paused, text_of }
 
 with test_tabs
@@ -59,4 +59,41 @@ test "a cut stops this cabinet's charging alone, and its limit is back afterward
 
   tab.click("Restore power")
   expect text_of(tab, ".draw") == "Drawing 3.0 kW of 3.0 kW"
+}
+
+fn duty_of(tab: BrowserTab, serial: Str) -> Text {
+  slot = tab.texts(css(".slot .serial")).find(serial) else panic("the pack isn't in this cabinet")
+  tab.texts(css(".slot .duty"))[slot]
+}
+
+test "three hours into a blackout, a worn pack is queued and none is resting" {
+  tab = open_paused()
+  tab.click("Cut all")
+  for _ in 0..3 { tab.click("+1 hour") }
+  tab.click(role(:button, "Gongchen Bridge"))
+  expect numbers_of(tab, ".demand dd") is [0, _, 3]
+  expect duty_of(tab, "P-164") == "Queued"
+  expect tab.count(css(".marker .duty-resting")) == 0
+}
+
+test "a cabinet that the rush has emptied queues its worn packs, even at full power" {
+  tab = open_paused()
+  for _ in 0..4 { tab.click("+1 hour") }
+  tab.click(role(:button, "Wulin Square"))
+  expect numbers_of(tab, ".demand dd") is [0, _, 1]
+  for serial in ["P-073", "P-127", "P-145"] { expect duty_of(tab, serial) == "Queued" }
+  expect text_of(tab, ".draw") == "Drawing 4.2 kW of 4.2 kW"
+
+  // Worn packs get their rest once the city has caught up.
+  for _ in 0..3 { tab.click("+1 hour") }
+  expect tab.count(css(".marker .duty-resting")) > 0
+}
+
+test "a cabinet that has had a trickle of power all evening rests nothing" {
+  tab = open_paused()
+  tab.click(role(:button, "Binjiang"))
+  tab.type("Power limit", "300")
+  for _ in 0..6 { tab.click("+1 hour") }
+  expect tab.texts(css(".slot .watts")).count(note => note == "worn") >= 5
+  expect tab.count(css(".slot.duty-resting")) == 0
 }

@@ -30,6 +30,12 @@ test "after the rush, the scoreboard has each city's own figures, and the planne
   expect tab.count(css(".ahead")) == 4
 }
 
+test "an evening with no commands ends with 375 swaps and 25 turned away" {
+  tab = open_paused()
+  for _ in 0..7 { tab.click("+1 hour") }
+  expect numbers_of(tab, ".ours") is [_, 375, 25, _]
+}
+
 test "the operator's commands reach the other city too" {
   tab = open_paused()
   tab.click("Cut all")

@@ -2,7 +2,7 @@
 import ./custody { CabinetId, SlotNumber, slots_a_cabinet }
 import ./fleet { Fleet }
 import ./handout
-import ./pack { Pack, Watts, capacity, fastest_watts, too_warm_from }
+import ./pack { Pack, Watts, capacity, fastest_watts, one_percent, too_warm_from }
 import ./policy { Policy }
 import ./terms { Terms }
 
@@ -38,10 +38,39 @@ pub data Brief { cabinet: CabinetId, limit: Size, terms: Terms, outlook: Outlook
 data Stocked { number: SlotNumber, pack: Pack }
 data Request { number: SlotNumber, order: Order }
 
+// Whether these slots hold the packs that riders need in the next three hours, and the cabinet's
+// limit gives enough energy in that time to bring them all to the minimum charge.
+spec fn is_cover(slots: [SlotNumber], fleet: Fleet, brief: Brief) -> Bool {
+  slots.size >= brief.outlook.next_three_hours
+    and every number in slots {
+      slots.count(other => other == number) == 1
+        and fleet.at(:slot(brief.cabinet, number)) is some(id)
+        and not fleet.packs[id].is_locked()
+    }
+    and slots.sum(number => lacking(number, fleet, brief)) <= brief.limit * 3 * 60
+}
+
+spec fn lacking(number: SlotNumber, fleet: Fleet, brief: Brief) -> Int {
+  id = fleet.at(:slot(brief.cabinet, number)) else return 0
+  max(brief.terms.minimum * one_percent - fleet.packs[id].charge, 0)
+}
+
 // An order for each slot.
 pub fn plan(fleet: Fleet, brief: Brief, policy: Policy) -> List<Order> {
   claim result.size == slots_a_cabinet
   claim result.sum(order => order.watts) <= brief.limit
+
+  // No pack rests unless the cabinet has one to hand out now, and can cover the next three hours
+  // without any that rest.
+  claim if result.any(order => order.duty == :resting) {
+    any id in 0..fleet.packs.size { fleet.can_hand_out(id, brief.cabinet, brief.terms) }
+  }
+
+  claim if result.any(order => order.duty == :resting) {
+    any slots: List<SlotNumber> {
+      is_cover(slots, fleet, brief) and slots.all(number => result[number].duty != :resting)
+    }
+  }
 
   var orders = List<Order>(), chargeable = List<Stocked>()
   for number in 0..slots_a_cabinet {

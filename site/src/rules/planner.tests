@@ -1,3 +1,4 @@
+import random
 import ./samples { cabinet_of, sample }
 
 const rush = Outlook { next_hour: 8, next_three_hours: 20 }
@@ -75,4 +76,50 @@ test "the fleet carries out every plan to the watt" (
   outlook = Outlook { next_hour: soon, next_three_hours: Int(soon) * 3 }
   watts = plan(fleet, Brief { cabinet: 0, limit, terms, outlook }, policy).map(order => order.watts)
   expect fleet.charge(0, watts, limit) == watts.sum()
+}
+
+// The count that README.md describes, worked out in percents of a pack.
+fn packs_in_reach(packs: [Pack], limit: Size, minimum: Int) -> Int {
+  var percents = limit * 180 / 900, count = 0
+  for pack in packs.filter(pack => not pack.is_locked()).sorted_by(pack => -pack.charge) {
+    percents -= max(minimum - pack.percent(), 0)
+    if percents >= 0 { count += 1 }
+  }
+
+  count
+}
+
+// Random packs are seldom in a cabinet that could rest one, so these are drawn to be near the line.
+fn drawn_pack(edit luck: random.Rng) -> Pack {
+  sample(
+    luck.between(0, 100),
+    degrees: [30, 30, 30, 30, 30, 30, 45, 60][luck.below(8)],
+    cycles: luck.between(0, 999),
+    is_recalled: luck.below(12) == 0,
+  )
+}
+
+test "a worn pack that isn't needed yet rests just when its cabinet can do without it" (seed: Int) {
+  var luck = random.new(seed)
+  for _ in 0..20 {
+    packs = List.filled_by(luck.between(6, 12), _ => drawn_pack(edit luck))
+    (limit, need, minimum) = (luck.below(5) * 300, luck.below(7), luck.between(10, 20) * 5)
+    outlook = Outlook { next_hour: need / 3, next_three_hours: need }
+    brief = Brief { cabinet: 0, limit, terms: Terms { minimum }, outlook }
+    duties = plan(cabinet_of(packs), brief, :planned).map(order => order.duty)
+
+    ready = packs.count(pack => not pack.is_locked() and pack.percent() >= minimum)
+    numbers = List.filled_by(packs.size, number => number)
+    line = numbers
+      .filter(number => packs[number].may_charge() and packs[number].percent() < minimum)
+      .sorted_by(number => Policy.planned.rank(packs[number]))
+    for number in numbers {
+      others = numbers.filter(other => other != number and duties[other] != :resting)
+      can_do_without =
+        ready > 0 and packs_in_reach(others.map(other => packs[other]), limit, minimum) >= need
+      is_far_back = line.find(number) is some(ahead) and ready + ahead >= need + 2
+      expect (duties[number] == :resting)
+        == (packs[number].cycles() >= 600 and is_far_back and can_do_without)
+    }
+  }
 }

@@ -36,18 +36,37 @@ These are proved, for every input:
 - A cabinet that holds a suitable pack or pair always finds it.
 - A pack is charged only below 40 °C, and charging never overheats it.
 - A cabinet never draws more than the limit that it's given.
+- **A pack rests only if its cabinet has a pack ready, and can cover the next three hours** without
+  any that are resting, by the count under "When a worn pack rests".
 
-The proofs of the gap, the minimum and the limit are about one swap or one charge. That the city
-passes in the operator's current settings is only tested, by checking every minute of runs with
-generated commands.
+The proofs of the gap, the minimum, the limit and resting are about one swap, one charge or one plan.
+That the city passes in the operator's current settings and its forecast is only tested, by checking
+every minute of runs with generated commands.
 
 These are only tested:
 
-- The planner concentrates power, matches pairs and rests worn packs. In the test's three summer
-  days it turns away less than half as many riders as ordinary cabinets do, but nothing says that
-  its plans are the best.
+- The planner concentrates power, matches pairs and rests the worn packs that it can spare. In the
+  test's three summer days it turns away less than half as many riders as ordinary cabinets do, but
+  nothing says that its plans are the best.
 - A recalled batch comes back, and the vans refill the slots and rotate worn packs.
 - How riders behave, and what the page shows.
+
+## When a worn pack rests
+
+A worn pack that's below the minimum charge rests only if all of these hold:
+
+- The ready packs, and those ahead of it in the line to charge, number at least two more than the
+  need that the cabinet expects in the next three hours.
+- The cabinet has a pack ready.
+- The cabinet can meet that need. Count its ready packs. Add as many of the others, apart from
+  locked and resting ones, as three hours at its present limit could bring to the minimum charge,
+  nearest to ready first. A cut cabinet's limit is nothing. The count must be at least the need.
+
+**This sum ignores heat.** It counts a pack that's still cooling, and doesn't allow for charging that
+slows as a pack warms, so in hot weather it can be too hopeful.
+
+If a cabinet can spare some of its worn packs but not all, those at the back of the line rest. One
+that may not rest charges slowly if there's power left, and is Queued if there's none.
 
 ## Decisions where the brief was silent
 

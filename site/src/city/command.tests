@@ -1,5 +1,6 @@
 import ../rules/fleet { Fleet }
 import ../rules/policy { Policy }
+import ../rules/samples { packs_in_reach }
 import ./stock
 
 fn city_at(hour: Size, policy: Policy = :planned) -> City {
@@ -59,6 +60,21 @@ fn expect_rules_kept(before: City, after: City) {
   }
 
   for scooter in 0..stock.scooter_count { expect_whole_set(before, after, scooter) }
+  for site in Site.all { expect_cover_for_rest(before, site) }
+}
+
+fn expect_cover_for_rest(city: City, site: Site) {
+  orders = city.plan(site)
+  if not orders.any(order => order.duty == :resting) { return }
+  awake = List
+    .filled_by(12, number => number)
+    .filter(number => orders[number].duty != :resting)
+    .filter_map(number => city.fleet.at(:slot(site.cabinet(), number)))
+    .map(id => city.fleet.packs[id])
+  cabinet = city.cabinets[site.cabinet()]
+  limit = if cabinet.is_cut { 0 } else { cabinet.supply }
+  expect not city.ready_at(site).is_empty()
+  expect packs_in_reach(awake, limit, city.terms.minimum) >= city.outlook(site).next_three_hours
 }
 
 fn expect_whole_set(before: City, after: City, scooter: Size) {
@@ -112,4 +128,19 @@ test "every minute keeps the rules through a heatwave, two recalls and a power c
   }
 
   expect has_overheated
+}
+
+test "every minute keeps the rules as a cut and a low limit drain cabinets that rest packs" {
+  var city = city_at(6)
+  for site in Site.all {
+    command: Command = if site.is_busy() { :set_cut(site, true) } else { :set_supply(site, 300) }
+    command.apply(edit city)
+  }
+
+  expect Site.all.any(site => city.plan(site).any(order => order.duty == :resting))
+  for _ in 0..6 * 60 {
+    before = copy city
+    city.step()
+    expect_rules_kept(before, city)
+  }
 }

@@ -1,5 +1,5 @@
 // Choosing which of a cabinet's packs to charge in the coming minute, and how hard.
-import ./custody { CabinetId, SlotNumber, slots_a_cabinet }
+import ./custody { CabinetId, PackId, SlotNumber, slots_a_cabinet }
 import ./fleet { Fleet }
 import ./handout
 import ./pack { Pack, Watts, capacity, fastest_watts, one_percent, too_warm_from }
@@ -38,21 +38,29 @@ pub data Brief { cabinet: CabinetId, limit: Size, terms: Terms, outlook: Outlook
 data Stocked { number: SlotNumber, pack: Pack }
 data Request { number: SlotNumber, order: Order }
 
-// Whether these slots hold the packs that riders need in the next three hours, and the cabinet's
-// limit gives enough energy in that time to bring them all to the minimum charge.
-spec fn is_cover(slots: [SlotNumber], fleet: Fleet, brief: Brief) -> Bool {
-  slots.size >= brief.outlook.next_three_hours
-    and every number in slots {
-      slots.count(other => other == number) == 1
-        and fleet.at(:slot(brief.cabinet, number)) is some(id)
+// Whether these are enough of the cabinet's packs for the next three hours, and its limit gives
+// enough energy in that time to bring them all to the minimum charge.
+spec fn is_cover(ids: [PackId], fleet: Fleet, brief: Brief) -> Bool {
+  ids.size >= brief.outlook.next_three_hours
+    and every id in ids {
+      ids.count(other => other == id) == 1
+        and id < fleet.packs.size
+        and fleet.is_in_cabinet(id, brief.cabinet)
         and not fleet.packs[id].is_locked()
     }
-    and slots.sum(number => lacking(number, fleet, brief)) <= brief.limit * 3 * 60
+    and ids.sum(id => max(brief.terms.minimum * one_percent - fleet.packs[id].charge, 0))
+      <= brief.limit * 3 * 60
 }
 
-spec fn lacking(number: SlotNumber, fleet: Fleet, brief: Brief) -> Int {
-  id = fleet.at(:slot(brief.cabinet, number)) else return 0
-  max(brief.terms.minimum * one_percent - fleet.packs[id].charge, 0)
+// Whether the cabinet has a pack to hand out now, and can cover the next three hours with packs
+// that aren't in these slots.
+spec fn can_do_without(slots: [SlotNumber], fleet: Fleet, brief: Brief) -> Bool {
+  (any id in 0..fleet.packs.size { fleet.can_hand_out(id, brief.cabinet, brief.terms) })
+    and any ids: List<PackId> {
+      is_cover(ids, fleet, brief) and every id in ids {
+        fleet.place(id) is :slot(_, number) and not slots.has(number)
+      }
+    }
 }
 
 // An order for each slot.
@@ -60,15 +68,11 @@ pub fn plan(fleet: Fleet, brief: Brief, policy: Policy) -> List<Order> {
   claim result.size == slots_a_cabinet
   claim result.sum(order => order.watts) <= brief.limit
 
-  // No pack rests unless the cabinet has one to hand out now, and can cover the next three hours
-  // without any that rest.
+  // No pack rests unless the cabinet can do without all those that do.
   claim if result.any(order => order.duty == :resting) {
-    any id in 0..fleet.packs.size { fleet.can_hand_out(id, brief.cabinet, brief.terms) }
-  }
-
-  claim if result.any(order => order.duty == :resting) {
-    any slots: List<SlotNumber> {
-      is_cover(slots, fleet, brief) and slots.all(number => result[number].duty != :resting)
+    any resting: List<SlotNumber> {
+      can_do_without(resting, fleet, brief)
+        and every number, order in result { order.duty != :resting or resting.has(number) }
     }
   }
 
@@ -104,6 +108,10 @@ fn grant(edit orders: List<Order>, requests: [Request], limit: Size) {
   require orders.size == slots_a_cabinet
   claim orders.size == slots_a_cabinet
   claim orders.sum(order => order.watts) <= old orders.sum(order => order.watts) + limit
+  claim every number, order in orders {
+    order == old orders[number]
+      or any asked in requests { asked.number == number and asked.order.duty == order.duty }
+  }
 
   var left = limit
   for request in requests {
@@ -121,20 +129,33 @@ fn share_evenly(chargeable: [Stocked], limit: Size) -> List<Request> {
 // The planner's requests, with the most urgent first. A few packs at full power are ready long
 // before many packs on a share of it.
 fn concentrate(chargeable: [Stocked], fleet: Fleet, brief: Brief) -> List<Request> {
-  var requests = List<Request>()
-  var covered = handout.ready_packs(fleet, brief.cabinet, brief.terms).size
-  for stocked in chargeable {
-    if brief.terms.is_ready(stocked.pack) { continue }
-    requests.push(
-      if covered < brief.outlook.next_hour + spare_packs {
-        request(stocked, :fast, cool_watts(stocked.pack))
-      } else if stocked.pack.is_worn() and covered >= brief.outlook.next_three_hours + spare_packs {
-        request(stocked, :resting, 0)
-      } else {
-        request(stocked, :gentle, gentle_watts)
-      }
-    )
-    covered += 1
+  claim if result.any(asked => asked.order.duty == :resting) {
+    any slots: List<SlotNumber> {
+      can_do_without(slots, fleet, brief)
+        and every asked in result { asked.order.duty != :resting or slots.has(asked.number) }
+    }
+  }
+
+  var requests = List<Request>(), resting = List<SlotNumber>()
+  ready = handout.ready_packs(fleet, brief.cabinet, brief.terms).size
+  line = chargeable.filter(stocked => not brief.terms.is_ready(stocked.pack))
+
+  // If the cabinet can spare only some of its worn packs, it rests those at the back of the line.
+  for ahead, stocked in reverse line {
+    invariant resting.is_empty() or can_do_without(resting, fleet, brief)
+    invariant every asked in requests { asked.order.duty != :resting or resting.has(asked.number) }
+
+    covered = ready + ahead
+    if covered < brief.outlook.next_hour + spare_packs {
+      requests.insert(0, request(stocked, :fast, cool_watts(stocked.pack)))
+    } else if stocked.pack.is_worn()
+        and covered >= brief.outlook.next_three_hours + spare_packs
+        and can_spare(stocked.number, resting, fleet, brief) {
+      resting.push(stocked.number)
+      requests.insert(0, request(stocked, :resting, 0))
+    } else {
+      requests.insert(0, request(stocked, :gentle, gentle_watts))
+    }
   }
 
   runner_up = pack_to_match(fleet, brief)
@@ -147,6 +168,43 @@ fn concentrate(chargeable: [Stocked], fleet: Fleet, brief: Brief) -> List<Reques
   }
 
   requests
+}
+
+// Whether this slot's pack can join those that rest. The cabinet has to have a pack ready, and the
+// energy to get as many ready in three hours as riders will need. This ignores heat.
+fn can_spare(slot: SlotNumber, resting: [SlotNumber], fleet: Fleet, brief: Brief) -> Bool {
+  claim if result { can_do_without(resting + [slot], fleet, brief) }
+
+  if handout.ready_packs(fleet, brief.cabinet, brief.terms).is_empty() { return false }
+  var usable = List<PackId>()
+  for number in 0..slots_a_cabinet {
+    invariant every id in usable {
+      usable.count(other => other == id) == 1
+        and id < fleet.packs.size
+        and not fleet.packs[id].is_locked()
+        and fleet.place(id) is :slot(cabinet, at)
+        and cabinet == brief.cabinet
+        and at < number
+        and at != slot
+        and not resting.has(at)
+    }
+
+    id = fleet.at(:slot(brief.cabinet, number)) else continue
+    if number != slot and not resting.has(number) and not fleet.packs[id].is_locked() {
+      usable.push(id)
+    }
+  }
+
+  need = brief.outlook.next_three_hours
+  if usable.size < need { return false }
+  usable.sort_by(id => brief.terms.shortfall(fleet.packs[id]))
+  usable.truncate(need)
+  if usable.sum(id => brief.terms.shortfall(fleet.packs[id])) > brief.limit * 3 * 60 {
+    return false
+  }
+
+  prove is_cover(usable, fleet, brief)
+  true
 }
 
 fn request(stocked: Stocked, duty: Duty, watts: Watts) -> Request {

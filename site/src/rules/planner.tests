@@ -1,5 +1,5 @@
 import random
-import ./samples { cabinet_of, sample }
+import ./samples { cabinet_of, packs_in_reach, sample }
 
 const rush = Outlook { next_hour: 8, next_three_hours: 20 }
 const quiet = Outlook { next_hour: 0, next_three_hours: 0 }
@@ -50,6 +50,16 @@ test "a worn pack doesn't rest while none is ready, even if nobody is expected" 
   expect orders_for(packs, 4200, quiet) == [(:fast, 1200), (:fast, 1200), (:gentle, 500)]
 }
 
+test "two worn packs can't each rest on the strength of the other" {
+  packs =
+    [sample(75, cycles: 700), sample(75, cycles: 800), sample(100)] + List.filled(5, sample(50))
+  outlook = Outlook { next_hour: 0, next_three_hours: 2 }
+
+  // 100 W can ready a worn pack in three hours, and it takes 150 W to ready a half-empty one.
+  expect orders_for(packs, 100, outlook)[..2] == [(:queued, 0), (:resting, 0)]
+  expect orders_for(packs, 150, outlook)[..2] == [(:resting, 0), (:resting, 0)]
+}
+
 test "warm, overheated and recalled packs get nothing, even in a rush" {
   packs = [sample(70, degrees: 40), sample(90, degrees: 52), sample(90, is_recalled: true)]
   expect orders_for(packs, 4000, rush) == [(:cooling, 0), (:overheated, 0), (:recalled, 0)]
@@ -76,17 +86,6 @@ test "the fleet carries out every plan to the watt" (
   outlook = Outlook { next_hour: soon, next_three_hours: Int(soon) * 3 }
   watts = plan(fleet, Brief { cabinet: 0, limit, terms, outlook }, policy).map(order => order.watts)
   expect fleet.charge(0, watts, limit) == watts.sum()
-}
-
-// The count that README.md describes, worked out in percents of a pack.
-fn packs_in_reach(packs: [Pack], limit: Size, minimum: Int) -> Int {
-  var percents = limit * 180 / 900, count = 0
-  for pack in packs.filter(pack => not pack.is_locked()).sorted_by(pack => -pack.charge) {
-    percents -= max(minimum - pack.percent(), 0)
-    if percents >= 0 { count += 1 }
-  }
-
-  count
 }
 
 // Random packs are seldom in a cabinet that could rest one, so these are drawn to be near the line.

@@ -31,3 +31,14 @@ pub fn cabinet_of(packs: [Pack]) -> Fleet {
   fleet.add(sample(10), :scooter(twin_scooter, :rear))
   fleet
 }
+
+// How many of these packs are ready, or could be after three hours at this limit.
+pub fn packs_in_reach(packs: [Pack], limit: Size, minimum: Int) -> Int {
+  var energy = limit * 180, count = 0
+  for pack in packs.filter(pack => not pack.is_locked()).sorted_by(pack => -pack.charge) {
+    energy -= max(minimum * 900 - pack.charge, 0)
+    if energy >= 0 { count += 1 }
+  }
+
+  count
+}

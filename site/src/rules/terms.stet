@@ -9,6 +9,9 @@ pub fn Terms.is_ready(self, pack: Pack) -> Bool {
   not pack.is_locked() and pack.charge >= @minimum * one_percent
 }
 
+// The energy that the pack has to take in to reach the minimum charge.
+pub fn Terms.shortfall(self, pack: Pack) -> Int { max(@minimum * one_percent - pack.charge, 0) }
+
 // Two packs in one scooter are wired together, so a fuller one would pour itself into the other.
 pub fn Terms.are_matched(self, one: Pack, other: Pack) -> Bool {
   claim result == (100 * (one.charge - other.charge).abs() <= @pair_gap * 90_000)

@@ -1,6 +1,7 @@
-import test_tabs { BoundingBox, BrowserTab, css }
+import test_tabs { BoundingBox, BrowserTab, css, role }
 import ../city/sites { Site }
-import ../helpers { open_paused, text_of }
+import ../helpers { numbers_of, open_paused, text_of }
+import ../rules/pack { Batch }
 
 with test_tabs
 
@@ -38,4 +39,72 @@ test "no van covers a name on the opening screen" {
     expect not tab.bounding_boxes(on_top)
       .any(van => van.overlaps(box_of(tab, :qianjiang, ".site-name")))
   }
+}
+
+fn is_inside(inner: BoundingBox, outer: BoundingBox) -> Bool {
+  outer.x <= inner.x
+    and inner.x + inner.width <= outer.x + outer.width
+    and outer.y <= inner.y
+    and inner.y + inner.height <= outer.y + outer.height
+}
+
+// How far a box is from the edge of a circle. It's negative if they overlap.
+fn gap(box: BoundingBox, circle: BoundingBox) -> F64 {
+  radius = circle.width / 2.0
+  (x, y) = (circle.x + radius, circle.y + radius)
+  (x - x.clamp(box.x, box.x + box.width)).hypot(y - y.clamp(box.y, box.y + box.height)) - radius
+}
+
+// Each label is large enough to read, is all on the map and clear of everything else, and is at
+// least twice as far from any other cabinet as from its own.
+fn expect_plain_labels(tab: BrowserTab) {
+  map = tab.bounding_box(css(".map"))
+  hubs = tab.bounding_boxes(css(".hub"))
+  var taken = ["Zoom in", "Zoom out", "Show all"].map(name => tab.bounding_box(role(:button, name)))
+  for site in Site.all {
+    for label in tab.bounding_boxes(
+      css(".marker[aria-label='{site.title}'] :is(.site-name, .no-power, .queue)")
+    ) {
+      expect label.height >= 8.0 and is_inside(label, map)
+      expect not taken.any(other => other.overlaps(label))
+      taken.push(label)
+
+      own_gap = gap(label, hubs[site.cabinet()])
+      expect own_gap >= 0.0
+      for other in Site.all {
+        expect other == site or gap(label, hubs[other.cabinet()]) >= 2.0 * own_gap
+      }
+    }
+
+    expect is_inside(box_of(tab, site, ".count"), hubs[site.cabinet()])
+  }
+}
+
+test "every label is clear and plainly its own cabinet's, even if all are cut and have queues" {
+  set_time_limit(120s)
+  tab = open_paused()
+  tab.resize(each(1440, 390), 900)
+  expect_plain_labels(tab)
+
+  // With every batch recalled, riders queue at all eight, and some queues take two digits.
+  for batch in Batch.all { tab.click("Recall batch {batch.letter}") }
+  tab.click("+1 hour")
+  expect tab.count(css(".queue")) == 8 and tab.count(css(".no-power")) == 0
+  expect_plain_labels(tab)
+
+  tab.click("Cut all")
+  for _ in 0..2 { tab.click("+1 hour") }
+  expect tab.count(css(".queue")) == 8 and tab.count(css(".no-power")) == 8
+  expect numbers_of(tab, ".queue").any(riders => riders >= 10)
+  expect_plain_labels(tab)
+}
+
+test "whatever moves on the map passes under the cabinets" {
+  tab = open_paused()
+  tab.click(css(".slots > :first-child"))
+
+  // The last layer is drawn on top, and it holds the cabinets and nothing else.
+  expect tab.count(css(".map > :last-child > .marker")) == 8
+  expect tab.count(css(".map > :last-child > :not(.marker)")) == 0
+  expect tab.count(css(".map > :not(:last-child) :is(.rider, .van, .beacon)")) == 120 + 2 + 1
 }

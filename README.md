@@ -17,6 +17,8 @@ been tried only in Chromium.
 The page opens at 16:30, half an hour before the rush, and saves nothing.
 
 - Click a cabinet on the map to see its twelve slots, and to limit or cut its power.
+- Beside each ring are its name, "No power" if it has none, and its queue. Riders, vans and the
+  followed pack's marker pass under these, so nothing on the map hides them or the count.
 - Click a pack to learn why it's being treated as it is, to follow it, or to make it overheat.
 - Change the minimum charge, the gap allowed within a pair, or the weather.
 - Recall a batch. Its packs are locked at once, riders bring them in over the next few hours, and
@@ -49,7 +51,8 @@ These are only tested:
   test's three summer days it turns away less than half as many riders as ordinary cabinets do, but
   nothing says that its plans are the best.
 - A recalled batch comes back, and the vans refill the slots and rotate worn packs.
-- How riders behave, and what the page shows.
+- How riders behave, and what the page shows. The map's labels are measured at 1440 and 390 pixels
+  wide, with all eight cabinets cut and queued.
 
 ## When a worn pack rests
 

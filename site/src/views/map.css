@@ -30,7 +30,14 @@
 .segment { fill: none; stroke: var(--tone); stroke-width: 8; transition: stroke 0.3s }
 .count { fill: var(--ink); font-size: 21px }
 .sold-out .count { fill: var(--hot) }
-.site-name, .no-power { fill: var(--ink); font-size: 16px; stroke: var(--night); stroke-width: 5; stroke-linejoin: round; paint-order: stroke }
+
+/* The labels only just fit, so they're set in a font whose widths are known. */
+.labels { --from-center: 41px; font-family: Arial, sans-serif }
+.labels.right { translate: var(--from-center) }
+.labels.right > text { text-anchor: start }
+.labels.left { translate: calc(-1 * var(--from-center)) }
+.labels.left > text { text-anchor: end }
+.site-name, .no-power { fill: var(--ink); font-size: 16px; stroke: var(--night); stroke-width: 7; stroke-linejoin: round; paint-order: stroke }
 .no-power { fill: var(--hot); font-size: 14px }
 .queue rect { fill: var(--fast) }
 .queue text { fill: var(--night); font-size: 14px }
@@ -40,8 +47,6 @@
 
 /* On a phone the map is drawn small, so the cabinets are drawn larger. */
 @media (max-width: 640px) {
-  .marker > :not(.queue, text), .marker .count { scale: 1.45 }
-  .site-name { font-size: 26px; translate: 0 20px }
-  .no-power { font-size: 22px; translate: 0 28px }
-  .queue { scale: 1.5 }
+  .marker > *, .at-cabinet > * { scale: 1.45 }
+  .marker > .labels { --from-center: 54px; scale: 1.6 }
 }

@@ -11,6 +11,7 @@ import ./scenery { Scenery }
 import ./words
 
 const frame = "0 10 1000 710"
+const hub_radius = 30.0
 
 table Look | label: Str {
   riding   | "Riding"
@@ -29,16 +30,17 @@ fn look_of(rider: Rider, fleet: Fleet) -> Look {
 
 pub view CityMap() {
   <Zoomable label="Map of Hangzhou" most={4.0}>
-    // The traffic has layers of its own, so that a frame doesn't have to repaint the rest.
+    // The traffic has a layer of its own, so that a frame doesn't have to repaint the rest. The
+    // cabinets come last, so that nothing can hide their labels.
     <div class="map">
       <svg viewBox={frame} aria-hidden="true"><Scenery/></svg>
-      <svg class="traffic" viewBox={frame} aria-hidden="true"><Riders/></svg>
-      <svg viewBox={frame} role="group" aria-label="Cabinets">
-        for site in Site.all { <CabinetMarker site={site}/> }
-      </svg>
       <svg class="traffic" viewBox={frame} aria-hidden="true">
+        <Riders/>
         <Vans/>
         if console.followed is some(id) { <Beacon id={id}/> }
+      </svg>
+      <svg viewBox={frame} role="group" aria-label="Cabinets">
+        for site in Site.all { <CabinetMarker site={site}/> }
       </svg>
     </div>
   </Zoomable>
@@ -69,10 +71,10 @@ view Riders() {
   }
 }
 
-// A van is drawn beside the street, so that it doesn't cover a cabinet when it stops.
+// A van is drawn north of where it is, so that it stops clear of a cabinet and its labels.
 fn van_point(van: Van, fraction: F64) -> Point {
   point = van.position(fraction)
-  Point { x: point.x + 44.0, y: point.y - 26.0 }
+  Point { x: point.x, y: point.y - 49.0 }
 }
 
 view Vans() {
@@ -87,30 +89,37 @@ view Vans() {
   }
 }
 
-// A ring round whatever holds the followed pack.
+// A ring round whatever holds the followed pack. If that's under a cabinet, as a waiting rider is,
+// the cabinet gets the ring.
 view Beacon(id: PackId) {
-  live point = match console.planned.fleet.place(id) {
+  live place = console.planned.fleet.place(id)
+  live point = match @place {
     :slot(cabinet, _) => streets.point_of(Site.all[cabinet].junction())
     :scooter(scooter, _) => rider_point(console.planned.riders[scooter], console.fraction)
     :van(van, _) => van_point(console.planned.vans[van], console.fraction)
   }
 
-  live radius = match console.planned.fleet.place(id) {
-    :slot(_, _) => 33
-    :scooter(_, _) => 13
-    :van(_, _) => 23
-  }
+  live cabinet = Site.all
+    .map(site => streets.point_of(site.junction()))
+    .first_where(center => center.distance_to(@point) < hub_radius)
 
-  <g class="beacon" transform="translate({@point.x} {@point.y})">
-    <circle r={@radius}/>
-    <text y={-@radius - 9}>{words.serial(id)}</text>
-  </g>
+  if @cabinet is some(center) {
+    <g class="beacon at-cabinet" transform="translate({center.x} {center.y})">
+      <circle r="33"/>
+      <text y="54">{words.serial(id)}</text>
+    </g>
+  } else {
+    radius = if @place is :van(_, _) { 23 } else { 13 }
+    <g class="beacon" transform="translate({@point.x} {@point.y})">
+      <circle r={radius}/>
+      <text y={-radius - 9}>{words.serial(id)}</text>
+    </g>
+  }
 }
 
 // A ring with a segment for each slot, round the number of packs that are ready.
 view CabinetMarker(site: Site) {
   live ready = console.planned.ready_at(site).size
-  live waiting = console.planned.waiting_at(site)
   live is_dark = console.planned.cabinets[site.cabinet()].limit() == 0
 
   <g
@@ -127,7 +136,7 @@ view CabinetMarker(site: Site) {
     on.keydown.space.prevent={console.select(site)}
   >
     <circle class="halo" r="37"/>
-    <circle class="hub" r="30"/>
+    <circle class="hub" r={hub_radius}/>
     for number, order in console.plans[site.cabinet()] key number {
       <path
         class="segment duty-{order.duty.name}"
@@ -136,11 +145,33 @@ view CabinetMarker(site: Site) {
       />
     }
     <text class="count" y="7">"{@ready}"</text>
-    <text class="site-name" y="54">{site.title}</text>
-    if @is_dark { <text class="no-power" y="71">"No power"</text> }
+    <Labels site={site} is_dark={@is_dark}/>
+  </g>
+}
+
+type Side = left | right
+
+// Which side of its ring has room for a cabinet's labels, and how far down they're moved.
+table label_spot(site: Site) -> (Side, Int) {
+  :hubin or :huanglong => (:left, 0)
+  :hefang              => (:left, 18)
+  else                 => (:right, 0)
+}
+
+// The labels stay together against the ring, so that they can't be taken for a neighbor's.
+view Labels(site: Site, is_dark: Bool) {
+  live waiting = console.planned.waiting_at(site)
+
+  (side, drop) = label_spot(site)
+
+  <g class="labels {side.name}">
+    <text class="site-name" y={drop - 11}>{site.title}</text>
+    if is_dark { <text class="no-power" y={drop + 7}>"No power"</text> }
     if @waiting > 0 {
-      <g class="queue" transform="translate(-74 -32)">
-        <rect x="-40" y="-11" width="80" height="22" rx="11"/>
+      x = if side == :left { -40 } else { 40 }
+      y = drop + if is_dark { 22 } else { 6 }
+      <g class="queue" transform="translate({x} {y})">
+        <rect x="-40" y="-10" width="80" height="20" rx="10"/>
         <text y="5">"{@waiting} waiting"</text>
       </g>
     }

@@ -1,7 +1,8 @@
 import test_tabs { BoundingBox, BrowserTab, css, role }
 import ../city/sites { Site }
-import ../helpers { numbers_of, open_paused, text_of }
+import ../helpers { expected_city, numbers_of, open_paused, text_of }
 import ../rules/pack { Batch }
+import ./words
 
 with test_tabs
 
@@ -32,13 +33,8 @@ test "three hours into a blackout, no queue covers its neighbor's labels" {
 test "no van covers a name on the opening screen" {
   tab = open_paused()
   tab.resize(1440, 900)
-
-  // What comes later in the page is drawn on top.
-  on_top = css("[aria-label=Cabinets] ~ * .van")
-  if tab.count(on_top) > 0 {
-    expect not tab.bounding_boxes(on_top)
-      .any(van => van.overlaps(box_of(tab, :qianjiang, ".site-name")))
-  }
+  names = tab.bounding_boxes(css(".site-name"))
+  for van in tab.bounding_boxes(css(".van")) { expect not names.any(name => name.overlaps(van)) }
 }
 
 fn is_inside(inner: BoundingBox, outer: BoundingBox) -> Bool {
@@ -107,4 +103,25 @@ test "whatever moves on the map passes under the cabinets" {
   expect tab.count(css(".map > :last-child > .marker")) == 8
   expect tab.count(css(".map > :last-child > :not(.marker)")) == 0
   expect tab.count(css(".map > :not(:last-child) :is(.rider, .van, .beacon)")) == 120 + 2 + 1
+}
+
+test "a followed pack can still be found while its rider waits under a cabinet" {
+  set_time_limit(120s)
+  city = expected_city(240)
+  rider = city.riders.first_where(rider => rider.errand is :waiting(:wulin, _)) else never
+  serial = words.serial(city.fleet.packs_on(rider.id)[0])
+  tab = open_paused()
+  tab.resize(each(1440, 390), 900)
+  for _ in 0..4 { tab.click("+1 hour") }
+
+  // A rider is drawn a minute behind.
+  tab.click("+1 min")
+  tab.click("All packs")
+  tab.type(css(".packs input[type=search]"), serial)
+  tab.click(role(:button, serial))
+  expect text_of(tab, ".place").ends_with("scooter")
+  tab.click("Map")
+  hub = box_of(tab, :wulin, ".hub")
+  expect is_inside(hub, tab.bounding_box(css(".beacon circle")))
+  expect gap(tab.bounding_box(css(".beacon text")), hub) > 0.0
 }

@@ -45,7 +45,7 @@ pub view Scenery() {
   <WestLake/>
   <path class="verges" d={roads}/>
   <path class="roads" d={roads}/>
-  <text class="water-name" transform="translate(905 336) rotate(-31)">"Qiantang River"</text>
+  <text class="water-name" transform="translate(728 472) rotate(-37)">"Qiantang River"</text>
   <text class="water-name small" x="600" y="198">"Grand Canal"</text>
   <text class="hill-name" x="150" y="645">"Longjing Hills"</text>
 }
@@ -59,5 +59,5 @@ view WestLake() {
     class="pagoda"
     d="M 262 502 v -8 M 254 508 l 8 -7 l 8 7 z M 251 517 l 11 -8 l 11 8 z M 248 527 l 14 -9 l 14 9 z"
   />
-  <text class="water-name" x="250" y="400">"West Lake"</text>
+  <text class="water-name" x="250" y="428">"West Lake"</text>
 }

@@ -1,4 +1,5 @@
 import test_tabs { BrowserTab, css, role }
+import ../city/sites { Site }
 import ../helpers { bar_percent, expected_city, numbers_of, open_paused, text_of }
 
 with test_tabs
@@ -96,4 +97,17 @@ test "a cabinet that has had a trickle of power all evening rests nothing" {
   for _ in 0..6 { tab.click("+1 hour") }
   expect tab.texts(css(".slot .watts")).count(note => note == "worn") >= 5
   expect tab.count(css(".slot.duty-resting")) == 0
+}
+
+test "the panel counts one pack or rider in the singular, and any other number in the plural" {
+  tab = open_paused()
+  for _ in 0..4 { tab.click("+1 hour") }
+  city = expected_city(240)
+  expect city.waiting_at(:wulin) == 1 and Site.all.any(site => city.ready_at(site).size == 1)
+  for site in Site.all {
+    tab.click(role(:button, site.title))
+    figures = tab.texts(css(".demand :is(dd, dt)")).chunks(2).map(parts => parts.join(" "))
+    expect figures[0] == "{city.ready_at(site).size.with_noun("pack")} ready"
+    expect figures[2] == "{city.waiting_at(site).with_noun("rider")} waiting"
+  }
 }

@@ -41,10 +41,23 @@ pub view CabinetPanel(site: Site) {
 }
 
 view Demand(site: Site) {
+  live ready = console.planned.ready_at(site).size
+  live waiting = console.planned.waiting_at(site)
+
   <dl class="demand">
-    <div><dd>"{console.planned.ready_at(site).size}"</dd><dt>"packs ready"</dt></div>
+    <div>
+      <dd>"{@ready}"</dd>
+      <dt>
+        if @ready == 1 { "pack ready" } else { "packs ready" }
+      </dt>
+    </div>
     <div><dd>"{console.planned.outlook(site).next_hour}"</dd><dt>"needed in the hour"</dt></div>
-    <div><dd>"{console.planned.waiting_at(site)}"</dd><dt>"riders waiting"</dt></div>
+    <div>
+      <dd>"{@waiting}"</dd>
+      <dt>
+        if @waiting == 1 { "rider waiting" } else { "riders waiting" }
+      </dt>
+    </div>
   </dl>
 }
 

@@ -1,5 +1,5 @@
 // The whole simulation, which moves on a minute at a time.
-import ../rules/custody { PackId }
+import ../rules/custody { PackId, cabinet_count }
 import ../rules/fleet { Fleet, respects_locks }
 import ../rules/handout
 import ../rules/planner { Brief, Order, Outlook }
@@ -19,7 +19,7 @@ pub data City {
   fleet: Fleet,
   riders: List<Rider>,
   vans: List<Van> = [Van(0, :wulin), Van(1, :binjiang)],
-  cabinets: List<Cabinet> = Site.all.map(_ => Cabinet {}),
+  cabinets: [Cabinet; cabinet_count] = [Cabinet {}; cabinet_count],
   terms: Terms = Terms {},
   weather: Weather = :summer,
   now: Minute = 0,

@@ -1,8 +1,8 @@
 // Everything that the operator can do to a city.
 import ../rules/custody { PackId }
-import ../rules/pack { Batch }
+import ../rules/pack { Batch, Pack }
 import ../rules/terms { Terms }
-import ./cabinet { Supply }
+import ./cabinet { Cabinet, Supply }
 import ./city { City }
 import ./day { Weather }
 import ./sites { Site }
@@ -19,6 +19,39 @@ pub fn Command.apply(self, edit city: City) {
   // No command moves a pack or changes its charge.
   claim identical(city.fleet.custody, old city.fleet.custody)
   claim every id, pack in old city.fleet.packs { city.fleet.packs[id].charge == pack.charge }
+
+  // A limit or a cut reaches the cabinet that it names, and no other.
+  claim every site: Site {
+    was = old city.cabinets[site.cabinet()]
+    city.cabinets[site.cabinet()] == match self {
+      :set_supply(named, supply) if named == site => Cabinet { ..was, supply }
+      :set_cut(named, is_cut) if named == site => Cabinet { ..was, is_cut }
+      else => was
+    }
+  }
+
+  // A recall reaches every pack of its batch, and a fault reaches its one pack. No other changes.
+  claim every id, was in old city.fleet.packs {
+    pack = city.fleet.packs[id]
+    match self {
+      :set_recalled(batch, is_recalled) if batch == was.batch => pack == Pack { ..was, is_recalled }
+      :overheat(named) if named == id => pack.degrees() >= 52
+        and pack == Pack { ..was, temperature: pack.temperature }
+      else => pack == was
+    }
+  }
+
+  claim city.terms == if self is :set_terms(terms) { terms } else { old city.terms }
+  claim city.weather == if self is :set_weather(weather) { weather } else { old city.weather }
+
+  // The riders, the vans, the clock and the day's figures stay as they were.
+  claim identical(city, City {
+    ..old city,
+    fleet: city.fleet,
+    cabinets: city.cabinets,
+    terms: city.terms,
+    weather: city.weather,
+  })
 
   match self {
     :set_supply(site, supply) => city.cabinets[site.cabinet()].supply = supply

@@ -17,7 +17,12 @@ pub table Site | title: Str        | x: Int | y: Int | packs_a_day: Int {
 
 const junctions: List<Junction> = Site.all.map(site => streets.junction_at(site.x, site.y))
 
-pub fn Site.cabinet(self) -> CabinetId { Int(self) }
+pub fn Site.cabinet(self) -> CabinetId {
+  // No two sites share a cabinet.
+  claim Site.all[result] == self
+
+  Int(self)
+}
 
 pub fn Site.junction(self) -> Junction { junctions[Int(self)] }
 

@@ -198,7 +198,11 @@ pub fn Fleet.set_recalled(edit self, batch: Batch, is_recalled: Bool) {
 pub fn Fleet.overheat(edit self, id: PackId) {
   require id < @packs.size
   claim @packs[id].is_overheated()
-  claim every other, pack in old @packs { @packs[other].charge == pack.charge }
+  claim every other, pack in old @packs {
+    @packs[other]
+      == if other == id { Pack { ..pack, temperature: @packs[id].temperature } } else { pack }
+  }
+
   claim identical(@custody, old @custody) and respects_locks(old self, self)
 
   @packs[id].temperature = max(@packs[id].temperature, fault_temperature)

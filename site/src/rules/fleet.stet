@@ -1,6 +1,6 @@
 // Every pack and where it is. Other files can read a Fleet, but they can only change it through the
 // methods here. So the planner merely proposes, and these methods refuse what breaks a rule.
-import ./custody { CabinetId, Custody, PackId, Place, ScooterId, slots_a_cabinet }
+import ./custody { CabinetId, Custody, PackId, Place, ScooterId, SlotNumber, slots_a_cabinet }
 import ./pack { Airflow, Batch, Pack, Temperature, Watts }
 import ./terms { Terms }
 
@@ -30,6 +30,10 @@ pub fn Fleet.new() -> Fleet { Fleet { packs: [], custody: Custody() } }
 pub fn Fleet.place(self, id: PackId) -> Place { @custody.places[id] }
 
 pub fn Fleet.at(self, place: Place) -> PackId? { @custody.at(place) }
+
+pub fn Fleet.pack_in(self, cabinet: CabinetId, number: SlotNumber) -> Pack? {
+  @packs[try @at(:slot(cabinet, number))]
+}
 
 pub fn Fleet.is_on_scooter(self, id: PackId) -> Bool { @place(id) is :scooter(_, _) }
 

@@ -63,10 +63,47 @@ spec fn can_do_without(slots: [SlotNumber], fleet: Fleet, brief: Brief) -> Bool 
     }
 }
 
+// Whether what a slot shows is true of its pack. An ordinary cabinet's slots are never shown, and
+// it calls all of its charging gentle.
+pub spec fn Order.is_true_of(self, held: Pack?, terms: Terms, policy: Policy) -> Bool {
+  pack = held else return @duty == :empty and @watts == 0
+  is_safe = not pack.is_recalled and pack.temperature < 52_000
+  is_ready = is_safe and pack.percent() >= terms.minimum
+  is_low = is_safe and not is_ready
+  is_cool = pack.temperature < 40_000
+  is_charging = is_safe and is_cool and 0 < @watts <= capacity - pack.charge
+  match @duty {
+    :fast => is_charging and is_low
+    :matching => is_charging and is_ready
+    :gentle => is_charging and (policy == :ordinary or (is_low and @watts <= 500))
+    :topping_up => is_charging and is_ready and @watts <= 500
+    :ready => @watts == 0 and is_ready
+    :queued => @watts == 0 and is_low and is_cool
+    :resting => @watts == 0 and is_low and is_cool and pack.wear >= 600 * capacity
+    :cooling => @watts == 0 and is_low and not is_cool
+    :overheated => @watts == 0 and not pack.is_recalled and pack.temperature >= 52_000
+    :recalled => @watts == 0 and pack.is_recalled
+    :empty => false
+  }
+}
+
+spec fn is_chargeable(stocked: Stocked, fleet: Fleet, brief: Brief) -> Bool {
+  fleet.pack_in(brief.cabinet, stocked.number) == stocked.pack
+    and stocked.pack.may_charge()
+    and stocked.pack.charge < capacity
+}
+
+spec fn is_truthful(asked: Request, fleet: Fleet, brief: Brief, policy: Policy) -> Bool {
+  asked.order.is_true_of(fleet.pack_in(brief.cabinet, asked.number), brief.terms, policy)
+}
+
 // An order for each slot.
 pub fn plan(fleet: Fleet, brief: Brief, policy: Policy) -> List<Order> {
   claim result.size == slots_a_cabinet
   claim result.sum(order => order.watts) <= brief.limit
+  claim every number, order in result {
+    order.is_true_of(fleet.pack_in(brief.cabinet, number), brief.terms, policy)
+  }
 
   // No pack rests unless the cabinet can do without all those that do.
   claim if result.any(order => order.duty == :resting) {
@@ -78,7 +115,14 @@ pub fn plan(fleet: Fleet, brief: Brief, policy: Policy) -> List<Order> {
 
   var orders = List<Order>(), chargeable = List<Stocked>()
   for number in 0..slots_a_cabinet {
-    pack = fleet.at(:slot(brief.cabinet, number)).map(id => fleet.packs[id])
+    invariant orders.size == number
+    invariant every at, order in orders {
+      order.is_true_of(fleet.pack_in(brief.cabinet, at), brief.terms, policy)
+    }
+
+    invariant every stocked in chargeable { is_chargeable(stocked, fleet, brief) }
+
+    pack = fleet.pack_in(brief.cabinet, number)
     orders.push(Order { duty: idle_duty(pack, brief.terms) })
     if pack is some(held) and held.may_charge() and held.charge < capacity {
       chargeable.push(Stocked { number, pack: held })
@@ -109,8 +153,12 @@ fn grant(edit orders: List<Order>, requests: [Request], limit: Size) {
   claim orders.size == slots_a_cabinet
   claim orders.sum(order => order.watts) <= old orders.sum(order => order.watts) + limit
   claim every number, order in orders {
-    order == old orders[number]
-      or any asked in requests { asked.number == number and asked.order.duty == order.duty }
+    order == old orders[number] or any asked in requests {
+      asked.number == number
+        and asked.order.duty == order.duty
+        and order.watts <= asked.order.watts
+        and (order.watts > 0 or order.duty == :resting)
+    }
   }
 
   var left = limit
@@ -129,6 +177,8 @@ fn share_evenly(chargeable: [Stocked], limit: Size) -> List<Request> {
 // The planner's requests, with the most urgent first. A few packs at full power are ready long
 // before many packs on a share of it.
 fn concentrate(chargeable: [Stocked], fleet: Fleet, brief: Brief) -> List<Request> {
+  proved require every stocked in chargeable { is_chargeable(stocked, fleet, brief) }
+  claim every asked in result { is_truthful(asked, fleet, brief, :planned) }
   claim if result.any(asked => asked.order.duty == :resting) {
     any slots: List<SlotNumber> {
       can_do_without(slots, fleet, brief)
@@ -142,6 +192,7 @@ fn concentrate(chargeable: [Stocked], fleet: Fleet, brief: Brief) -> List<Reques
 
   // If the cabinet can spare only some of its worn packs, it rests those at the back of the line.
   for ahead, stocked in reverse line {
+    invariant every asked in requests { is_truthful(asked, fleet, brief, :planned) }
     invariant resting.is_empty() or can_do_without(resting, fleet, brief)
     invariant every asked in requests { asked.order.duty != :resting or resting.has(asked.number) }
 
@@ -160,6 +211,8 @@ fn concentrate(chargeable: [Stocked], fleet: Fleet, brief: Brief) -> List<Reques
 
   runner_up = pack_to_match(fleet, brief)
   for stocked in chargeable {
+    invariant every asked in requests { is_truthful(asked, fleet, brief, :planned) }
+
     if runner_up == stocked.number {
       requests.insert(0, request(stocked, :matching, cool_watts(stocked.pack)))
     } else if brief.terms.is_ready(stocked.pack) {
@@ -215,6 +268,8 @@ fn request(stocked: Stocked, duty: Duty, watts: Watts) -> Request {
 // The highest rate that leaves the pack cool enough to go on charging. Near the limit the fans are
 // counted on to take away the heat of a gentle charge.
 fn cool_watts(pack: Pack) -> Watts {
+  claim result > 0
+
   var watts: Watts = fastest_watts
   while watts > gentle_watts and pack.temperature + pack.heat_from(watts) >= too_warm_from {
     watts -= 100
@@ -225,6 +280,10 @@ fn cool_watts(pack: Pack) -> Watts {
 
 // If the ready packs hold no pair, this is the slot of the one that's nearest to a fuller one.
 fn pack_to_match(fleet: Fleet, brief: Brief) -> SlotNumber? {
+  claim if result is some(number) {
+    fleet.pack_in(brief.cabinet, number) is some(pack) and brief.terms.is_ready(pack)
+  }
+
   var ready = handout.ready_packs(fleet, brief.cabinet, brief.terms)
   if handout.matched_pair(ready, fleet, brief.terms) is not none { return none }
   ready.sort_by(id => fleet.packs[id].charge)

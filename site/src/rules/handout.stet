@@ -6,12 +6,26 @@ import ./terms { Terms }
 
 pub fn ready_packs(fleet: Fleet, cabinet: CabinetId, terms: Terms) -> List<PackId> {
   claim every id in result { fleet.can_hand_out(id, cabinet, terms) }
+  claim result.all_distinct(id => id)
   claim every id in 0..fleet.packs.size {
     if fleet.can_hand_out(id, cabinet, terms) { result.has(id) }
   }
 
   var ready = List<PackId>()
   for number in 0..slots_a_cabinet {
+    invariant ready.all_distinct(id => id)
+    invariant every id in ready {
+      fleet.can_hand_out(id, cabinet, terms) and fleet.place(id) is :slot(_, at) and at < number
+    }
+
+    invariant every id in 0..fleet.packs.size {
+      if fleet.can_hand_out(id, cabinet, terms)
+          and fleet.place(id) is :slot(_, at)
+          and at < number {
+        ready.has(id)
+      }
+    }
+
     id = fleet.at(:slot(cabinet, number)) else continue
     if terms.is_ready(fleet.packs[id]) { ready.push(id) }
   }

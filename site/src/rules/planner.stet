@@ -87,6 +87,23 @@ pub spec fn Order.is_true_of(self, held: Pack?, terms: Terms, policy: Policy) ->
   }
 }
 
+// Whether no two of the cabinet's ready packs make a pair, and one is fuller than this slot's.
+spec fn needs_matching(number: SlotNumber, fleet: Fleet, brief: Brief) -> Bool {
+  pack = fleet.pack_in(brief.cabinet, number) else return false
+  (any id, other in fleet.packs {
+    fleet.can_hand_out(id, brief.cabinet, brief.terms) and other.charge > pack.charge
+  })
+    and every first, one in fleet.packs {
+      every second, other in fleet.packs {
+        if first != second
+            and fleet.can_hand_out(first, brief.cabinet, brief.terms)
+            and fleet.can_hand_out(second, brief.cabinet, brief.terms) {
+          not brief.terms.are_matched(one, other)
+        }
+      }
+    }
+}
+
 spec fn is_chargeable(stocked: Stocked, fleet: Fleet, brief: Brief) -> Bool {
   fleet.pack_in(brief.cabinet, stocked.number) == stocked.pack
     and stocked.pack.may_charge()
@@ -95,6 +112,8 @@ spec fn is_chargeable(stocked: Stocked, fleet: Fleet, brief: Brief) -> Bool {
 
 spec fn is_truthful(asked: Request, fleet: Fleet, brief: Brief, policy: Policy) -> Bool {
   asked.order.is_true_of(fleet.pack_in(brief.cabinet, asked.number), brief.terms, policy)
+    and (asked.order.watts > 0 or asked.order.duty == :resting)
+    and (asked.order.duty != :matching or needs_matching(asked.number, fleet, brief))
 }
 
 // An order for each slot.
@@ -103,6 +122,15 @@ pub fn plan(fleet: Fleet, brief: Brief, policy: Policy) -> List<Order> {
   claim result.sum(order => order.watts) <= brief.limit
   claim every number, order in result {
     order.is_true_of(fleet.pack_in(brief.cabinet, number), brief.terms, policy)
+  }
+
+  // No pack waits while there's power to spare.
+  claim if policy == :planned and result.any(order => order.duty == :queued) {
+    result.sum(order => order.watts) == brief.limit
+  }
+
+  claim every number, order in result {
+    if order.duty == :matching { needs_matching(number, fleet, brief) }
   }
 
   // No pack rests unless the cabinet can do without all those that do.
@@ -120,7 +148,17 @@ pub fn plan(fleet: Fleet, brief: Brief, policy: Policy) -> List<Order> {
       order.is_true_of(fleet.pack_in(brief.cabinet, at), brief.terms, policy)
     }
 
-    invariant every stocked in chargeable { is_chargeable(stocked, fleet, brief) }
+    invariant every stocked in chargeable {
+      is_chargeable(stocked, fleet, brief) and stocked.number < number
+    }
+
+    invariant chargeable.all_distinct(stocked => stocked.number)
+    invariant every at, order in orders {
+      order.watts == 0
+        and if order.duty == :queued {
+          any stocked in chargeable { stocked.number == at }
+        }
+    }
 
     pack = fleet.pack_in(brief.cabinet, number)
     orders.push(Order { duty: idle_duty(pack, brief.terms) })
@@ -133,6 +171,20 @@ pub fn plan(fleet: Fleet, brief: Brief, policy: Policy) -> List<Order> {
   requests = match policy {
     :planned => concentrate(chargeable, fleet, brief)
     :ordinary => share_evenly(chargeable, brief.limit)
+  }
+
+  prove if policy == :planned {
+    every at, order in orders {
+      if order.duty == :queued {
+        any asked in requests { asked.number == at }
+      }
+    }
+  }
+
+  prove if policy == :planned {
+    every asked in requests {
+      asked.order.duty != :queued and (asked.order.watts > 0 or asked.order.duty == :resting)
+    }
   }
 
   grant(edit orders, requests, brief.limit)
@@ -161,8 +213,31 @@ fn grant(edit orders: List<Order>, requests: [Request], limit: Size) {
     }
   }
 
+  // Either all the power is given out, or every request is met.
+  claim if requests.all_distinct(asked => asked.number)
+      and every order in old orders { order.watts == 0 } {
+    orders.sum(order => order.watts) == limit or every asked in requests {
+      (asked.order.watts == 0 and asked.order.duty != :resting)
+        or orders[asked.number] == asked.order
+    }
+  }
+
+  spec is_fresh = requests.all_distinct(asked => asked.number)
+    and every order in orders { order.watts == 0 }
   var left = limit
-  for request in requests {
+  for done, request in requests {
+    invariant if is_fresh { orders.sum(order => order.watts) + left == limit }
+    invariant if is_fresh {
+      every asked in requests[done..] { orders[asked.number].watts == 0 }
+    }
+
+    invariant if is_fresh and left > 0 {
+      every asked in requests[..done] {
+        (asked.order.watts == 0 and asked.order.duty != :resting)
+          or orders[asked.number] == asked.order
+      }
+    }
+
     watts = min(request.order.watts, left)
     if watts == 0 and request.order.duty != :resting { continue }
     orders[request.number] = Order { duty: request.order.duty, watts }
@@ -178,7 +253,13 @@ fn share_evenly(chargeable: [Stocked], limit: Size) -> List<Request> {
 // before many packs on a share of it.
 fn concentrate(chargeable: [Stocked], fleet: Fleet, brief: Brief) -> List<Request> {
   proved require every stocked in chargeable { is_chargeable(stocked, fleet, brief) }
+  proved require chargeable.all_distinct(stocked => stocked.number)
   claim every asked in result { is_truthful(asked, fleet, brief, :planned) }
+  claim result.all_distinct(asked => asked.number)
+  claim every stocked in chargeable {
+    brief.terms.is_ready(stocked.pack) or any asked in result { asked.number == stocked.number }
+  }
+
   claim if result.any(asked => asked.order.duty == :resting) {
     any slots: List<SlotNumber> {
       can_do_without(slots, fleet, brief)
@@ -193,6 +274,8 @@ fn concentrate(chargeable: [Stocked], fleet: Fleet, brief: Brief) -> List<Reques
   // If the cabinet can spare only some of its worn packs, it rests those at the back of the line.
   for ahead, stocked in reverse line {
     invariant every asked in requests { is_truthful(asked, fleet, brief, :planned) }
+    invariant requests.size == line.size - ahead
+    invariant every i, asked in requests { asked.number == line[ahead + i].number }
     invariant resting.is_empty() or can_do_without(resting, fleet, brief)
     invariant every asked in requests { asked.order.duty != :resting or resting.has(asked.number) }
 
@@ -210,8 +293,19 @@ fn concentrate(chargeable: [Stocked], fleet: Fleet, brief: Brief) -> List<Reques
   }
 
   runner_up = pack_to_match(fleet, brief)
-  for stocked in chargeable {
+  prove line.all_distinct(stocked => stocked.number)
+  for done, stocked in chargeable {
     invariant every asked in requests { is_truthful(asked, fleet, brief, :planned) }
+    invariant requests.all_distinct(asked => asked.number)
+    invariant every later in chargeable[done..] {
+      if brief.terms.is_ready(later.pack) {
+        every asked in requests { asked.number != later.number }
+      }
+    }
+
+    invariant every low in line {
+      any asked in requests { asked.number == low.number }
+    }
 
     if runner_up == stocked.number {
       requests.insert(0, request(stocked, :matching, cool_watts(stocked.pack)))
@@ -281,7 +375,9 @@ fn cool_watts(pack: Pack) -> Watts {
 // If the ready packs hold no pair, this is the slot of the one that's nearest to a fuller one.
 fn pack_to_match(fleet: Fleet, brief: Brief) -> SlotNumber? {
   claim if result is some(number) {
-    fleet.pack_in(brief.cabinet, number) is some(pack) and brief.terms.is_ready(pack)
+    fleet.pack_in(brief.cabinet, number) is some(pack)
+      and brief.terms.is_ready(pack)
+      and needs_matching(number, fleet, brief)
   }
 
   var ready = handout.ready_packs(fleet, brief.cabinet, brief.terms)
@@ -292,7 +388,12 @@ fn pack_to_match(fleet: Fleet, brief: Brief) -> SlotNumber? {
     i => (fleet.packs[ready[i + 1]].charge - fleet.packs[ready[i]].charge, ready[i]),
   )
 
+  prove every i in 1..ready.size {
+    fleet.packs[ready[i - 1]].charge < fleet.packs[ready[i]].charge
+  }
+
   (_, id) = try gaps.min()
+  prove any i in 1..ready.size { ready[i - 1] == id }
   :slot(_, number) = fleet.place(id) else never
   number
 }

@@ -20,7 +20,7 @@ pub table Duty | label: Str    | reason: Str {
   topping_up   | "Topping up"  | "It's ready, and takes what power is left over."
   ready        | "Ready"       | "It can be handed out."
   queued       | "Queued"      | "It's waiting for power."
-  resting      | "Resting"     | "It's worn, and fresher packs can cover the next three hours."
+  resting      | "Resting"     | "It's worn, and the other packs can cover the next three hours."
   cooling      | "Cooling"     | "It has to cool below 40 °C before it can charge."
   overheated   | "Overheated"  | "It can't be charged or handed out while it's at 52 °C or more."
   recalled     | "Recalled"    | "It can't be charged or handed out until the recall is lifted."

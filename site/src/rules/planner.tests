@@ -50,6 +50,12 @@ test "a worn pack doesn't rest while none is ready, even if nobody is expected" 
   expect orders_for(packs, 4200, quiet) == [(:fast, 1200), (:fast, 1200), (:gentle, 500)]
 }
 
+test "a pack can rest on the strength of ready ones that are more worn, so none is called fresher" {
+  packs = [sample(20, cycles: 600)] + List.filled(3, sample(100, cycles: 900))
+  expect orders_for(packs, 4200, Outlook { next_hour: 1, next_three_hours: 1 })[0] == (:resting, 0)
+  expect Duty.resting.reason == "It's worn, and the other packs can cover the next three hours."
+}
+
 test "two worn packs can't each rest on the strength of the other" {
   packs =
     [sample(75, cycles: 700), sample(75, cycles: 800), sample(100)] + List.filled(5, sample(50))

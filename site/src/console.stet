@@ -39,7 +39,7 @@ pub var followed: PackId? = none
 pub var fraction = 0.0
 
 // The coming minute's orders for each cabinet.
-pub live plans = Site.all.map(site => @planned.plan(site))
+pub live plans = @planned.plans()
 
 pub fn toggle_playing() { @is_playing = not @is_playing }
 

@@ -1,5 +1,5 @@
 // The whole simulation, which moves on a minute at a time.
-import ../rules/custody { PackId, cabinet_count }
+import ../rules/custody { PackId, cabinet_count, slots_a_cabinet }
 import ../rules/fleet { Fleet, respects_locks }
 import ../rules/handout
 import ../rules/planner { Brief, Order, Outlook }
@@ -60,12 +60,42 @@ pub fn City.outlook(self, site: Site) -> Outlook {
 
 // What the cabinet will do with each slot in the coming minute.
 pub fn City.plan(self, site: Site) -> List<Order> {
+  spec cabinet = @cabinets[site.cabinet()]
+  spec supply = if cabinet.is_cut { 0 } else { cabinet.supply }
+
+  // The planner is told the operator's present settings, and this cabinet's own forecast.
+  claim result == planner.plan(
+    @fleet,
+    Brief { cabinet: site.cabinet(), limit: supply, terms: @terms, outlook: @outlook(site) },
+    @policy,
+  )
+  claim result.size == slots_a_cabinet and result.sum(order => order.watts) <= supply
+  claim every number, order in result {
+    order.is_true_of(@fleet.pack_in(site.cabinet(), number), @terms, @policy)
+  }
+
   limit = @cabinets[site.cabinet()].limit()
   brief = Brief { cabinet: site.cabinet(), limit, terms: @terms, outlook: @outlook(site) }
   planner.plan(@fleet, brief, @policy)
 }
 
+// These are the orders that the page shows, and that the coming minute carries out.
+pub fn City.plans(self) -> List<List<Order>> {
+  claim result.size == cabinet_count and every site: Site { result[site.cabinet()] == @plan(site) }
+
+  Site.all.map(site => @plan(site))
+}
+
 pub fn City.step(edit self) {
+  // A pack in a slot takes just the watts that were shown for it, and no other gains any charge.
+  claim every id, pack in old @fleet.packs {
+    if old @fleet.place(id) is :slot(cabinet, number) {
+      @fleet.packs[id].charge == pack.charge + (old self).plans()[cabinet][number].watts
+    } else {
+      @fleet.packs[id].charge <= pack.charge
+    }
+  }
+
   // Whatever the planner and the riders do, a pack that begins the minute recalled or overheated
   // gains no charge in it, and goes to no rider.
   claim every id, pack in old @fleet.packs {
@@ -90,15 +120,40 @@ pub fn City.run(edit self, minutes: Size) {
 
 fn City.charge_packs(edit self) {
   claim respects_locks(old @fleet, @fleet)
+  claim identical(@fleet.custody, old @fleet.custody)
+  claim every id, pack in old @fleet.packs {
+    if @fleet.place(id) is :slot(cabinet, number) {
+      @fleet.packs[id].charge == pack.charge + (old self).plans()[cabinet][number].watts
+    } else {
+      @fleet.packs[id] == pack
+    }
+  }
 
-  for site in Site.all {
-    watts = @plan(site).map(order => order.watts)
-    _ = @fleet.charge(site.cabinet(), watts, @cabinets[site.cabinet()].limit())
+  plans = @plans()
+  for cabinet, orders in plans {
+    invariant identical(@fleet.custody, old @fleet.custody) and respects_locks(old @fleet, @fleet)
+    invariant every id, pack in old @fleet.packs {
+      if @fleet.place(id) is :slot(holder, number) and holder < cabinet {
+        @fleet.packs[id].charge == pack.charge + plans[holder][number].watts
+      } else {
+        @fleet.packs[id] == pack
+      }
+    }
+
+    prove orders == (old self).plan(Site.all[cabinet])
+    _ = @fleet.charge(cabinet, orders.map(order => order.watts), @cabinets[cabinet].limit())
   }
 }
 
 fn City.move_riders(edit self) {
   claim respects_locks(old @fleet, @fleet)
+  claim every id, pack in old @fleet.packs {
+    if old @fleet.is_on_scooter(id) {
+      @fleet.packs[id].charge <= pack.charge
+    } else {
+      @fleet.packs[id] == pack
+    }
+  }
 
   for id in 0..@riders.size {
     watts = @riders[id].spend_minute(@fleet, @now)
@@ -119,7 +174,7 @@ fn City.queue(self) -> List<(Int, Size, Site)> {
 }
 
 fn City.serve(edit self, id: Size, site: Site) {
-  claim respects_locks(old @fleet, @fleet)
+  claim @fleet.packs == old @fleet.packs and respects_locks(old @fleet, @fleet)
 
   offer = handout.choose(@fleet, site.cabinet(), id, @terms, @policy)
   if offer is some(packs) and @fleet.swap(packs, site.cabinet(), id, @terms) {
@@ -151,7 +206,7 @@ fn City.turn_away(edit self, id: Size, site: Site) {
 }
 
 fn City.move_vans(edit self) {
-  claim respects_locks(old @fleet, @fleet)
+  claim @fleet.packs == old @fleet.packs and respects_locks(old @fleet, @fleet)
 
   for id in 0..@vans.size {
     if not @vans[id].spend_minute() { continue }

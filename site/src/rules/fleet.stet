@@ -1,7 +1,7 @@
 // Every pack and where it is. Other files can read a Fleet, but they can only change it through the
 // methods here. So the planner merely proposes, and these methods refuse what breaks a rule.
 import ./custody { CabinetId, Custody, PackId, Place, ScooterId, SlotNumber, slots_a_cabinet }
-import ./pack { Airflow, Batch, Pack, Temperature, Watts }
+import ./pack { Airflow, Batch, Pack, Temperature, Watts, capacity }
 import ./terms { Terms }
 
 // How hot a pack gets when the operator simulates a cell fault.
@@ -157,8 +157,28 @@ pub fn Fleet.charge(edit self, cabinet: CabinetId, plan: [Watts], limit: Size) -
     }
   }
 
+  // A plan that's within the limit is carried out in full, as far as each pack can take it.
+  claim if plan.size == slots_a_cabinet and plan.sum() <= limit {
+    every id, pack in old @packs {
+      if @place(id) is :slot(holder, number) and holder == cabinet and pack.may_charge() {
+        @packs[id].charge == min(pack.charge + plan[number], capacity)
+      }
+    }
+  }
+
   var drawn: Size = 0
   for number in 0..min(plan.size, slots_a_cabinet) {
+    invariant drawn <= plan[..number].sum()
+    invariant every id, pack in old @packs {
+      if @place(id) is :slot(holder, at) and holder == cabinet and at < number {
+        if plan.sum() <= limit and pack.may_charge() {
+          @packs[id].charge == min(pack.charge + plan[at], capacity)
+        }
+      } else {
+        @packs[id] == pack
+      }
+    }
+
     id = @at(:slot(cabinet, number)) else continue
     drawn += @packs[id].take_in(min(plan[number], limit - drawn))
   }
@@ -170,6 +190,7 @@ pub fn Fleet.charge(edit self, cabinet: CabinetId, plan: [Watts], limit: Size) -
 pub fn Fleet.drive(edit self, scooter: ScooterId, watts: Watts) {
   claim identical(@custody, old @custody) and respects_locks(old self, self)
   claim every id, pack in old @packs { @packs[id].charge <= pack.charge }
+  claim every id, pack in old @packs { @is_carried_by(id, scooter) or @packs[id] == pack }
 
   if @at(:scooter(scooter, :front)) is some(id) { @packs[id].give_out(watts) }
   if @at(:scooter(scooter, :rear)) is some(id) { @packs[id].give_out(watts) }

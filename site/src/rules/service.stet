@@ -56,7 +56,7 @@ pub fn jobs_at(fleet: Fleet, cabinet: CabinetId, van: VanId) -> Size {
 }
 
 pub fn visit(edit fleet: Fleet, cabinet: CabinetId, van: VanId, rotation: Rotation?) -> Work {
-  claim respects_locks(old fleet, fleet)
+  claim fleet.packs == old fleet.packs and respects_locks(old fleet, fleet)
 
   var work = Work {}
   for number in 0..slots_a_cabinet {

@@ -1,6 +1,6 @@
 // The whole simulation, which moves on a minute at a time.
 import ../rules/custody { PackId, cabinet_count, slots_a_cabinet }
-import ../rules/fleet { Fleet, respects_locks }
+import ../rules/fleet { Fleet, keeps_recalls, respects_locks }
 import ../rules/handout
 import ../rules/planner { Brief, Order, Outlook }
 import ../rules/policy { Policy }
@@ -86,7 +86,22 @@ pub fn City.plans(self) -> List<List<Order>> {
   Site.all.map(site => @plan(site))
 }
 
+// Whether all that the operator has set is as it was.
+spec fn keeps_settings(before: City, after: City) -> Bool {
+  after.policy == before.policy
+    and after.terms == before.terms
+    and after.weather == before.weather
+    and every id in 0..cabinet_count {
+      after.cabinets[id].supply == before.cabinets[id].supply
+        and after.cabinets[id].is_cut == before.cabinets[id].is_cut
+    }
+}
+
 pub fn City.step(edit self) {
+  // A recall, a cut or any other setting stays until the operator changes it.
+  claim keeps_recalls(old @fleet, @fleet) and keeps_settings(old self, self)
+  claim @now == old @now + 1
+
   // A pack in a slot takes just the watts that were shown for it, and no other gains any charge.
   claim every id, pack in old @fleet.packs {
     if old @fleet.place(id) is :slot(cabinet, number) {
@@ -115,6 +130,9 @@ pub fn City.step(edit self) {
 }
 
 pub fn City.run(edit self, minutes: Size) {
+  claim keeps_recalls(old @fleet, @fleet) and keeps_settings(old self, self)
+  claim @now == old @now + minutes
+
   for _ in 0..minutes { @step() }
 }
 

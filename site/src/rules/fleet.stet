@@ -13,10 +13,17 @@ pub type Fleet { pub readonly packs: List<Pack>, pub readonly custody: Custody }
   // No pack is without a place.
   claim @packs.size == @custody.places.size
 
-// Whether each pack that was locked `before` is still locked `after`, has gained no charge, and is
-// on no scooter but the one that it was already on.
-pub spec fn respects_locks(before: Fleet, after: Fleet) -> Bool {
+// Whether no pack has come or gone, and no recall has begun or ended.
+pub spec fn keeps_recalls(before: Fleet, after: Fleet) -> Bool {
   after.packs.size == before.packs.size and every id, pack in before.packs {
+    after.packs[id].batch == pack.batch and after.packs[id].is_recalled == pack.is_recalled
+  }
+}
+
+// Whether the recalls stand, and each pack that was locked `before` is still locked `after`, has
+// gained no charge, and is on no scooter but the one that it was already on.
+pub spec fn respects_locks(before: Fleet, after: Fleet) -> Bool {
+  keeps_recalls(before, after) and every id, pack in before.packs {
     if pack.is_locked() {
       after.packs[id].is_locked()
         and after.packs[id].charge <= pack.charge
@@ -198,7 +205,7 @@ pub fn Fleet.drive(edit self, scooter: ScooterId, watts: Watts) {
 
 // Lets every pack spend a minute in this air.
 pub fn Fleet.settle_heat(edit self, air: Temperature) {
-  claim identical(@custody, old @custody)
+  claim identical(@custody, old @custody) and keeps_recalls(old self, self)
   claim every id, pack in old @packs {
     @packs[id].charge == pack.charge and @packs[id].is_recalled == pack.is_recalled
   }

@@ -96,7 +96,8 @@ pub fn Pack.take_in(edit self, watts: Watts) -> Watts {
 // Drives a scooter for a minute. A flat pack gives nothing, and so makes no heat.
 pub fn Pack.give_out(edit self, watts: Watts) {
   claim @charge == max(old @charge - watts, 0)
-  claim @temperature >= old @temperature and @is_recalled == old @is_recalled
+  claim @temperature >= old @temperature
+  claim @is_recalled == old @is_recalled and @batch == old @batch
 
   given = min(watts, @charge)
   @charge -= given

@@ -1,6 +1,6 @@
 // The whole simulation, which moves on a minute at a time.
-import ../rules/custody { PackId, cabinet_count, slots_a_cabinet }
-import ../rules/fleet { Fleet, keeps_recalls, respects_locks }
+import ../rules/custody { PackId, ScooterId, cabinet_count, slots_a_cabinet }
+import ../rules/fleet { Fleet, has_full_set, keeps_packs, keeps_recalls, respects_locks }
 import ../rules/handout
 import ../rules/planner { Brief, Order, Outlook }
 import ../rules/policy { Policy }
@@ -120,8 +120,16 @@ pub fn City.step(edit self) {
     }
   }
 
+  // A rider keeps the old pack or pair, or else leaves with as many, which have the operator's
+  // present minimum and are within the present gap.
+  claim every scooter: ScooterId {
+    keeps_packs(old @fleet, @fleet, scooter)
+      or has_full_set(old @fleet, @fleet, scooter, old @terms)
+  }
+
   @charge_packs()
   @move_riders()
+  @serve_riders()
   @move_vans()
   @fleet.settle_heat(@weather.air(@now))
   @now += 1
@@ -164,6 +172,7 @@ fn City.charge_packs(edit self) {
 }
 
 fn City.move_riders(edit self) {
+  claim identical(@fleet.custody, old @fleet.custody)
   claim respects_locks(old @fleet, @fleet)
   claim every id, pack in old @fleet.packs {
     if old @fleet.is_on_scooter(id) {
@@ -176,6 +185,14 @@ fn City.move_riders(edit self) {
   for id in 0..@riders.size {
     watts = @riders[id].spend_minute(@fleet, @now)
     if watts > 0 { @fleet.drive(id, watts) }
+  }
+}
+
+fn City.serve_riders(edit self) {
+  claim @fleet.packs == old @fleet.packs and respects_locks(old @fleet, @fleet)
+  claim every scooter: ScooterId {
+    keeps_packs(old @fleet, @fleet, scooter)
+      or has_full_set(old @fleet, @fleet, scooter, old @terms)
   }
 
   for (_, id, site) in @queue() { @serve(id, site) }
@@ -193,6 +210,8 @@ fn City.queue(self) -> List<(Int, Size, Site)> {
 
 fn City.serve(edit self, id: Size, site: Site) {
   claim @fleet.packs == old @fleet.packs and respects_locks(old @fleet, @fleet)
+  claim keeps_packs(old @fleet, @fleet, id) or has_full_set(old @fleet, @fleet, id, old @terms)
+  claim every other: ScooterId { other == id or keeps_packs(old @fleet, @fleet, other) }
 
   offer = handout.choose(@fleet, site.cabinet(), id, @terms, @policy)
   if offer is some(packs) and @fleet.swap(packs, site.cabinet(), id, @terms) {
@@ -225,6 +244,7 @@ fn City.turn_away(edit self, id: Size, site: Site) {
 
 fn City.move_vans(edit self) {
   claim @fleet.packs == old @fleet.packs and respects_locks(old @fleet, @fleet)
+  claim every scooter: ScooterId { keeps_packs(old @fleet, @fleet, scooter) }
 
   for id in 0..@vans.size {
     if not @vans[id].spend_minute() { continue }

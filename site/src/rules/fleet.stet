@@ -32,6 +32,25 @@ pub spec fn respects_locks(before: Fleet, after: Fleet) -> Bool {
   }
 }
 
+// Whether the scooter has the very packs that it had, each in the same bay.
+pub spec fn keeps_packs(before: Fleet, after: Fleet, scooter: ScooterId) -> Bool {
+  after.at(:scooter(scooter, :front)) == before.at(:scooter(scooter, :front))
+    and after.at(:scooter(scooter, :rear)) == before.at(:scooter(scooter, :rear))
+}
+
+// Whether the scooter has as many packs as it had, and they meet these terms.
+pub spec fn has_full_set(before: Fleet, after: Fleet, scooter: ScooterId, terms: Terms) -> Bool {
+  front = after.at(:scooter(scooter, :front)) else return false
+  if before.at(:scooter(scooter, :front)) is none or after.packs[front].percent() < terms.minimum {
+    return false
+  }
+
+  rear = after.at(:scooter(scooter, :rear)) else return not before.needs_pair(scooter)
+  before.needs_pair(scooter)
+    and after.packs[rear].percent() >= terms.minimum
+    and terms.are_matched(after.packs[front], after.packs[rear])
+}
+
 pub fn Fleet.new() -> Fleet { Fleet { packs: [], custody: Custody() } }
 
 pub fn Fleet.place(self, id: PackId) -> Place { @custody.places[id] }
@@ -137,6 +156,9 @@ pub fn Fleet.swap(
       and @at(:scooter(scooter, :rear)) is some(rear)
       and terms.are_matched(@packs[front], @packs[rear])
   }
+
+  claim if result { has_full_set(old self, self, scooter, terms) }
+  claim every other: ScooterId { other == scooter or keeps_packs(old self, self, other) }
 
   if not @allows(offer, cabinet, scooter, terms) { return false }
   old_front = @at(:scooter(scooter, :front)) else never
@@ -249,6 +271,8 @@ pub fn Fleet.restow(edit self, id: PackId, to: Place) {
   claim every other in 0..@packs.size {
     if @is_on_scooter(other) or old @is_on_scooter(other) { @place(other) == old @place(other) }
   }
+
+  claim every scooter: ScooterId { keeps_packs(old self, self, scooter) }
 
   if @at(to) is some(other) { @custody.exchange(id, other) } else { @custody.move(id, to) }
 }

@@ -1,6 +1,6 @@
 // What a service van's crew does at a cabinet.
-import ./custody { CabinetId, PackId, Place, VanId, slots_a_cabinet }
-import ./fleet { Fleet, respects_locks }
+import ./custody { CabinetId, PackId, Place, ScooterId, VanId, slots_a_cabinet }
+import ./fleet { Fleet, keeps_packs, respects_locks }
 
 pub const racks_a_van = 60
 
@@ -57,6 +57,7 @@ pub fn jobs_at(fleet: Fleet, cabinet: CabinetId, van: VanId) -> Size {
 
 pub fn visit(edit fleet: Fleet, cabinet: CabinetId, van: VanId, rotation: Rotation?) -> Work {
   claim fleet.packs == old fleet.packs and respects_locks(old fleet, fleet)
+  claim every scooter: ScooterId { keeps_packs(old fleet, fleet, scooter) }
 
   var work = Work {}
   for number in 0..slots_a_cabinet {

@@ -1,6 +1,6 @@
 // The whole simulation, which moves on a minute at a time.
-import ../rules/custody { PackId, ScooterId, cabinet_count, slots_a_cabinet }
-import ../rules/fleet { Fleet, has_full_set, keeps_packs, keeps_recalls, respects_locks }
+import ../rules/custody { CabinetId, PackId, Place, ScooterId, cabinet_count, slots_a_cabinet }
+import ../rules/fleet { Fleet, Offer, has_full_set, keeps_packs, keeps_recalls, respects_locks }
 import ../rules/handout
 import ../rules/planner { Brief, Order, Outlook }
 import ../rules/policy { Policy }
@@ -97,6 +97,27 @@ spec fn keeps_settings(before: City, after: City) -> Bool {
     }
 }
 
+// The city partway through the coming minute, when the riders have moved and none has been served.
+spec fn City.before_swaps(self) -> City {
+  var city = self
+  city.charge_packs()
+  city.move_riders()
+  city
+}
+
+// The cabinet that has this slot, or at which this scooter's rider is waiting.
+spec fn City.cabinet_at(self, place: Place) -> CabinetId? {
+  match place {
+    :slot(cabinet, _) => cabinet
+    :scooter(id, _) => @riders.get(id)?.waiting_site()?.cabinet()
+    :van(_, _) => none
+  }
+}
+
+spec fn City.are_at_one_cabinet(self, one: Place, other: Place) -> Bool {
+  @cabinet_at(one) is not none and @cabinet_at(one) == @cabinet_at(other)
+}
+
 pub fn City.step(edit self) {
   // A recall, a cut or any other setting stays until the operator changes it.
   claim keeps_recalls(old @fleet, @fleet) and keeps_settings(old self, self)
@@ -125,6 +146,15 @@ pub fn City.step(edit self) {
   claim every scooter: ScooterId {
     keeps_packs(old @fleet, @fleet, scooter)
       or has_full_set(old @fleet, @fleet, scooter, old @terms)
+  }
+
+  // A pack goes only to a rider who's waiting at its cabinet. It may have been left there by
+  // another rider in the same minute.
+  claim every id, from in old @fleet.custody.places {
+    to = @fleet.place(id)
+    if to is :scooter(_, _) and to != from {
+      (old self).before_swaps().are_at_one_cabinet(from, to)
+    }
   }
 
   @charge_packs()
@@ -195,20 +225,61 @@ fn City.serve_riders(edit self) {
       or has_full_set(old @fleet, @fleet, scooter, old @terms)
   }
 
-  for (_, id, site) in @queue() { @serve(id, site) }
+  claim every id, from in old @fleet.custody.places {
+    @fleet.place(id) == from or (old self).are_at_one_cabinet(from, @fleet.place(id))
+  }
+
+  // Everyone who's waiting gets a turn.
+  claim every id, rider in old @riders {
+    if rider.waiting_site() is some(site) { City.serve(id: id, site: site) called }
+  }
+
+  queue = @queue()
+  for done, (_, id, site) in queue {
+    invariant @riders.size == old @riders.size
+    invariant every (_, later, _) in queue[done..] {
+      @riders[later].errand == old @riders[later].errand
+    }
+
+    invariant every (_, earlier, at) in queue[..done] { City.serve(id: earlier, site: at) called }
+    invariant every pack, from in old @fleet.custody.places {
+      @fleet.place(pack) == from or (old self).are_at_one_cabinet(from, @fleet.place(pack))
+    }
+
+    @serve(id, site)
+  }
 }
 
 // The riders who are at a cabinet, with the longest wait first.
 fn City.queue(self) -> List<(Int, Size, Site)> {
+  claim result.all_distinct(((_, id, _)) => id)
+  claim every (_, id, site) in result { id < @riders.size and @riders[id].waiting_site() == site }
+  claim every id, rider in @riders {
+    if rider.errand is :waiting(site, minutes) { result.has((minutes, id, site)) }
+  }
+
   var waiting = List<(Int, Size, Site)>()
-  for rider in @riders {
-    if rider.errand is :waiting(site, minutes) { waiting.push((minutes, rider.id, site)) }
+  for id, rider in @riders {
+    invariant waiting.all_distinct(((_, earlier, _)) => earlier)
+    invariant every (_, earlier, site) in waiting {
+      earlier < id and @riders[earlier].waiting_site() == site
+    }
+
+    if rider.errand is :waiting(site, minutes) { waiting.push((minutes, id, site)) }
   }
 
   waiting.sorted_by(((minutes, _, _)) => -minutes)
 }
 
 fn City.serve(edit self, id: Size, site: Site) {
+  proved require id < @riders.size and @riders[id].waiting_site() == site
+
+  // The rider is served just if the cabinet holds a pack or a pair that meets the present terms.
+  spec is_stocked = any offer: Offer { old @fleet.allows(offer, site.cabinet(), id, old @terms) }
+  claim is_stocked == not keeps_packs(old @fleet, @fleet, id)
+  claim is_stocked == (@riders[id].errand is :riding(_))
+  claim @riders.size == old @riders.size
+    and every other, rider in old @riders { other == id or @riders[other].errand == rider.errand }
   claim @fleet.packs == old @fleet.packs and respects_locks(old @fleet, @fleet)
   claim keeps_packs(old @fleet, @fleet, id) or has_full_set(old @fleet, @fleet, id, old @terms)
   claim every other: ScooterId { other == id or keeps_packs(old @fleet, @fleet, other) }
@@ -245,6 +316,9 @@ fn City.turn_away(edit self, id: Size, site: Site) {
 fn City.move_vans(edit self) {
   claim @fleet.packs == old @fleet.packs and respects_locks(old @fleet, @fleet)
   claim every scooter: ScooterId { keeps_packs(old @fleet, @fleet, scooter) }
+  claim every id, from in old @fleet.custody.places {
+    if @fleet.is_on_scooter(id) { @fleet.place(id) == from }
+  }
 
   for id in 0..@vans.size {
     if not @vans[id].spend_minute() { continue }

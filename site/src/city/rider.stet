@@ -40,6 +40,8 @@ pub type Rider {
   swaps_below_percent: Int,
   luck: random.Rng,
 }
+  // Nobody waits for a cabinet from somewhere else.
+  claim if @errand is :waiting(site, _) { @vehicle.is_at(site.junction()) }
 
 pub fn Rider.new(id: ScooterId, seed: Int) -> Rider {
   var luck = random.stream(seed, id)
@@ -59,6 +61,10 @@ pub fn Rider.site(self) -> Site? {
     :seeking(site) | :waiting(site, _) => site
     :parked | :riding(_) => none
   }
+}
+
+pub spec fn Rider.waiting_site(self) -> Site? {
+  if @errand is :waiting(site, _) { site } else { none }
 }
 
 // A scooter goes only as far as its lowest pack allows.
@@ -112,6 +118,8 @@ fn Rider.next_errand(edit self, fleet: Fleet, now: Minute) -> Errand {
 }
 
 fn Rider.drive(edit self, goal: Junction, fleet: Fleet) -> Watts {
+  proved require @errand is not :waiting(_, _)
+
   is_flat = @is_flat(fleet)
   @vehicle.drive(goal, if is_flat { pushing_speed } else { riding_speed })
   if is_flat { 0 } else if fleet.needs_pair(@id) { 360 } else { 430 }

@@ -97,6 +97,16 @@ spec fn keeps_settings(before: City, after: City) -> Bool {
     }
 }
 
+spec fn respects_vans(before: Fleet, after: Fleet, van_count: Size) -> Bool {
+  after.packs.size == before.packs.size and every id, pack in before.packs {
+    (from, to) = (before.place(id), after.place(id))
+    if to != from {
+      not (pack.is_recalled and from is :van(_, _))
+        and if to is :van(van, rack) { van < van_count and rack < service.racks_a_van }
+    }
+  }
+}
+
 // The city partway through the coming minute, when the riders have moved and none has been served.
 spec fn City.before_swaps(self) -> City {
   var city = self
@@ -156,6 +166,10 @@ pub fn City.step(edit self) {
       (old self).before_swaps().are_at_one_cabinet(from, to)
     }
   }
+
+  // A recalled pack that has reached a van stays there, so a recall never loses ground. And no pack
+  // is put in a van or a rack that doesn't exist.
+  claim respects_vans(old @fleet, @fleet, old @vans.size)
 
   @charge_packs()
   @move_riders()
@@ -319,6 +333,8 @@ fn City.move_vans(edit self) {
   claim every id, from in old @fleet.custody.places {
     if @fleet.is_on_scooter(id) { @fleet.place(id) == from }
   }
+
+  claim respects_vans(old @fleet, @fleet, old @vans.size)
 
   for id in 0..@vans.size {
     if not @vans[id].spend_minute() { continue }

@@ -267,6 +267,10 @@ pub fn Fleet.overheat(edit self, id: PackId) {
 pub fn Fleet.restow(edit self, id: PackId, to: Place) {
   require id < @packs.size and not @is_on_scooter(id) and to is not :scooter(_, _)
   claim @place(id) == to
+  claim every other, from in old @custody.places {
+    other == id or @place(other) == if from == to { old @place(id) } else { from }
+  }
+
   claim @packs == old @packs and respects_locks(old self, self)
   claim every other in 0..@packs.size {
     if @is_on_scooter(other) or old @is_on_scooter(other) { @place(other) == old @place(other) }

@@ -2,7 +2,10 @@ import widgets/dialog
 import widgets/shortcuts
 import widgets/toasts
 import widgets/tooltips
+import ./city/city { City }
+import ./city/command { Command }
 import ./console
+import ./rules/fleet { Fleet }
 import ./views/cabinet_panel { CabinetPanel }
 import ./views/controls { Controls }
 import ./views/day_charts { DayCharts }
@@ -12,6 +15,16 @@ import ./views/recalls { Recalls }
 import ./views/scoreboard { Scoreboard }
 import ./views/stage { Stage }
 import ./views/top_bar { TopBar }
+
+// A minute and a command are the page's only ways to change a pack, so their claims cover it all.
+claim never uses Fleet.add
+claim never uses Fleet.swap except [City.step]
+claim never uses Fleet.charge except [City.step]
+claim never uses Fleet.drive except [City.step]
+claim never uses Fleet.settle_heat except [City.step]
+claim never uses Fleet.restow except [City.step]
+claim never uses Fleet.set_recalled except [Command.apply]
+claim never uses Fleet.overheat except [Command.apply]
 
 view Page() {
   var listener = shortcuts.Listener()

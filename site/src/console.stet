@@ -55,7 +55,17 @@ pub fn follow(pack: PackId?) {
   }
 }
 
+spec fn after_command(before: City, command: Command) -> City {
+  var after = before
+  command.apply(edit after)
+  after
+}
+
 pub fn give(command: Command) {
+  // Both cities get every command, so that the comparison is fair.
+  claim identical(@planned, after_command(old @planned, command))
+  claim identical(@ordinary, after_command(old @ordinary, command))
+
   command.apply(edit @planned)
   command.apply(edit @ordinary)
 }

@@ -46,6 +46,11 @@ pub fn City.waiting_at(self, site: Site) -> Size {
 
 // The usual demand for the time of day, or the riders who are already coming if they want more.
 pub fn City.outlook(self, site: Site) -> Outlook {
+  // The forecast is never less than the packs of the riders who are coming here or waiting here.
+  spec wanted =
+    @riders.filter(rider => rider.site() == site).sum(rider => @fleet.packs_on(rider.id).size)
+  claim result.next_hour >= wanted and result.next_three_hours >= wanted
+
   var coming = 0
   for rider in @riders {
     if rider.site() == site { coming += @fleet.packs_on(rider.id).size }

@@ -2,6 +2,7 @@
 import ../rules/custody { CabinetId, PackId, Place, ScooterId, cabinet_count, slots_a_cabinet }
 import ../rules/fleet { Fleet, Offer, has_full_set, keeps_packs, keeps_recalls, respects_locks }
 import ../rules/handout
+import ../rules/pack { capacity }
 import ../rules/planner { Brief, Order, Outlook }
 import ../rules/policy { Policy }
 import ../rules/service { Rotation, Work }
@@ -75,6 +76,10 @@ pub fn City.plan(self, site: Site) -> List<Order> {
     @policy,
   )
   claim result.size == slots_a_cabinet and result.sum(order => order.watts) <= supply
+  claim if cabinet.is_cut {
+    every order in result { order.watts == 0 }
+  }
+
   claim every number, order in result {
     order.is_true_of(@fleet.pack_in(site.cabinet(), number), @terms, @policy)
   }
@@ -87,6 +92,15 @@ pub fn City.plan(self, site: Site) -> List<Order> {
 // These are the orders that the page shows, and that the coming minute carries out.
 pub fn City.plans(self) -> List<List<Order>> {
   claim result.size == cabinet_count and every site: Site { result[site.cabinet()] == @plan(site) }
+
+  claim every id, orders in result {
+    orders.size == slots_a_cabinet
+      and orders.sum(order => order.watts) <= @cabinets[id].limit()
+      and every number, order in orders {
+        order.is_true_of(@fleet.pack_in(id, number), @terms, @policy)
+          and (order.watts == 0 or not @cabinets[id].is_cut)
+      }
+  }
 
   Site.all.map(site => @plan(site))
 }
@@ -102,6 +116,7 @@ spec fn keeps_settings(before: City, after: City) -> Bool {
     }
 }
 
+// Whether each pack that has gone into a van is on a real rack, and no recalled one has left a van.
 spec fn respects_vans(before: Fleet, after: Fleet, van_count: Size) -> Bool {
   after.packs.size == before.packs.size and every id, pack in before.packs {
     (from, to) = (before.place(id), after.place(id))
@@ -147,6 +162,13 @@ pub fn City.step(edit self) {
     }
   }
 
+  // Nothing charges in a cabinet that's cut.
+  claim every id, pack in old @fleet.packs {
+    if old @fleet.place(id) is :slot(cabinet, _) and old @cabinets[cabinet].is_cut {
+      @fleet.packs[id].charge == pack.charge
+    }
+  }
+
   // Whatever the planner and the riders do, a pack that begins the minute recalled or overheated
   // gains no charge in it, and goes to no rider.
   claim every id, pack in old @fleet.packs {
@@ -172,6 +194,11 @@ pub fn City.step(edit self) {
     }
   }
 
+  // Everyone who's waiting gets a turn.
+  claim every id, rider in (old self).before_swaps().riders {
+    if rider.waiting_site() is some(site) { City.serve(id: id, site: site) called }
+  }
+
   // A recalled pack that has reached a van stays there, so a recall never loses ground. And no pack
   // is put in a van or a rack that doesn't exist.
   claim respects_vans(old @fleet, @fleet, old @vans.size)
@@ -179,6 +206,13 @@ pub fn City.step(edit self) {
   @charge_packs()
   @move_riders()
   @serve_riders()
+
+  // So far, nothing has gone into a van or come out of one.
+  prove @vans.size == old @vans.size
+  prove every id, from in old @fleet.custody.places {
+    @fleet.place(id) == from or (from is not :van(_, _) and @fleet.place(id) is not :van(_, _))
+  }
+
   @move_vans()
   @fleet.settle_heat(@weather.air(@now))
   @now += 1
@@ -204,6 +238,12 @@ fn City.charge_packs(edit self) {
     }
   }
 
+  claim every id, pack in old @fleet.packs {
+    if @fleet.place(id) is :slot(cabinet, _) and old @cabinets[cabinet].is_cut {
+      @fleet.packs[id].charge == pack.charge
+    }
+  }
+
   plans = @plans()
   for cabinet, orders in plans {
     invariant identical(@fleet.custody, old @fleet.custody) and respects_locks(old @fleet, @fleet)
@@ -215,8 +255,20 @@ fn City.charge_packs(edit self) {
       }
     }
 
-    prove orders == (old self).plan(Site.all[cabinet])
-    _ = @fleet.charge(cabinet, orders.map(order => order.watts), @cabinets[cabinet].limit())
+    watts = orders.map(order => order.watts)
+
+    // The fleet has no reason to cut this plan short.
+    prove watts.size == slots_a_cabinet and watts.sum() <= @cabinets[cabinet].limit()
+    prove every id, pack in @fleet.packs {
+      if @fleet.place(id) is :slot(holder, number) and holder == cabinet {
+        watts[number] == plans[holder][number].watts
+          and pack == old @fleet.packs[id]
+          and (watts[number] == 0
+            or (pack.may_charge() and pack.charge + watts[number] <= capacity))
+      }
+    }
+
+    _ = @fleet.charge(cabinet, watts, @cabinets[cabinet].limit())
   }
 }
 
@@ -248,7 +300,6 @@ fn City.serve_riders(edit self) {
     @fleet.place(id) == from or (old self).are_at_one_cabinet(from, @fleet.place(id))
   }
 
-  // Everyone who's waiting gets a turn.
   claim every id, rider in old @riders {
     if rider.waiting_site() is some(site) { City.serve(id: id, site: site) called }
   }

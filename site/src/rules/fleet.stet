@@ -58,6 +58,12 @@ pub fn Fleet.place(self, id: PackId) -> Place { @custody.places[id] }
 pub fn Fleet.at(self, place: Place) -> PackId? { @custody.at(place) }
 
 pub fn Fleet.pack_in(self, cabinet: CabinetId, number: SlotNumber) -> Pack? {
+  claim every id, pack in @packs {
+    if @place(id) == :slot(cabinet, number) { result == pack }
+  }
+
+  claim (result is none) == not @custody.places.has(:slot(cabinet, number))
+
   @packs[try @at(:slot(cabinet, number))]
 }
 
@@ -97,6 +103,14 @@ pub fn Fleet.can_hand_out(self, id: PackId, cabinet: CabinetId, terms: Terms) ->
     and terms.is_ready(@packs[id])
 }
 
+spec fn Fleet.is_fit(self, id: PackId, cabinet: CabinetId, minimum: Int) -> Bool {
+  pack = @packs.get(id) else return false
+  @is_in_cabinet(id, cabinet)
+    and not pack.is_recalled
+    and pack.degrees() < 52
+    and pack.percent() >= minimum
+}
+
 // Whether this is a whole set of packs that the cabinet may give to the scooter.
 pub fn Fleet.allows(
   self,
@@ -105,6 +119,19 @@ pub fn Fleet.allows(
   scooter: ScooterId,
   terms: Terms,
 ) -> Bool {
+  // Other claims say that a rider gets whatever this allows, so it mustn't refuse too much either.
+  spec has_front = @custody.holders.has(:scooter(scooter, :front))
+  spec has_rear = @custody.holders.has(:scooter(scooter, :rear))
+  claim result
+    == (has_front and match offer {
+      :one(id) => not has_rear and @is_fit(id, cabinet, terms.minimum)
+      :pair(first, second) => has_rear
+        and first != second
+        and @is_fit(first, cabinet, terms.minimum)
+        and @is_fit(second, cabinet, terms.minimum)
+        and terms.are_matched(@packs[first], @packs[second])
+    })
+
   if @at(:scooter(scooter, :front)) is none { return false }
   match offer {
     :one(id) => not @needs_pair(scooter) and @can_hand_out(id, cabinet, terms)

@@ -42,9 +42,18 @@ pub data Pack {
   is_recalled: Bool = false,
 }
 
-pub fn Pack.percent(self) -> Percent { @charge / one_percent }
+pub fn Pack.percent(self) -> Percent {
+  // It's rounded down, so a rider never gets less than the figure says.
+  claim result * capacity <= 100 * @charge < (result + 1) * capacity
 
-pub fn Pack.degrees(self) -> Int { @temperature / degree }
+  @charge / one_percent
+}
+
+pub fn Pack.degrees(self) -> Int {
+  claim result * 1000 <= @temperature < (result + 1) * 1000
+
+  @temperature / degree
+}
 
 pub fn Pack.cycles(self) -> Int { @wear / capacity }
 

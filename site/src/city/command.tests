@@ -1,6 +1,9 @@
+import random
+import ../rules/census
 import ../rules/fleet { Fleet }
 import ../rules/policy { Policy }
 import ../rules/samples { packs_in_reach }
+import ./day { minutes_a_day }
 import ./stock
 
 fn city_at(hour: Size, policy: Policy = :planned) -> City {
@@ -143,4 +146,67 @@ test "every minute keeps the rules as a cut and a low limit drain cabinets that 
     city.step()
     expect_rules_kept(before, city)
   }
+}
+
+// A command that the page could give. Another test tries settings that its sliders can't reach.
+fn drawn_command(edit luck: random.Rng, city: City) -> Command {
+  site = Site.all[luck.below(8)]
+  match luck.below(6) {
+    0 => :set_supply(site, luck.between(0, 14) * 300)
+    1 => :set_cut(site, luck.below(3) == 0)
+    2 => :set_terms(Terms { minimum: luck.between(10, 20) * 5, pair_gap: luck.between(1, 15) })
+    3 => :set_weather(Weather.all[luck.below(3)])
+    4 => :set_recalled(Batch.all[luck.below(6)], luck.below(2) == 0)
+    else => :overheat(luck.below(city.fleet.packs.size))
+  }
+}
+
+fn step_checked(edit city: City) {
+  before = copy city
+  city.step()
+  expect_rules_kept(before, city)
+}
+
+// Returns whether the city got there within this many hours.
+fn run_until(edit city: City, hours: Size, is_done: fn(City) -> Bool) -> Bool {
+  for _ in 0..hours * 60 {
+    if is_done(city) { return true }
+    step_checked(edit city)
+  }
+
+  is_done(city)
+}
+
+// Undoes all that the operator has done, but for the weather and this batch's recall.
+fn restore_all_but(edit city: City, recalled: Batch) {
+  Command.set_terms(Terms {}).apply(edit city)
+  for batch in Batch.all {
+    Command.set_recalled(batch, batch == recalled).apply(edit city)
+  }
+
+  for site in Site.all {
+    Command.set_cut(site, false).apply(edit city)
+    Command.set_supply(site, 4200).apply(edit city)
+  }
+}
+
+test "every minute keeps the rules through a day of commands, and then a recall runs to its end" (
+  seed: Int,
+  policy: Policy,
+  batch: Batch,
+) {
+  set_time_limit(120s)
+  var city = City(policy, seed), luck = random.new(seed)
+  city.run(luck.below(minutes_a_day))
+
+  // That's about seventy commands, and one midnight.
+  for _ in 0..minutes_a_day {
+    while luck.below(20) == 0 { drawn_command(edit luck, city).apply(edit city) }
+    step_checked(edit city)
+  }
+
+  restore_all_but(edit city, batch)
+  expect run_until(edit city, 24, later => count_in_vans(later.fleet, batch) == 48)
+  Command.set_recalled(batch, false).apply(edit city)
+  expect run_until(edit city, 6, later => census.of_fleet(later.fleet).in_slots == 96)
 }

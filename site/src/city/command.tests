@@ -1,10 +1,13 @@
 import random
 import ../rules/census
+import ../rules/custody { Place }
 import ../rules/fleet { Fleet }
 import ../rules/policy { Policy }
 import ../rules/samples { packs_in_reach }
 import ./day { minutes_a_day }
 import ./stock
+import ./streets { Point }
+import ./tally { Hour }
 
 fn city_at(hour: Size, policy: Policy = :planned) -> City {
   var city = City(policy, 1)
@@ -64,6 +67,44 @@ fn expect_rules_kept(before: City, after: City) {
 
   for scooter in 0..stock.scooter_count { expect_whole_set(before, after, scooter) }
   for site in Site.all { expect_cover_for_rest(before, site) }
+  expect_holders_present(before, after)
+  expect_day_counted(before, after)
+}
+
+// Every pack is with a rider or a van that exists. One that goes between a cabinet and either of
+// those does so where they're both drawn.
+fn expect_holders_present(before: City, after: City) {
+  for id, to in after.fleet.custody.places {
+    (from, spot) = (before.fleet.place(id), spot_of(to, after))
+    if from != to { expect spot_of(from, after) == spot }
+  }
+}
+
+fn spot_of(place: Place, city: City) -> Point {
+  match place {
+    :slot(cabinet, _) => Point { x: F64(Site.all[cabinet].x), y: F64(Site.all[cabinet].y) }
+    :scooter(id, _) => city.riders[id].position(1.0)
+    :van(id, _) => city.vans[id].position(1.0)
+  }
+}
+
+// The day's figures gain what happened in the minute, and start again at midnight.
+fn expect_day_counted(before: City, after: City) {
+  var hours = copy before.today.hours
+  edit hour = hours[before.now / 60 % 24]
+  for id, rider in before.riders {
+    has = after.fleet.packs_on(id)
+    if has != before.fleet.packs_on(id) {
+      hour.served += 1
+      hour.packs_out += has.size
+      hour.worn_out += has.count(pack => after.fleet.packs[pack].wear >= 600 * 90_000)
+    } else if rider.errand is :waiting(_, 9) {
+      hour.turned_away += 1
+      expect after.riders[id].errand is not :waiting(_, _)
+    }
+  }
+
+  expect after.today.hours == if after.now % 1440 == 0 { List.filled(24, Hour {}) } else { hours }
 }
 
 fn expect_cover_for_rest(city: City, site: Site) {

@@ -322,6 +322,7 @@ fn City.serve_riders(edit self) {
 
 // The riders who are at a cabinet, with the longest wait first.
 fn City.queue(self) -> List<(Int, Size, Site)> {
+  claim every i in 1..result.size { result[i - 1].0 >= result[i].0 }
   claim result.all_distinct(((_, id, _)) => id)
   claim every (_, id, site) in result { id < @riders.size and @riders[id].waiting_site() == site }
   claim every id, rider in @riders {
@@ -341,11 +342,16 @@ fn City.queue(self) -> List<(Int, Size, Site)> {
   waiting.sorted_by(((minutes, _, _)) => -minutes)
 }
 
+// Whether the cabinet holds a pack or a pair for this rider that meets the present terms.
+spec fn City.is_stocked_for(self, id: ScooterId, site: Site) -> Bool {
+  any offer: Offer { @fleet.allows(offer, site.cabinet(), id, @terms) }
+}
+
 fn City.serve(edit self, id: Size, site: Site) {
   proved require id < @riders.size and @riders[id].waiting_site() == site
 
-  // The rider is served just if the cabinet holds a pack or a pair that meets the present terms.
-  spec is_stocked = any offer: Offer { old @fleet.allows(offer, site.cabinet(), id, old @terms) }
+  // The rider is served just if the cabinet has something for them.
+  spec is_stocked = (old self).is_stocked_for(id, site)
   claim is_stocked == not keeps_packs(old @fleet, @fleet, id)
   claim is_stocked == (@riders[id].errand is :riding(_))
   claim @riders.size == old @riders.size
@@ -374,6 +380,14 @@ fn City.see_off(edit self, id: Size, site: Site) {
 
 fn City.turn_away(edit self, id: Size, site: Site) {
   claim identical(@fleet, old @fleet)
+
+  // If another cabinet has something for the rider, they're sent to one that has.
+  claim if any other: Site { other != site and (old self).is_stocked_for(id, other) } {
+    id < @riders.size
+      and @riders[id].errand is :seeking(next)
+      and next != site
+      and (old self).is_stocked_for(id, next)
+  }
 
   stocked = Site.all.filter(
     other => handout.choose(@fleet, other.cabinet(), id, @terms, @policy) is not none

@@ -69,6 +69,8 @@ fn expect_rules_kept(before: City, after: City) {
   for site in Site.all { expect_cover_for_rest(before, site) }
   expect_holders_present(before, after)
   expect_day_counted(before, after)
+  expect_true_history(before, after)
+  expect_fair_rotation(before, after)
 }
 
 // Every pack is with a rider or a van that exists. One that goes between a cabinet and either of
@@ -85,6 +87,40 @@ fn spot_of(place: Place, city: City) -> Point {
     :slot(cabinet, _) => Point { x: F64(Site.all[cabinet].x), y: F64(Site.all[cabinet].y) }
     :scooter(id, _) => city.riders[id].position(1.0)
     :van(id, _) => city.vans[id].position(1.0)
+  }
+}
+
+// What a cabinet has noted about a rider in this minute is what happened.
+fn expect_true_history(before: City, after: City) {
+  for number, cabinet in after.cabinets {
+    for event in cabinet.events.filter(event => event.at == before.now) {
+      match event.happening {
+        :swapped(id, handed) => {
+          expect handed.map(pack => pack.id) == after.fleet.packs_on(id)
+          expect handed.all(pack => pack.percent == after.fleet.packs[pack.id].charge / 900)
+          expect spot_of(:scooter(id, :front), after) == spot_of(:slot(number, 0), after)
+        }
+        :turned_away(id, needed_pair) => {
+          expect before.riders[id].errand == :waiting(Site.all[number], 9)
+          expect after.fleet.packs_on(id) == before.fleet.packs_on(id)
+            and needed_pair == (id % 4 == 0)
+        }
+        :serviced(id, _) => expect spot_of(:van(id, 0), after) == spot_of(:slot(number, 0), after)
+      }
+    }
+  }
+}
+
+// Recalls aside, only the planner's vans take a pack: a worn one if it's busy there, or else a
+// fresh one.
+fn expect_fair_rotation(before: City, after: City) {
+  for id, pack in after.fleet.packs {
+    if not pack.is_recalled
+        and before.fleet.place(id) is :slot(cabinet, _)
+        and after.fleet.place(id) is :van(_, _) {
+      is_quiet = Site.all[cabinet] is :binjiang | :station | :gongchen
+      expect before.policy == :planned and is_quiet == (pack.wear < 600 * 90_000)
+    }
   }
 }
 

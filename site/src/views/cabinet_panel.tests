@@ -1,6 +1,8 @@
 import test_tabs { BrowserTab, css, role }
+import ../city/command { Command }
 import ../city/sites { Site }
-import ../helpers { bar_percent, expected_city, numbers_of, open_paused, text_of }
+import ../helpers { bar_percent, expected_city, number_in, numbers_of, open_paused, text_of }
+import ../rules/pack { Pack }
 
 with test_tabs
 
@@ -23,6 +25,59 @@ test "choosing a cabinet on the map shows that cabinet's packs" {
   ready = packs.count(pack => pack.charge >= 72_000)
   expect numbers_of(tab, ".demand dd")
     == [ready, city.outlook(:station).next_hour, city.waiting_at(:station)]
+}
+
+// The labels that could be true of this pack, at a minimum of 80%.
+fn labels_for(pack: Pack, watts: Int) -> List<Text> {
+  if pack.is_recalled { return ["Recalled"] }
+  if pack.temperature >= 52_000 { return ["Overheated"] }
+  is_ready = pack.charge >= 72_000
+  if watts > 0 and is_ready { return ["Topping up", "Matching"] }
+  if watts > 0 { return ["Fast charge", "Slow charge"] }
+  if is_ready { return ["Ready"] }
+  if pack.temperature >= 40_000 { return ["Cooling"] }
+  if pack.wear >= 54_000_000 { ["Queued", "Resting"] } else { ["Queued"] }
+}
+
+test "each slot's label, lock and watts are true of its pack, in a heatwave with a recall and a fault" {
+  set_time_limit(120s)
+  tab = open_paused()
+  var city = expected_city(0)
+  for control in ["Heatwave", "+1 hour", "Recall batch C"] { tab.click(control) }
+  Command.set_weather(:heatwave).apply(edit city)
+  city.run(60)
+  Command.set_recalled(:c, true).apply(edit city)
+  tab.click(css(".slots > :first-child"))
+  tab.click("Make it overheat")
+  Command.overheat(number_in(text_of(tab, ".pack-card h2")) - 1).apply(edit city)
+
+  var next = copy city, seen = Set<Text>()
+  next.step()
+  for site in Site.all {
+    tab.click(role(:button, site.title))
+    (labels, notes) = (tab.texts(css(".slot .duty")), tab.texts(css(".slot .watts")))
+    for number in 0..12 {
+      id = city.fleet.at(:slot(site.cabinet(), number)) else never
+      pack = city.fleet.packs[id]
+      gained = next.fleet.packs[id].charge - pack.charge
+      expect labels_for(pack, gained).has(labels[number])
+      expect if gained > 0 {
+        notes[number] == "{gained} W"
+      } else {
+        not notes[number].ends_with(" W")
+      }
+
+      slot = ".slots > :nth-child({number + 1})"
+      expect (tab.count(css("{slot} .watts svg")) == 1)
+        == (pack.is_recalled or pack.temperature >= 52_000)
+      expect (tab.count(css("{slot} .warm")) == 1) == (pack.temperature >= 40_000)
+      seen.add(labels[number])
+    }
+  }
+
+  for label in ["Recalled", "Overheated", "Cooling", "Ready", "Queued", "Fast charge"] {
+    expect seen.has(label)
+  }
 }
 
 test "the arrows go round the cabinets in both directions" {

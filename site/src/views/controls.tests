@@ -21,6 +21,15 @@ test "each slider keeps what the other was set to" {
   expect tab.texts(css(".setting strong")) == ["65%", "2%"]
 }
 
+test "each slider reaches both of its ends" {
+  tab = open_paused()
+  for (minimum, gap) in [(50, 15), (100, 1)] {
+    tab.type("Minimum charge", "{minimum}")
+    tab.type("Gap within a pair", "{gap}")
+    expect numbers_of(tab, ".setting strong") == [minimum, gap]
+  }
+}
+
 test "the whole grid can be cut, and restored one cabinet at a time or all together" {
   tab = open_paused()
   expect text_of(tab, ".grid-state") == "All 8 connected" and tab.is_disabled("Restore all")

@@ -1,4 +1,4 @@
-import test_tabs { BrowserTab, css }
+import test_tabs { BrowserTab, css, role }
 import ../helpers { number_in, open_paused, text_of }
 
 with test_tabs
@@ -49,4 +49,22 @@ test "an overheated pack stays locked in its slot, with the same charge, until i
 
   for _ in 0..3 { tab.click("+1 min") }
   expect not text_of(tab, ".why").starts_with("Overheated.")
+}
+
+test "a pack that's on a scooter or in a van says so when it's overheated or recalled" {
+  for (holder, usual) in [("scooter", "In use."), ("Van 1", "Spare.")] {
+    tab = open_paused()
+    tab.click("All packs")
+    tab.type(css(".packs input[type=search]"), holder)
+    tab.click(role(:button, tab.texts(css(".packs .link"))[0]))
+    expect text_of(tab, ".why").starts_with(usual)
+
+    tab.click("Make it overheat")
+    expect text_of(tab, ".why").starts_with("Overheated.")
+    (_, some(letter)) = text_of(tab, ".vitals").cut_text("batch ") else never
+    tab.click("Recall batch {letter}")
+    expect text_of(tab, ".why").starts_with("Recalled.")
+    expect tab.texts(css(".packs tbody td"))[3] == "Recalled"
+    tab.close()
+  }
 }

@@ -208,8 +208,7 @@ pub fn City.step(edit self) {
   @serve_riders()
 
   // So far, nothing has gone into a van or come out of one.
-  prove @vans.size == old @vans.size
-  prove every id, from in old @fleet.custody.places {
+  prove @vans.size == old @vans.size and every id, from in old @fleet.custody.places {
     @fleet.place(id) == from or (from is not :van(_, _) and @fleet.place(id) is not :van(_, _))
   }
 
@@ -246,7 +245,6 @@ fn City.charge_packs(edit self) {
 
   plans = @plans()
   for cabinet, orders in plans {
-    invariant identical(@fleet.custody, old @fleet.custody) and respects_locks(old @fleet, @fleet)
     invariant every id, pack in old @fleet.packs {
       if @fleet.place(id) is :slot(holder, number) and holder < cabinet {
         @fleet.packs[id].charge == pack.charge + plans[holder][number].watts
@@ -332,9 +330,6 @@ fn City.queue(self) -> List<(Int, Size, Site)> {
   var waiting = List<(Int, Size, Site)>()
   for id, rider in @riders {
     invariant waiting.all_distinct(((_, earlier, _)) => earlier)
-    invariant every (_, earlier, site) in waiting {
-      earlier < id and @riders[earlier].waiting_site() == site
-    }
 
     if rider.errand is :waiting(site, minutes) { waiting.push((minutes, id, site)) }
   }

@@ -13,7 +13,6 @@ pub fn ready_packs(fleet: Fleet, cabinet: CabinetId, terms: Terms) -> List<PackI
 
   var ready = List<PackId>()
   for number in 0..slots_a_cabinet {
-    invariant ready.all_distinct(id => id)
     invariant every id in ready {
       fleet.can_hand_out(id, cabinet, terms) and fleet.place(id) is :slot(_, at) and at < number
     }

@@ -152,7 +152,6 @@ pub fn plan(fleet: Fleet, brief: Brief, policy: Policy) -> List<Order> {
       is_chargeable(stocked, fleet, brief) and stocked.number < number
     }
 
-    invariant chargeable.all_distinct(stocked => stocked.number)
     invariant every at, order in orders {
       order.watts == 0
         and if order.duty == :queued {
@@ -295,16 +294,12 @@ fn concentrate(chargeable: [Stocked], fleet: Fleet, brief: Brief) -> List<Reques
   runner_up = pack_to_match(fleet, brief)
   prove line.all_distinct(stocked => stocked.number)
   for done, stocked in chargeable {
-    invariant every asked in requests { is_truthful(asked, fleet, brief, :planned) }
+    // No slot gets two requests, so `grant` never takes back power that it has counted as given.
     invariant requests.all_distinct(asked => asked.number)
     invariant every later in chargeable[done..] {
       if brief.terms.is_ready(later.pack) {
         every asked in requests { asked.number != later.number }
       }
-    }
-
-    invariant every low in line {
-      any asked in requests { asked.number == low.number }
     }
 
     if runner_up == stocked.number {

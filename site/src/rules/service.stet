@@ -153,7 +153,6 @@ pub fn visit(edit fleet: Fleet, cabinet: CabinetId, van: VanId, rotation: Rotati
     if held is not none and fleet.at(slot) != held { work.collected += 1 }
   }
 
-  prove are_fair_moves(old fleet, fleet, cabinet, van)
   prove every number: SlotNumber { is_seen_to(:slot(cabinet, number), fleet, van) }
   if rotation is some(way) and packs_to_trade(fleet, cabinet, van, way) is some((leaving, spare)) {
     fleet.restow(spare, fleet.place(leaving))

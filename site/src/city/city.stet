@@ -302,6 +302,17 @@ fn City.serve_riders(edit self) {
     if rider.waiting_site() is some(site) { City.serve(id: id, site: site) called }
   }
 
+  // Nobody gets a turn before a rider who has waited longer.
+  claim before City.serve(_, id, _) {
+    id < old @riders.size
+      and old @riders[id].errand is :waiting(_, minutes)
+      and every other, rider in old @riders {
+        if rider.errand is :waiting(site, longer) and longer > minutes {
+          City.serve(id: other, site: site) called
+        }
+      }
+  }
+
   queue = @queue()
   for done, (_, id, site) in queue {
     invariant @riders.size == old @riders.size
@@ -320,9 +331,15 @@ fn City.serve_riders(edit self) {
 
 // The riders who are at a cabinet, with the longest wait first.
 fn City.queue(self) -> List<(Int, Size, Site)> {
-  claim every i in 1..result.size { result[i - 1].0 >= result[i].0 }
+  claim every later in 0..result.size {
+    every earlier in 0..later { result[earlier].0 >= result[later].0 }
+  }
+
   claim result.all_distinct(((_, id, _)) => id)
-  claim every (_, id, site) in result { id < @riders.size and @riders[id].waiting_site() == site }
+  claim every (minutes, id, site) in result {
+    id < @riders.size and @riders[id].errand == :waiting(site, minutes)
+  }
+
   claim every id, rider in @riders {
     if rider.errand is :waiting(site, minutes) { result.has((minutes, id, site)) }
   }

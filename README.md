@@ -28,31 +28,70 @@ The page opens at 16:30, half an hour before the rush, and saves nothing.
 
 ## The rules
 
-These are proved, for every input:
+### Proved
 
-- **Every pack is in exactly one slot, scooter or van,** and no slot, bay or rack holds two.
+These hold for any city and any minute, with the settings that the operator has at the time.
+
+- **Every pack is in exactly one slot, scooter or van,** and no slot, bay or rack holds two. No
+  minute makes a pack or loses one.
 - **A recalled or overheated pack is never charged or handed out.** Overheated means 52 °C or more.
-  This is proved of each charge and each swap, and also of a whole minute of the city.
-- **A rider who needs two gets two within the allowed gap, or keeps the old pair.** Every pack
-  that's handed out has the minimum charge, and a swap changes no other rider's packs.
-- A cabinet that holds a suitable pack or pair always finds it.
+- **A rider who needs two gets two within the allowed gap, or keeps the old pair.** A scooter always
+  has as many packs as it had, and every pack that's handed out has the minimum charge.
+- A pack goes only to a rider who's waiting at its cabinet. Everyone who's waiting gets a turn each
+  minute, longest wait first, and is served if the cabinet then holds a suitable pack or pair. A
+  rider who gives up is sent to another cabinet that holds one, if there is any.
+- **Each slot takes just the watts that its plan shows,** and no other pack gains any charge. A
+  cabinet never draws more than its limit, and a cut one draws nothing.
 - A pack is charged only below 40 °C, and charging never overheats it.
-- A cabinet never draws more than the limit that it's given.
+- **The duty that the planner gives a slot is true of its pack,** as in the table below.
 - **A pack rests only if its cabinet has a pack ready, and can cover the next three hours** without
-  any that are resting, by the count under "When a worn pack rests".
+  any that are resting, by the count under "When a worn pack rests". That uses the cabinet's own
+  forecast, which is never less than the riders who are already coming need.
+- **A command reaches the cabinet, batch or pack that it names,** in both cities, and changes nothing
+  else. No minute ends a recall or a cut, or changes a setting.
+- At a stop, a van's crew collects every recalled pack and fills every slot, as far as its racks and
+  spares allow. It never puts a locked pack in a slot, or takes one with 35% or more unless it's
+  recalled. A recalled pack that has reached a van stays in it.
 
-The proofs of the gap, the minimum, the limit and resting are about one swap, one charge or one plan.
-That the city passes in the operator's current settings and its forecast is only tested, by checking
-every minute of runs with generated commands.
+| Duty | Its pack | Its power |
+|-|-|-|
+| Recalled | is recalled | None |
+| Overheated | is at 52 °C or more, and isn't recalled | None |
+| Ready | is ready: neither of those, and at the minimum charge or above | None |
+| Topping up | is ready, and below 40 °C | Up to 500 W |
+| Matching | is the same, and another ready pack is fuller, but no two make a pair | Some |
+| Cooling | is low: not locked, but below the minimum. It's at 40 °C or more | None |
+| Fast charge | is low, and below 40 °C | Some |
+| Slow charge | is the same | Up to 500 W |
+| Queued | is the same, and all of the cabinet's limit is in use | None |
+| Resting | is low, below 40 °C and worn | None |
+| Empty | isn't there | None |
 
-These are only tested:
+### Where the proofs stop
 
-- The planner concentrates power, matches pairs and rests the worn packs that it can spare. In the
+- They end at the values that the page is given. That it draws those values, and that each control
+  gives the right command, is only tested. The compiler does check that the page calls the fleet's
+  present ways of changing a pack only from a minute or a command. Starting over replaces both cities.
+- They say nothing of a minute or a command that panics. Indexes and sums that aren't proved
+  safe are checked at run time, and so is that the pack to overheat exists.
+- The proof that a command reaches both cities rests on Stet's experimental model of a page.
+
+### Only tested
+
+- The planner concentrates power, matches pairs and rests the worn packs that it can spare. That
+  covers which low packs charge fast or slowly, and the margin of two packs before one rests. In the
   test's three summer days it turns away less than half as many riders as ordinary cabinets do, but
   nothing says that its plans are the best.
-- A recalled batch comes back, and the vans refill the slots and rotate worn packs.
-- How riders behave, and what the page shows. The map's labels are measured at 1440 and 390 pixels
-  wide, with all eight cabinets cut and queued.
+- The forecast's usual demand, and how fast packs drain, warm, cool and wear.
+- A recalled batch comes all the way back, the vans go where they're needed, and they refill the
+  slots and rotate worn packs.
+- The opening stock has only real riders and vans, and packs change hands where both holders are drawn.
+- How riders behave, the day's figures, each cabinet's history, and what the page shows. The map's
+  labels are measured at 1440 and 390 pixels wide, with all eight cabinets cut and queued.
+
+The longest generated runs start from a drawn city at a drawn time, and check every minute of a day
+with about seventy commands, midnight included. With the power and terms back to normal, one recall
+then has to finish within a day, and the slots have to refill within six hours of its being lifted.
 
 ## When a worn pack rests
 

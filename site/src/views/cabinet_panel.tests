@@ -1,4 +1,4 @@
-import test_tabs { BrowserTab, css, role }
+import test_tabs { BrowserTab, css, role, wait }
 import ../city/command { Command }
 import ../city/sites { Site }
 import ../helpers { bar_percent, expected_city, number_in, numbers_of, open_paused, text_of }
@@ -165,4 +165,16 @@ test "the panel counts one pack or rider in the singular, and any other number i
     expect figures[0] == "{city.ready_at(site).size.with_noun("pack")} ready"
     expect figures[2] == "{city.waiting_at(site).with_noun("rider")} waiting"
   }
+}
+
+test "a slot's tip changes with its duty, while the pointer rests on it" {
+  tab = open_paused()
+  tab.set_frame_rate(4)
+  tab.click("Play")
+  tab.hover(css(".slots > :nth-child(2) .duty"))
+  wait(1s)
+  expect duty_of(tab, "P-150") == "Fast charge" and tab.count(css(".floating-panel")) == 1
+  wait(4s)
+  expect duty_of(tab, "P-150") == "Ready"
+  expect text_of(tab, ".floating-panel") == "It can be handed out."
 }

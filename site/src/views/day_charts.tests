@@ -1,5 +1,5 @@
-import test_tabs
-import ../helpers { attribute_of, expected_city, numbers_of, open_paused }
+import test_tabs { css, wait }
+import ../helpers { attribute_of, expected_city, numbers_of, open_paused, text_of }
 
 with test_tabs
 
@@ -30,4 +30,14 @@ test "an hour's bars are drawn to the scale that the axis gives" {
     drawn = attribute_of(tab, ".hour[data-tip^='19:00'] .{bar}", "height").to_float() else never
     expect (drawn / 96.0 * F64(top + bottom) - F64(riders)).abs() < 0.01
   }
+}
+
+test "an hour's tip keeps counting, while the pointer rests on its bar" {
+  tab = open_paused()
+  tab.set_frame_rate(4)
+  tab.click("Play")
+  tab.hover(css(".hour:nth-last-of-type(8) .served"))
+  wait(11s)
+  expect text_of(tab, ".floating-panel")
+    == "16:00: {expected_city(30).today.hours[16].served} served, and 0 turned away (0 without the planner)"
 }

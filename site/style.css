@@ -92,3 +92,17 @@ html, body { background: var(--night); color: var(--ink); font-variant-numeric: 
 .panel h2, .panel h3 { margin: 0 }
 .panel h3 { font-size: 11px; font-weight: 700; letter-spacing: 0.08em; text-transform: uppercase; color: var(--dim) }
 input[type="range"] { width: 100%; margin: 0 }
+
+/* A live tip looks like any other tooltip, and a click goes through it to whatever is below. */
+.has-tip, .has-tip > span { display: grid; grid-template-columns: minmax(0, 1fr) }
+.live-tip { pointer-events: none }
+.live-tip > * {
+  width: max-content;
+  max-width: 19rem;
+  padding: 4px 7px;
+  border: 0;
+  border-radius: 6px;
+  background: var(--ink);
+  color: var(--night);
+  font-size: 13px;
+}

@@ -59,7 +59,7 @@ test "starting over asks first, and then undoes everything" {
   opening = text_of(tab, "main")
   for control in ["Cut all", "Recall batch B", "Heatwave", "+1 hour"] { tab.click(control) }
   tab.type("Minimum charge", "55")
-  tab.click(css(".slots > :first-child"))
+  tab.click(css(".slots > :first-child .slot"))
   tab.click("Start over")
   tab.click("Cancel")
   expect text_of(tab, ".time") == "17:30"

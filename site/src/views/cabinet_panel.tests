@@ -19,7 +19,7 @@ test "choosing a cabinet on the map shows that cabinet's packs" {
   expect numbers_of(tab, ".slot .percent") == packs.map(pack => pack.charge / 900)
   expect numbers_of(tab, ".slot .degrees") == packs.map(pack => pack.temperature / 1000)
   for i, pack in packs {
-    expect bar_percent(tab, ".slot:nth-child({i + 1}) .level") == pack.charge / 900
+    expect bar_percent(tab, ".slots > :nth-child({i + 1}) .level") == pack.charge / 900
   }
 
   ready = packs.count(pack => pack.charge >= 72_000)
@@ -47,7 +47,7 @@ test "each slot's label, lock and watts are true of its pack, in a heatwave with
   Command.set_weather(:heatwave).apply(edit city)
   city.run(60)
   Command.set_recalled(:c, true).apply(edit city)
-  tab.click(css(".slots > :first-child"))
+  tab.click(css(".slots > :first-child .slot"))
   tab.click("Make it overheat")
   Command.overheat(number_in(text_of(tab, ".pack-card h2")) - 1).apply(edit city)
 

@@ -4,6 +4,7 @@ import ../city/sites { Site }
 import ../city/tally { Hour, Tally, minutes_a_sample }
 import ../console
 import ../rules/custody { cabinet_count, slots_a_cabinet }
+import ./live_tip { LiveTip }
 
 // Both plots are this size, so a unit across is five minutes.
 const width = 288.0
@@ -60,6 +61,8 @@ fn usual_demand() -> Text {
 
 // Riders who were served go up from a line, and those who were turned away go down from it.
 view RidersChart() {
+  // The hour that the tip is about.
+  var pointed: Size = day.hour_of(console.planned.now)
   live hours = console.planned.today.hours
   live ordinary_hours = console.ordinary.today.hours
   live most_served = axis_end(@hours.map(hour => hour.served), 60)
@@ -69,34 +72,38 @@ view RidersChart() {
 
   <figure>
     <h3>"Riders each hour"</h3>
-    <svg viewBox={frame} role="img" aria-label="Riders served and turned away in each hour">
-      <TimeAxis/>
-      <Rule y={0.0} label={@most_served}/>
-      <Rule y={@zero} label={0}/>
-      <Rule y={height} label={@most_away}/>
-      for hour, counts in @hours key hour {
-        <g
-          class="hour"
-          transform="translate({x_at(hour * 60)} {@zero})"
-          data-tip={summary(hour, counts, @ordinary_hours[hour])}
-        >
-          <rect
-            class="served"
-            x="1.5"
-            width="9"
-            y={F64(-counts.served) * @scale}
-            height={F64(counts.served) * @scale}
-          />
-          <rect class="away" x="1.5" width="4.5" height={F64(counts.turned_away) * @scale}/>
-          <rect
-            class="ordinary-away"
-            x="6.5"
-            width="4"
-            height={F64(@ordinary_hours[hour].turned_away) * @scale}
-          />
-        </g>
-      }
-    </svg>
+    <LiveTip text={summary(@pointed, @hours[@pointed], @ordinary_hours[@pointed])}>
+      <svg viewBox={frame} role="img" aria-label="Riders served and turned away in each hour">
+        <TimeAxis/>
+        <Rule y={0.0} label={@most_served}/>
+        <Rule y={@zero} label={0}/>
+        <Rule y={height} label={@most_away}/>
+        for hour, counts in @hours key hour {
+          <g
+            class="hour"
+            transform="translate({x_at(hour * 60)} {@zero})"
+            class.pointed={hour == @pointed}
+            on.pointerenter={@pointed = hour}
+          >
+            <rect class="column" y={-@zero} width={x_at(60)} height={height}/>
+            <rect
+              class="served"
+              x="1.5"
+              width="9"
+              y={F64(-counts.served) * @scale}
+              height={F64(counts.served) * @scale}
+            />
+            <rect class="away" x="1.5" width="4.5" height={F64(counts.turned_away) * @scale}/>
+            <rect
+              class="ordinary-away"
+              x="6.5"
+              width="4"
+              height={F64(@ordinary_hours[hour].turned_away) * @scale}
+            />
+          </g>
+        }
+      </svg>
+    </LiveTip>
     <ul class="legend">
       <li><i class="swatch planned-key"></i>"Served"</li>
       <li><i class="swatch away-key"></i>"Turned away"</li>

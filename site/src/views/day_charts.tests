@@ -27,7 +27,7 @@ test "an hour's bars are drawn to the scale that the axis gives" {
     ("away", ours.turned_away),
     ("ordinary-away", theirs.turned_away),
   ] {
-    drawn = attribute_of(tab, ".hour[data-tip^='19:00'] .{bar}", "height").to_float() else never
+    drawn = attribute_of(tab, ".hour:nth-of-type(20) .{bar}", "height").to_float() else never
     expect (drawn / 96.0 * F64(top + bottom) - F64(riders)).abs() < 0.01
   }
 }
@@ -36,7 +36,7 @@ test "an hour's tip keeps counting, while the pointer rests on its bar" {
   tab = open_paused()
   tab.set_frame_rate(4)
   tab.click("Play")
-  tab.hover(css(".hour:nth-last-of-type(8) .served"))
+  tab.hover(css(".hour:nth-of-type(17) .served"))
   wait(11s)
   expect text_of(tab, ".floating-panel")
     == "16:00: {expected_city(30).today.hours[16].served} served, and 0 turned away (0 without the planner)"

@@ -97,7 +97,7 @@ test "every label is clear and plainly its own cabinet's, even if all are cut an
 
 test "whatever moves on the map passes under the cabinets" {
   tab = open_paused()
-  tab.click(css(".slots > :first-child"))
+  tab.click(css(".slots > :first-child .slot"))
 
   // The last layer is drawn on top, and it holds the cabinets and nothing else.
   expect tab.count(css(".map > :last-child > .marker")) == 8

@@ -3,7 +3,9 @@ import ../helpers { number_in, open_paused, text_of }
 
 with test_tabs
 
-fn follow_slot(tab: BrowserTab, number: Int) { tab.click(css(".slots > :nth-child({number})")) }
+fn follow_slot(tab: BrowserTab, number: Int) {
+  tab.click(css(".slots > :nth-child({number}) .slot"))
+}
 
 // The first slot whose pack is ready.
 fn ready_slot(tab: BrowserTab) -> Int {

@@ -4,9 +4,14 @@ import ../console
 import ../rules/custody { PackId }
 import ../rules/pack { Pack }
 import ../rules/planner { Order }
+import ./live_tip { LiveTip }
 import ./words
 
 pub view Slot(id: PackId?, order: Order) {
+  <LiveTip text={order.duty.reason}><Door id={id} order={order}/></LiveTip>
+}
+
+view Door(id: PackId?, order: Order) {
   if id is some(held) {
     pack = console.planned.fleet.packs[held]
     <button
@@ -14,7 +19,6 @@ pub view Slot(id: PackId?, order: Order) {
       on.click={console.follow(if console.followed == held { none } else { held })}
       class="plain slot duty-{order.duty.name}"
       class.charging={order.watts > 0}
-      data-tip={order.duty.reason}
     >
       <Battery pack={pack}/>
       <span class="percent">"{pack.percent()}%"</span>
@@ -32,7 +36,7 @@ pub view Slot(id: PackId?, order: Order) {
       </span>
     </button>
   } else {
-    <div class="slot duty-empty" data-tip={order.duty.reason}>
+    <div class="slot duty-empty">
       <span class="duty">{order.duty.label}</span>
     </div>
   }

@@ -1,4 +1,4 @@
-import test_tabs { css, wait }
+import test_tabs { BrowserTab, css, wait }
 import ../helpers { attribute_of, expected_city, numbers_of, open_paused, text_of }
 
 with test_tabs
@@ -40,4 +40,28 @@ test "an hour's tip keeps counting, while the pointer rests on its bar" {
   wait(11s)
   expect text_of(tab, ".floating-panel")
     == "16:00: {expected_city(30).today.hours[16].served} served, and 0 turned away (0 without the planner)"
+}
+
+fn tip_after(tab: BrowserTab, key: Str) -> Text {
+  tab.press(key)
+  wait(1s)
+  text_of(tab, ".floating-panel")
+}
+
+test "the keyboard can read each hour's figures" {
+  tab = open_paused()
+  for _ in 0..4 { tab.click("+1 hour") }
+  (ours, theirs) = (expected_city(240).today, expected_city(240, policy: :ordinary).today)
+  tips = List.filled_by(
+    24,
+    hour => "{hour.zero_pad(2)}:00: {ours.hours[hour].served} served, and {ours.hours[hour].turned_away} turned away ({theirs.hours[hour].turned_away} without the planner)",
+  )
+
+  // It starts at the present hour, and stops at each end of the day.
+  tab.focus(css("figure:last-child svg"))
+  for (key, hour) in [
+    ("left", 19), ("left", 18), ("end", 23), ("right", 23), ("home", 0), ("left", 0), ("right", 1),
+  ] {
+    expect tip_after(tab, key) == tips[hour]
+  }
 }

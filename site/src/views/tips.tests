@@ -36,3 +36,38 @@ test "any tip that stays open as time passes says what it would if it were opene
     expect held_open == text_of(tab, ".floating-panel")
   }
 }
+
+// Goes once round the page with Tab, and returns the box of each stop that opens a tip.
+fn stops_with_tips(tab: BrowserTab) -> List<BoundingBox> {
+  var boxes = List<BoundingBox>()
+  tab.focus("Play")
+  while not tab.is_focused("Recall batch F") {
+    tab.press("tab")
+    wait(400ms)
+    if tab.count(css(".floating-panel")) > 0 { boxes.push(tab.bounding_box(css(":focus"))) }
+  }
+
+  boxes
+}
+
+test "the keyboard can open every tip, unless the guide says the same" {
+  set_time_limit(120s)
+  tab = open_wide()
+
+  // These recalls leave some slots empty.
+  for letter in ["A", "B", "C"] { tab.click("Recall batch {letter}") }
+  for _ in 0..4 { tab.click("+1 hour") }
+  expect tab.count(css(".slot.duty-empty")) > 0
+
+  tab.click("How it works")
+  guide = text_of(tab, "dialog")
+  tab.click("Close")
+
+  stops = stops_with_tips(tab)
+  for box in tab.bounding_boxes(css(with_tips)) {
+    if stops.any(stop => stop.overlaps(box)) { continue }
+    rest_on(tab, box)
+    tip = text_of(tab, ".floating-panel")
+    expect guide.contains(tip)
+  }
+}

@@ -20,6 +20,7 @@ The page opens at 16:30, half an hour before the rush, and saves nothing.
 - Beside each ring are its name, "No power" if it has none, and its queue. Riders, vans and the
   followed pack's marker pass under these, so nothing on the map hides them or the count.
 - Click a pack to learn why it's being treated as it is, to follow it, or to make it overheat.
+- Point at "Riders each hour" for an hour's figures, or tab to it and use the arrow keys.
 - Change the minimum charge, the gap allowed within a pair, or the weather.
 - Recall a batch. Its packs are locked at once, riders bring them in over the next few hours, and
   the vans collect them. They stay locked until you lift the recall.

@@ -13,7 +13,7 @@ polyline { fill: none; stroke-linejoin: round; stroke-linecap: round }
 .ordinary-line { stroke: var(--dim); stroke-width: 1.1 }
 .usual { fill: #2b5675; opacity: 0.5 }
 .column { fill: transparent }
-svg:hover .pointed .column { fill: var(--ink); opacity: 0.12 }
+svg:is(:hover, :focus-visible) .pointed .column { fill: var(--ink); opacity: 0.12 }
 .served { fill: var(--ready) }
 .away { fill: var(--hot) }
 .ordinary-away { fill: var(--dim) }

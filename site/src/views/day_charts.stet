@@ -1,4 +1,5 @@
 // Two charts of the day so far, which share a time axis.
+import widgets/list_keys
 import ../city/day
 import ../city/sites { Site }
 import ../city/tally { Hour, Tally, minutes_a_sample }
@@ -61,8 +62,6 @@ fn usual_demand() -> Text {
 
 // Riders who were served go up from a line, and those who were turned away go down from it.
 view RidersChart() {
-  // The hour that the tip is about.
-  var pointed: Size = day.hour_of(console.planned.now)
   live hours = console.planned.today.hours
   live ordinary_hours = console.ordinary.today.hours
   live most_served = axis_end(@hours.map(hour => hour.served), 60)
@@ -70,10 +69,31 @@ view RidersChart() {
   live scale = height / F64(@most_served + @most_away)
   live zero = F64(@most_served) * @scale
 
+  // The tip is about the hour that the pointer or the arrow keys chose, or else the present one.
+  var chosen: Size? = none
+  live pointed = @chosen else day.hour_of(console.planned.now)
+  live tip = summary(@pointed, @hours[@pointed], @ordinary_hours[@pointed])
+
   <figure>
     <h3>"Riders each hour"</h3>
-    <LiveTip text={summary(@pointed, @hours[@pointed], @ordinary_hours[@pointed])}>
-      <svg viewBox={frame} role="img" aria-label="Riders served and turned away in each hour">
+    <LiveTip text={@tip}>
+      <svg
+        viewBox={frame}
+        role="slider"
+        tabindex="0"
+        aria-label="Riders served and turned away in each hour"
+        aria-valuemin="0"
+        aria-valuemax="23"
+        aria-valuenow={@pointed}
+        aria-valuetext={@tip}
+        on.keydown={
+          move = list_keys.move_for(event.key, :row) else return
+          event.prevent_default()
+          @chosen = list_keys.item_after(move, @pointed, @hours.size, :stop, _ => true)
+        }
+        on.pointerleave={@chosen = none}
+        on.blur={@chosen = none}
+      >
         <TimeAxis/>
         <Rule y={0.0} label={@most_served}/>
         <Rule y={@zero} label={0}/>
@@ -83,7 +103,7 @@ view RidersChart() {
             class="hour"
             transform="translate({x_at(hour * 60)} {@zero})"
             class.pointed={hour == @pointed}
-            on.pointerenter={@pointed = hour}
+            on.pointerenter={@chosen = hour}
           >
             <rect class="column" y={-@zero} width={x_at(60)} height={height}/>
             <rect

@@ -58,7 +58,8 @@ test "the keyboard can read each hour's figures" {
   )
 
   // It starts at the present hour, and stops at each end of the day.
-  tab.focus(css("figure:last-child svg"))
+  tab.focus("Previous cabinet")
+  expect tip_after(tab, "shift+tab") == tips[20]
   for (key, hour) in [
     ("left", 19), ("left", 18), ("end", 23), ("right", 23), ("home", 0), ("left", 0), ("right", 1),
   ] {

@@ -3,6 +3,7 @@ import widgets/dialog
 import widgets/shortcuts
 import ../rules/planner { Duty }
 import ./keys
+import ./words
 
 pub view Guide(on.close) {
   <dialog.Dialog class="guide" aria-label="How it works" on.close={on.close()}>
@@ -14,8 +15,7 @@ pub view Guide(on.close) {
       "Each cabinet has twelve slots, and only enough power to charge three or four packs at full speed."
       " Spread evenly, that leaves everything half charged in the evening rush. So each minute the"
       " planner counts the riders it expects, and concentrates the power on the packs that can be ready for"
-      " them. To show what that’s worth, a second city runs alongside with ordinary cabinets, the same"
-      " riders and the same commands from you."
+      " them. The figures “without the planner” show what that’s worth. {words.second_city}"
     </p>
     <div class="halves">
       <section>

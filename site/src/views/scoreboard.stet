@@ -1,6 +1,7 @@
 // The day's main figures, each beside what ordinary cabinets managed with the same riders.
 import ../city/city { City }
 import ../console
+import ./words
 
 table Measure | label: Str                   | unit: Str | is_more_better: Bool {
   ready       | "Packs ready now"            | ""        | true
@@ -28,10 +29,7 @@ pub view Scoreboard() {
         <dd class="ours" class.ahead={ours != theirs and (ours > theirs) == measure.is_more_better}>
           "{ours}{measure.unit}"
         </dd>
-        <dd
-          class="theirs"
-          data-tip="A second city runs alongside, with the same riders and your commands. Its cabinets share power evenly and hand out the fullest pack."
-        >
+        <dd class="theirs" data-tip={words.second_city}>
           <b>"{theirs}{measure.unit}"</b>" without the planner"
         </dd>
       </div>

@@ -4,6 +4,8 @@ import ../city/rider
 import ../rules/custody { PackId }
 import ../rules/service { Work }
 
+pub const second_city = "A second city runs alongside, with the same riders and your commands. Its cabinets share power evenly and hand out the fullest pack."
+
 pub fn serial(id: PackId) -> Text { "P-{(id + 1).zero_pad(3)}" }
 
 pub fn kilowatts(watts: Int) -> Text { "{(F64(watts) / 1000.0).to_fixed(1)} kW" }

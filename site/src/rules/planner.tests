@@ -81,6 +81,21 @@ test "when no two ready packs match, the closest are brought level first" {
     == [(:ready, 0), (:ready, 0), (:matching, 1200), (:queued, 0)]
 }
 
+test "a pack that heat holds to a gentle charge still catches up with the one that it's to match" {
+  var fleet = cabinet_of([Pack { ..sample(80), temperature: 39_950 }, sample(87)])
+  brief = Brief { cabinet: 0, limit: 4200, terms: Terms {}, outlook: rush }
+
+  // 500 W makes up the 2% beyond the gap in four minutes. The air is a heatwave's.
+  for _ in 0..4 {
+    orders = plan(fleet, brief, :planned)
+    expect orders[0].duty == :matching
+    _ = fleet.charge(0, orders.map(order => order.watts), 4200)
+    fleet.settle_heat(38_000)
+  }
+
+  expect brief.terms.are_matched(fleet.packs[0], fleet.packs[1])
+}
+
 test "the fleet carries out every plan to the watt" (
   packs: List<Pack>,
   limit: u16,

@@ -104,6 +104,13 @@ spec fn needs_matching(number: SlotNumber, fleet: Fleet, brief: Brief) -> Bool {
     }
 }
 
+// Whether both slots hold a pack, and the first one's has more charge.
+spec fn is_fuller(one: SlotNumber, other: SlotNumber, fleet: Fleet, brief: Brief) -> Bool {
+  fleet.pack_in(brief.cabinet, one) is some(fuller)
+    and fleet.pack_in(brief.cabinet, other) is some(pack)
+    and fuller.charge > pack.charge
+}
+
 spec fn is_chargeable(stocked: Stocked, fleet: Fleet, brief: Brief) -> Bool {
   fleet.pack_in(brief.cabinet, stocked.number) == stocked.pack
     and stocked.pack.may_charge()
@@ -131,6 +138,13 @@ pub fn plan(fleet: Fleet, brief: Brief, policy: Policy) -> List<Order> {
 
   claim every number, order in result {
     if order.duty == :matching { needs_matching(number, fleet, brief) }
+  }
+
+  // A pack that's being matched gains on every fuller one, by all the power that it takes.
+  claim every number, order in result {
+    every at, other in result {
+      if order.duty == :matching and is_fuller(at, number, fleet, brief) { other.watts == 0 }
+    }
   }
 
   // No pack rests unless the cabinet can do without all those that do.

@@ -60,7 +60,7 @@ These hold for any city and any minute, with the settings that the operator has 
 | Overheated | is at 52 °C or more, and isn't recalled | None |
 | Ready | is ready: neither of those, and at the minimum charge or above | None |
 | Topping up | is ready, and below 40 °C | Up to 500 W |
-| Matching | is the same, and another ready pack is fuller, but no two make a pair | Some |
+| Matching | is the same, and another ready pack is fuller, but no two make a pair | Some, and fuller packs get none |
 | Cooling | is low: not locked, but below the minimum. It's at 40 °C or more | None |
 | Fast charge | is low, and below 40 °C | Some |
 | Slow charge | is the same | Up to 500 W |

@@ -273,6 +273,12 @@ fn concentrate(chargeable: [Stocked], fleet: Fleet, brief: Brief) -> List<Reques
     brief.terms.is_ready(stocked.pack) or any asked in result { asked.number == stocked.number }
   }
 
+  claim every asked in result {
+    every other in result {
+      asked.order.duty != :matching or not is_fuller(other.number, asked.number, fleet, brief)
+    }
+  }
+
   claim if result.any(asked => asked.order.duty == :resting) {
     any slots: List<SlotNumber> {
       can_do_without(slots, fleet, brief)
@@ -305,7 +311,14 @@ fn concentrate(chargeable: [Stocked], fleet: Fleet, brief: Brief) -> List<Reques
     }
   }
 
+  // Fuller packs aren't topped up while one is to be matched, or it might never catch them.
   runner_up = pack_to_match(fleet, brief)
+  tops_up_to = if runner_up is some(number) and fleet.pack_in(brief.cabinet, number) is some(pack) {
+    pack.charge
+  } else {
+    capacity
+  }
+
   prove line.all_distinct(stocked => stocked.number)
   for done, stocked in chargeable {
     // No slot gets two requests, so `grant` never takes back power that it has counted as given.
@@ -316,9 +329,14 @@ fn concentrate(chargeable: [Stocked], fleet: Fleet, brief: Brief) -> List<Reques
       }
     }
 
+    invariant every asked in requests {
+      (asked.order.duty != :matching or runner_up == asked.number)
+        and if runner_up is some(number) { not is_fuller(asked.number, number, fleet, brief) }
+    }
+
     if runner_up == stocked.number {
       requests.insert(0, request(stocked, :matching, cool_watts(stocked.pack)))
-    } else if brief.terms.is_ready(stocked.pack) {
+    } else if brief.terms.is_ready(stocked.pack) and stocked.pack.charge < tops_up_to {
       requests.push(request(stocked, :topping_up, gentle_watts))
     }
   }

@@ -56,6 +56,12 @@ test "a pack can rest on the strength of ready ones that are more worn, so none 
   expect Duty.resting.reason == "It's worn, and the other packs can cover the next three hours."
 }
 
+test "a worn pack that its cabinet can't spare isn't said to be unneeded" {
+  packs = [sample(70), sample(70), sample(20, cycles: 700)]
+  (duty, _) = orders_for(packs, 4200, Outlook { next_hour: 0, next_three_hours: 3 })[2]
+  expect duty == :gentle and not duty.reason.contains("isn't needed")
+}
+
 test "two worn packs can't each rest on the strength of the other" {
   packs =
     [sample(75, cycles: 700), sample(75, cycles: 800), sample(100)] + List.filled(5, sample(50))

@@ -70,3 +70,15 @@ test "a pack that's on a scooter or in a van says so when it's overheated or rec
     tab.close()
   }
 }
+
+test "a pack on fast charge isn't said to be for expected riders when none is expected" {
+  tab = open_paused()
+  tab.click(role(:button, "Binjiang"))
+  tab.type("Power limit", "300")
+  for _ in 0..9 { tab.click("+1 hour") }
+  expect tab.texts(css(".demand dd"))[1] == "0"
+
+  follow_slot(tab, (tab.texts(css(".slot .duty")).find("Fast charge") else never) + 1)
+  expect text_of(tab, ".why").starts_with("Fast charge.")
+  expect not text_of(tab, ".why").contains("Riders are expected")
+}

@@ -149,3 +149,55 @@ test "a worn pack that isn't needed yet rests just when its cabinet can do witho
     }
   }
 }
+
+// Whether the reason that this slot gives is true. It goes by the words, so that whoever changes
+// them has to say here what they mean.
+fn is_reason_true(number: SlotNumber, orders: [Order], packs: [Pack], brief: Brief) -> Bool {
+  reason = orders[number].duty.reason
+  pack = packs.get(number) else return reason == "A service van will bring a pack when it has one."
+  numbers = List.filled_by(packs.size, at => at)
+  others = numbers.filter(at => at != number)
+  ready =
+    numbers.filter(at => not packs[at].is_locked() and packs[at].percent() >= brief.terms.minimum)
+  waiting = others.filter(at => orders[at].duty == :queued)
+  awake = others.filter(at => orders[at].duty != :resting).map(at => packs[at])
+  can_do_without =
+    packs_in_reach(awake, brief.limit, brief.terms.minimum) >= brief.outlook.next_three_hours
+  watts = orders[number].watts
+  match reason {
+    "Riders are expected soon, and it's among the quickest to get ready." =>
+      brief.outlook.next_hour > 0 and waiting.all(at => packs[at].charge <= pack.charge)
+    "It isn't needed yet, so it charges slowly and stays cool." => can_do_without and watts <= 500
+    "It's being brought level with a fuller pack, to make a pair." =>
+      ready.any(at => packs[at].charge > pack.charge and orders[at].watts < watts)
+    "It's ready, and takes what power is left over." =>
+      ready.has(number) and watts > 0 and waiting.is_empty()
+    "It can be handed out." => ready.has(number)
+    "It's waiting for power." => watts == 0 and orders.sum(order => order.watts) == brief.limit
+    "It's worn, and the other packs can cover the next three hours." =>
+      pack.cycles() >= 600 and can_do_without
+    "It has to cool below 40 °C before it can charge." => pack.degrees() >= 40
+    "It can't be charged or handed out while it's at 52 °C or more." => pack.degrees() >= 52
+    "It can't be charged or handed out until the recall is lifted." => pack.is_recalled
+    else => false
+  }
+}
+
+test "every reason that a slot gives is true of its pack and its cabinet" {
+  var luck = random.new(1), seen = Set<Duty>()
+  for _ in 0..2000 {
+    packs = List.filled_by(luck.between(6, 12), _ => drawn_pack(edit luck))
+    terms = Terms { minimum: luck.between(10, 20) * 5, pair_gap: luck.between(1, 15) }
+    next_hour = luck.below(6)
+    outlook = Outlook { next_hour, next_three_hours: next_hour * luck.between(1, 3) }
+    brief = Brief { cabinet: 0, limit: luck.below(15) * 300, terms, outlook }
+    orders = plan(cabinet_of(packs), brief, :planned)
+    untrue = List
+      .filled_by(12, number => number)
+      .filter(number => not is_reason_true(number, orders, packs, brief))
+    expect untrue.map(number => orders[number].duty.reason) == []
+    for order in orders { seen.add(order.duty) }
+  }
+
+  expect seen.size == Duty.all.size
+}

@@ -14,9 +14,9 @@ pub const spare_packs = 2
 
 // A slot's duty is what its pack is doing, and why.
 pub table Duty | label: Str    | reason: Str {
-  fast         | "Fast charge" | "Riders are expected soon, and it's among the quickest to get ready."
+  fast         | "Fast charge" | "The cabinet wants more packs ready: enough for the next hour, and two to spare."
   matching     | "Matching"    | "It's being brought level with a fuller pack, to make a pair."
-  gentle       | "Slow charge" | "It isn't needed yet, so it charges slowly and stays cool."
+  gentle       | "Slow charge" | "Enough others are ready or on fast charge for the next hour, so it takes its time."
   topping_up   | "Topping up"  | "It's ready, and takes what power is left over."
   ready        | "Ready"       | "It can be handed out."
   queued       | "Queued"      | "It's waiting for power."

@@ -163,11 +163,13 @@ fn is_reason_true(number: SlotNumber, orders: [Order], packs: [Pack], brief: Bri
   awake = others.filter(at => orders[at].duty != :resting).map(at => packs[at])
   can_do_without =
     packs_in_reach(awake, brief.limit, brief.terms.minimum) >= brief.outlook.next_three_hours
+  hurried = orders.count(order => order.duty == :fast)
   watts = orders[number].watts
   match reason {
-    "Riders are expected soon, and it's among the quickest to get ready." =>
-      brief.outlook.next_hour > 0 and waiting.all(at => packs[at].charge <= pack.charge)
-    "It isn't needed yet, so it charges slowly and stays cool." => can_do_without and watts <= 500
+    "The cabinet wants more packs ready: enough for the next hour, and two to spare." =>
+      watts > 0 and ready.size + hurried <= brief.outlook.next_hour + 2
+    "Enough others are ready or on fast charge for the next hour, so it takes its time." =>
+      ready.size + hurried >= brief.outlook.next_hour and 0 < watts <= 500
     "It's being brought level with a fuller pack, to make a pair." =>
       ready.any(at => packs[at].charge > pack.charge and orders[at].watts < watts)
     "It's ready, and takes what power is left over." =>

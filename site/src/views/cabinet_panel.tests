@@ -178,3 +178,12 @@ test "a slot's tip changes with its duty, while the pointer rests on it" {
   expect duty_of(tab, "P-150") == "Ready"
   expect text_of(tab, ".floating-panel") == "It can be handed out."
 }
+
+test "on a small phone, a pack's number doesn't run into its watts" {
+  tab = open_paused()
+  tab.resize(360, 800)
+  slot = ".slots > :nth-child(2)"
+  expect tab.texts(css("{slot} :is(.serial, .watts)")) == ["P-150", "1200 W"]
+  expect not tab.bounding_box(css("{slot} .serial"))
+    .overlaps(tab.bounding_box(css("{slot} .watts")))
+}

@@ -30,8 +30,8 @@ button.slot:hover { border-color: var(--ink) }
 .degrees.warm { color: var(--hot); font-weight: 700 }
 .duty { grid-area: duty; font-size: 11.5px; font-weight: 600; color: var(--tone) }
 .serial, .watts { font-size: 10.5px; font-weight: 400; color: var(--dim) }
-.serial { grid-area: 3 / 2 / auto / 4 }
-.watts { grid-area: 3 / 2 / auto / 4; text-align: end }
+.serial { grid-area: 3 / 2 / auto / 4; justify-self: start }
+.watts { grid-area: 3 / 2 / auto / 4; justify-self: end }
 
 .battery { grid-area: battery; position: relative; align-self: stretch; overflow: hidden; border-radius: 4px; background: #1b2c3a }
 .level { position: absolute; inset: auto 0 0; background: var(--tone); transition: height 0.3s linear }

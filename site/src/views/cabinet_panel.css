@@ -6,7 +6,8 @@ h2 { flex: 1; font-size: 19px }
 .demand dd { margin: 0; font-size: 22px; font-weight: 700; line-height: 1.1 }
 .demand dt { font-size: 12px; font-weight: 400; color: var(--dim) }
 
-.slots { display: grid; grid-template-columns: repeat(3, minmax(0, 1fr)); gap: 6px }
+/* There are three slots to a row, or two where three would be too narrow for their figures. */
+.slots { display: grid; grid-template-columns: repeat(auto-fill, minmax(max(108px, 30%), 1fr)); gap: 6px }
 
 .power { display: grid; gap: 6px }
 .power-heading { display: flex; align-items: center; gap: 9px }

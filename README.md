@@ -12,6 +12,24 @@ been tried only in Chromium.
     stet prove          # proves the claims
     stet test           # runs the tests, some of them in Chromium
 
+## Questions for the owner
+
+The brief doesn't settle these.
+
+1. **Should a scooter go on running on a recalled or overheated pack?** It does, until a cabinet has
+   a good one to trade. In a blackout that can be for good: recall batch C at 19:00 after cutting
+   all power at 16:30, and 27 of its 48 packs are still on scooters a day later. The alternative is
+   that a cabinet takes the pack and gives nothing back, which strands the rider.
+2. **Should the page say when a recall can't finish?** With three batches recalled it never does,
+   since the vans hold 120 packs and too few good ones are left. The counts just stop moving.
+3. **Should a worn pack rest while a rider is being turned away?** One ready pack is enough to
+   allow a rest, though it's no use to a rider who needs two. With no commands, that's about one
+   refusal in fifteen. The cabinet's power is nearly always all in use then, so waking the pack
+   would mostly change its label from Resting to Queued.
+4. **Should the count that lets a pack rest allow for heat?** It doesn't (see "When a worn pack
+   rests"). That has been seen to matter only in a heatwave with a minimum of 100% and half power,
+   and then in about one resting minute in 500.
+
 ## Using it
 
 The page opens at 16:30, half an hour before the rush, and saves nothing.
@@ -87,8 +105,10 @@ These hold for any city and any minute, with the settings that the operator has 
 - A recalled batch comes all the way back, the vans go where they're needed, and they refill the
   slots and rotate worn packs.
 - The opening stock has only real riders and vans, and packs change hands where both holders are drawn.
+- The reason that a slot gives in words is true, and a tip that's open keeps up with the clock.
 - How riders behave, the day's figures, each cabinet's history, and what the page shows. The map's
-  labels are measured at 1440 and 390 pixels wide, with all eight cabinets cut and queued.
+  labels are measured at 1440 and 390 pixels wide, with all eight cabinets cut and queued, and the
+  opening screen's slots and panels at widths from 320 up.
 
 The longest generated runs start from a drawn city at a drawn time, and check every minute of a day
 with about seventy commands, midnight included. With the power and terms back to normal, one recall

@@ -12,24 +12,6 @@ been tried only in Chromium.
     stet prove          # proves the claims
     stet test           # runs the tests, some of them in Chromium
 
-## Questions for the owner
-
-The brief doesn't settle these.
-
-1. **Should a scooter go on running on a recalled or overheated pack?** It does, until a cabinet has
-   a good one to trade. In a blackout that can be for good: recall batch C at 19:00 after cutting
-   all power at 16:30, and 27 of its 48 packs are still on scooters a day later. The alternative is
-   that a cabinet takes the pack and gives nothing back, which strands the rider.
-2. **Should the page say when a recall can't finish?** With three batches recalled it never does,
-   since the vans hold 120 packs and too few good ones are left. The counts just stop moving.
-3. **Should a worn pack rest while a rider is being turned away?** One ready pack is enough to
-   allow a rest, though it's no use to a rider who needs two. With no commands, that's about one
-   refusal in fifteen. The cabinet's power is nearly always all in use then, so waking the pack
-   would mostly change its label from Resting to Queued.
-4. **Should the count that lets a pack rest allow for heat?** It doesn't (see "When a worn pack
-   rests"). That has been seen to matter only in a heatwave with a minimum of 100% and half power,
-   and then in about one resting minute in 500.
-
 ## Using it
 
 The page opens at 16:30, half an hour before the rush, and saves nothing.
@@ -41,9 +23,10 @@ The page opens at 16:30, half an hour before the rush, and saves nothing.
 - Point at "Riders each hour" for an hour's figures, or tab to it and use the arrow keys.
 - Change the minimum charge, the gap allowed within a pair, or the weather.
 - Recall a batch. Its packs are locked at once, riders bring them in over the next few hours, and
-  the vans collect them. They stay locked until you lift the recall.
+  the vans collect them. They stay locked until you lift the recall. The panel of batches warns you
+  if it's stuck (see "When a recall is stuck").
 
-"How it works" explains the colors and lists the keys.
+"How it works" explains the colors and the warnings, and lists the keys.
 
 ## The rules
 
@@ -114,6 +97,22 @@ The longest generated runs start from a drawn city at a drawn time, and check ev
 with about seventy commands, midnight included. With the power and terms back to normal, one recall
 then has to finish within a day, and the slots have to refill within six hours of its being lifted.
 
+## When a recall is stuck
+
+The panel of batches has three warnings, all about the city with the planner. They change nothing
+that riders, vans or the planner do, and no recall is refused.
+
+| It says | Just when |
+|-|-|
+| "These recalls can't all finish: 144 packs are recalled, and the vans hold 120." | More packs are recalled than the vans have racks. It's said once for the panel, with the present numbers |
+| "None has reached a van for 1 hour", in a batch's row | The batch has waited 60 minutes or more, and isn't all in the vans. The hours are rounded down |
+| "No cabinet has a pack ready to trade.", in the same row | The row has the line above, some of its packs are on scooters, and no cabinet in the city has a pack ready |
+
+Each recalled batch has its own wait. It starts at the recall, and starts again in any minute when
+the batch's count in vans rises, whether time runs or is skipped. A pack that only goes from a
+scooter to a slot doesn't restart it, and neither does midnight or another batch's recall. Lifting
+the recall ends it, and so does starting over.
+
 ## When a worn pack rests
 
 A worn pack that's below the minimum charge rests only if all of these hold:
@@ -133,12 +132,23 @@ that may not rest charges slowly if there's power left, and is Queued if there's
 
 ## Decisions where the brief was silent
 
+The owner has settled these four.
+
+- A scooter goes on running on a recalled or overheated pack until there's a good one to trade, so
+  no rider is stranded. In a blackout, that lasts until the power is back.
+- The page says when a recall is stuck, as above.
+- A worn pack may rest while a rider who needs two is turned away. One ready pack is enough to allow
+  a rest, though it's no use to that rider.
+- The count that lets a pack rest ignores heat, as "When a worn pack rests" says.
+
+The rest were decided in building it.
+
 - The map, the riders and the packs' physics are plausible inventions, and not measurements.
 - A cut stops charging, but the doors still open, so packs that are ready can be handed out.
 - A rider waits ten minutes, and then tries another cabinet, or parks if none is stocked and their
   shift is over. Each such visit counts as turned away.
-- A recalled pack stays on its scooter until there's a good one to trade it for. If so many batches
-  are recalled that the good packs or the vans' racks run out, the recall stalls until one is lifted.
+- If so many batches are recalled that the good packs or the vans' racks run out, the recall stalls
+  until one is lifted.
 - Lifting a recall returns the batch to service at once, wherever its packs are.
 - A pack is worn from 600 cycles. Vans carry worn packs from busy cabinets to quiet ones.
 

@@ -3,11 +3,11 @@ import ../city/city { City }
 import ../console
 import ./words
 
-table Measure | label: Str                   | unit: Str | is_more_better: Bool {
-  ready       | "Packs ready now"            | ""        | true
-  served      | "Swaps today"                | ""        | true
-  turned_away | "Turned away today"          | ""        | false
-  worn        | "Worn packs’ share of swaps" | "%"       | false
+table Measure | label: Str                       | unit: Str | is_more_better: Bool {
+  ready       | "Packs ready now"                | ""        | true
+  served      | "Swaps today"                    | ""        | true
+  turned_away | "Turned away today"              | ""        | false
+  worn        | "Worn share of packs handed out" | "%"       | false
 }
 
 fn Measure.read_from(self, city: City) -> Int {

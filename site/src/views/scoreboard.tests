@@ -33,7 +33,10 @@ test "after the rush, the scoreboard has each city's own figures, and the planne
 test "an evening with no commands ends with 375 swaps and 25 turned away" {
   tab = open_paused()
   for _ in 0..7 { tab.click("+1 hour") }
-  expect numbers_of(tab, ".ours") is [_, 375, 25, _]
+  expect numbers_of(tab, ".ours") is [_, 375, 25, 12]
+  expect numbers_of(tab, ".theirs b") is [_, 358, 84, 25]
+  expect tab.texts(css(".scoreboard dt"))
+    == ["Packs ready now", "Swaps today", "Turned away today", "Worn share of packs handed out"]
 }
 
 test "the operator's commands reach the other city too" {

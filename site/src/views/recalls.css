@@ -18,3 +18,6 @@ ul { display: grid; gap: 9px; margin: 0; padding: 0; list-style: none }
 .progress { grid-column: 1 / -1; margin: 0; font-size: 12px }
 .spread { display: flex; height: 7px; overflow: hidden; border-radius: 3px }
 .spread i { background: var(--tone); transition: width 0.4s }
+
+.alert { display: grid; grid-column: 1 / -1; gap: 3px; margin: 0; padding: 5px 6px; font-size: 12px; font-weight: 600; line-height: 1.3; border-left: 3px solid var(--fast); border-radius: 4px; color: var(--fast) }
+.alert p { margin: 0 }

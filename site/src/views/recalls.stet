@@ -1,10 +1,12 @@
-// Where each production batch is, and the buttons that recall one.
+// Where each production batch is, the buttons that recall one, and whether a recall is stuck.
+import ../city/warnings
 import ../console
 import ../rules/census { Census }
 import ../rules/pack { Batch }
 
 pub view Recalls() {
   live all = census.of_fleet(console.planned.fleet)
+  live overload = warnings.overload(console.planned)
 
   <section class="panel" aria-label="Batches">
     <h3>"Where the {@all.total()} packs are"</h3>
@@ -18,6 +20,14 @@ pub view Recalls() {
     <ul>
       for batch in Batch.all { <BatchRow batch={batch}/> }
     </ul>
+    // Above the rows, this would push another batch's Lift under the pointer as it appeared.
+    if @overload is some(overload) {
+      <div class="alert warning" role="alert">
+        <p>
+          "These recalls can't all finish: {overload.recalled} packs are recalled, and the vans hold {overload.racks}."
+        </p>
+      </div>
+    }
   </section>
 }
 

@@ -1,4 +1,4 @@
-import test_tabs { css }
+import test_tabs { BrowserTab, css }
 import ../helpers { bar_percent, number_in, numbers_of, open_paused, text_of }
 
 with test_tabs
@@ -41,4 +41,36 @@ test "recalling every batch stops all charging, and strands no pack" {
   for _ in 0..3 { tab.click("+1 hour") }
   expect numbers_of(tab, ".marker .count").sum() == 0 and tab.count(css(".charging")) == 0
   expect numbers_of(tab, ".census dd")[0] == 150 and numbers_of(tab, ".census dd").sum() == 288
+}
+
+// Every warning in the panel, from the top.
+fn warnings_in(tab: BrowserTab) -> List<Text> { tab.texts(css("[aria-label=Batches] .warning p")) }
+
+fn too_many(recalled: Int) -> Text {
+  "These recalls can't all finish: {recalled} packs are recalled, and the vans hold 120."
+}
+
+test "the panel says at once when more packs are recalled than the vans hold" {
+  tab = open_paused()
+  for letter in ["A", "B"] { tab.click("Recall batch {letter}") }
+  expect warnings_in(tab).is_empty()
+  tab.click("Recall batch C")
+  expect warnings_in(tab) == [too_many(144)]
+  tab.click("Recall batch D")
+  expect warnings_in(tab) == [too_many(192)] and tab.count(css(".batch.recalled")) == 4
+  tab.click("Lift the recall of batch D")
+  expect warnings_in(tab) == [too_many(144)]
+  tab.click("Lift the recall of batch C")
+  expect warnings_in(tab).is_empty()
+}
+
+test "that warning doesn't move the button that was clicked" {
+  set_time_limit(120s)
+  tab = open_paused()
+  tab.resize(1440, 900)
+  for letter in ["A", "B"] { tab.click("Recall batch {letter}") }
+  button = tab.bounding_box("Recall batch C")
+  tab.click("Recall batch C")
+  expect tab.bounding_box("Lift the recall of batch C") == button
+  expect warnings_in(tab) == [too_many(144)]
 }

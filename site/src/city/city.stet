@@ -1,8 +1,9 @@
 // The whole simulation, which moves on a minute at a time.
+import ../rules/census
 import ../rules/custody { CabinetId, PackId, Place, ScooterId, cabinet_count, slots_a_cabinet }
 import ../rules/fleet { Fleet, Offer, has_full_set, keeps_packs, keeps_recalls, respects_locks }
 import ../rules/handout
-import ../rules/pack { capacity }
+import ../rules/pack { Batch, capacity }
 import ../rules/planner { Brief, Order, Outlook }
 import ../rules/policy { Policy }
 import ../rules/service { Rotation, Work }
@@ -25,6 +26,8 @@ pub data City {
   weather: Weather = :summer,
   now: Minute = 0,
   today: Tally = Tally(),
+  // For each recalled batch, when it was recalled or its count in vans last rose.
+  waiting_since: Map<Batch, Minute> = Map(),
 }
 
 // Two cities with the same seed start with the same packs and the same riders.
@@ -203,6 +206,7 @@ pub fn City.step(edit self) {
   // is put in a van or a rack that doesn't exist.
   claim respects_vans(old @fleet, @fleet, old @vans.size)
 
+  were_in_vans = @waiting_since.map((batch, _) => (batch, census.of_batch(@fleet, batch).in_vans))
   @charge_packs()
   @move_riders()
   @serve_riders()
@@ -215,6 +219,10 @@ pub fn City.step(edit self) {
   @move_vans()
   @fleet.settle_heat(@weather.air(@now))
   @now += 1
+  for (batch, count) in were_in_vans {
+    if census.of_batch(@fleet, batch).in_vans > count { @waiting_since[batch] = @now }
+  }
+
   if @now % day.minutes_a_day == 0 { @today = Tally() }
   if @now % minutes_a_sample == 0 { @today.sample(@ready_count()) }
 }

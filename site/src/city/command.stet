@@ -44,6 +44,16 @@ pub fn Command.apply(self, edit city: City) {
   claim city.terms == if self is :set_terms(terms) { terms } else { old city.terms }
   claim city.weather == if self is :set_weather(weather) { weather } else { old city.weather }
 
+  // A recall starts its batch's wait, unless that has begun, and lifting it ends the wait.
+  claim every batch: Batch {
+    since = old city.waiting_since.get(batch)
+    city.waiting_since.get(batch) == match self {
+      :set_recalled(named, true) if named == batch => some(since else city.now)
+      :set_recalled(named, false) if named == batch => none
+      else => since
+    }
+  }
+
   // The riders, the vans, the clock and the day's figures stay as they were.
   claim identical(city, City {
     ..old city,
@@ -51,6 +61,7 @@ pub fn Command.apply(self, edit city: City) {
     cabinets: city.cabinets,
     terms: city.terms,
     weather: city.weather,
+    waiting_since: city.waiting_since,
   })
 
   match self {
@@ -58,7 +69,14 @@ pub fn Command.apply(self, edit city: City) {
     :set_cut(site, is_cut) => city.cabinets[site.cabinet()].is_cut = is_cut
     :set_terms(terms) => city.terms = terms
     :set_weather(weather) => city.weather = weather
-    :set_recalled(batch, is_recalled) => city.fleet.set_recalled(batch, is_recalled)
+    :set_recalled(batch, is_recalled) => {
+      city.fleet.set_recalled(batch, is_recalled)
+      if not is_recalled {
+        city.waiting_since.swap_remove(batch)
+      } else if not city.waiting_since.has(batch) {
+        city.waiting_since[batch] = city.now
+      }
+    }
     :overheat(id) => city.fleet.overheat(id)
   }
 }

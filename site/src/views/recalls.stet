@@ -34,6 +34,7 @@ pub view Recalls() {
 view BatchRow(batch: Batch) {
   live found = census.of_batch(console.planned.fleet, batch)
   live is_recalled = console.planned.fleet.is_recalled(batch)
+  live stall = warnings.stall(console.planned, batch)
 
   <li class="batch" class.recalled={@is_recalled}>
     <span class="name"><strong>"Batch {batch.letter}"</strong>" "<small>{batch.made}</small></span>
@@ -56,6 +57,12 @@ view BatchRow(batch: Batch) {
       if @is_recalled { "Lift" } else { "Recall" }
     </button>
     if @is_recalled { <p class="progress">{progress(@found)}</p> }
+    if @stall is some(stall) {
+      <div class="alert warning">
+        <p>"None has reached a van for {stall.hours.with_noun("hour")}"</p>
+        if stall.has_nothing_to_trade { <p>"No cabinet has a pack ready to trade."</p> }
+      </div>
+    }
   </li>
 }
 

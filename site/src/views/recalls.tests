@@ -1,4 +1,4 @@
-import test_tabs { BrowserTab, css }
+import test_tabs { BrowserTab, css, wait }
 import ../helpers { bar_percent, number_in, numbers_of, open_paused, text_of }
 
 with test_tabs
@@ -73,4 +73,153 @@ test "that warning doesn't move the button that was clicked" {
   tab.click("Recall batch C")
   expect tab.bounding_box("Lift the recall of batch C") == button
   expect warnings_in(tab) == [too_many(144)]
+}
+
+const nothing_to_trade = "No cabinet has a pack ready to trade."
+
+fn no_progress(time: Str) -> Text { "None has reached a van for {time}" }
+
+// Each line under a batch's bar: its counts, and then its warnings.
+fn lines_of(tab: BrowserTab, batch: Batch) -> List<Text> {
+  tab.texts(css(".batch:nth-child({Int(batch) + 1}) p"))
+}
+
+// Skips to the next time that the clock shows this, by whole hours and then by minutes.
+fn skip_to(tab: BrowserTab, time: Str) {
+  minutes = (minute_of(time) - minute_of(text_of(tab, ".time"))).floor_mod(24 * 60)
+  for _ in 0..minutes / 60 { tab.click("+1 hour") }
+  for _ in 0..minutes % 60 { tab.click("+1 min") }
+  expect text_of(tab, ".time") == time
+}
+
+fn minute_of(time: Str) -> Int { number_in(time) * 60 + number_in(time[3..]) }
+
+test "a healthy recall has no warning, on its way back or afterward" {
+  tab = open_paused()
+  tab.click("Recall batch C")
+  for time in ["17:30", "18:30"] {
+    skip_to(tab, time)
+    expect warnings_in(tab).is_empty()
+  }
+
+  for time in ["19:30", "22:30"] {
+    skip_to(tab, time)
+    expect lines_of(tab, :c) == ["All 48 are back in the vans"] and warnings_in(tab).is_empty()
+  }
+}
+
+test "three recalls stall when the vans are full, and lifting one leaves the others their own waits" {
+  set_time_limit(120s)
+  tab = open_paused()
+  for letter in ["A", "B", "C"] { tab.click("Recall batch {letter}") }
+  skip_to(tab, "20:30")
+  expect warnings_in(tab) == List.filled(3, no_progress("1 hour")) + [too_many(144)]
+
+  // One of C's packs goes from a scooter to a slot in this hour.
+  skip_to(tab, "21:30")
+  riding = number_in(lines_of(tab, :c)[0])
+  skip_to(tab, "22:30")
+  expect number_in(lines_of(tab, :c)[0]) == riding - 1
+  expect lines_of(tab, :c)[0].ends_with(" 38 in vans") and numbers_of(tab, ".ours")[0] == 1
+  expect warnings_in(tab) == List.filled(3, no_progress("3 hours")) + [too_many(144)]
+
+  tab.click("Lift the recall of batch A")
+  expect lines_of(tab, :a).is_empty() and warnings_in(tab) == List.filled(2, no_progress("3 hours"))
+  skip_to(tab, "23:20")
+  expect not lines_of(tab, :c)[0].ends_with(" 41 in vans")
+  skip_to(tab, "23:21")
+  expect lines_of(tab, :c)[0].ends_with(" 41 in vans")
+  skip_to(tab, "23:30")
+  expect lines_of(tab, :b) is [counts, warning]
+    and counts.ends_with(" 43 in vans")
+    and warning == no_progress("4 hours")
+  expect lines_of(tab, :c) is [only] and only.ends_with(" 41 in vans")
+}
+
+// The page at 18:30, when the power has been off for two hours and C has just been recalled.
+fn open_in_blackout() -> BrowserTab {
+  tab = open_paused()
+  tab.click("Cut all")
+  skip_to(tab, "18:30")
+  tab.click("Recall batch C")
+  tab
+}
+
+// C's last pack reaches a van at 19:51, which is partway through a skipped hour.
+test "in a blackout, a recall says from its sixtieth minute that it's stuck, until the power is back" {
+  set_time_limit(120s)
+  tab = open_in_blackout()
+  counts = "27 on scooters, 0 in slots, 21 in vans"
+  skip_to(tab, "20:50")
+  expect lines_of(tab, :c) == [counts] and warnings_in(tab).is_empty()
+  skip_to(tab, "20:51")
+  expect lines_of(tab, :c) == [counts, no_progress("1 hour"), nothing_to_trade]
+  skip_to(tab, "01:30")
+  expect lines_of(tab, :c) == [counts, no_progress("5 hours"), nothing_to_trade]
+
+  tab.click("Restore all")
+  skip_to(tab, "02:30")
+  expect lines_of(tab, :c) == ["11 on scooters, 8 in slots, 29 in vans"]
+  expect warnings_in(tab).is_empty()
+  skip_to(tab, "04:30")
+  expect lines_of(tab, :c) == ["All 48 are back in the vans"]
+}
+
+test "lifting a recall ends its wait, and so does starting over" {
+  set_time_limit(120s)
+  tab = open_in_blackout()
+  skip_to(tab, "01:30")
+  expect warnings_in(tab) == [no_progress("5 hours"), nothing_to_trade]
+  for control in ["Lift the recall of batch C", "Recall batch C"] {
+    tab.click(control)
+    expect warnings_in(tab).is_empty()
+  }
+
+  skip_to(tab, "02:29")
+  expect warnings_in(tab).is_empty()
+  skip_to(tab, "02:30")
+  expect warnings_in(tab) == [no_progress("1 hour"), nothing_to_trade]
+
+  // The same blackout follows, but with nothing recalled.
+  for control in ["Start over", "Start again", "Cut all"] { tab.click(control) }
+  expect warnings_in(tab).is_empty()
+  skip_to(tab, "03:30")
+  expect warnings_in(tab).is_empty()
+}
+
+test "the warnings come in the same minute while the clock runs" {
+  set_time_limit(120s)
+  tab = open_in_blackout()
+  tab.set_frame_rate(4)
+  tab.click("Play")
+  var seen = Set<Text>()
+  while text_of(tab, ".time") < "21:00" {
+    wait(250ms)
+    time = text_of(tab, ".time")
+    seen.add(time)
+    expect warnings_in(tab)
+      == if time < "20:51" { [] } else { [no_progress("1 hour"), nothing_to_trade] }
+  }
+
+  expect seen.has("20:50") and seen.has("20:51")
+}
+
+test "at any width, every warning fits its panel and covers nothing" {
+  set_time_limit(120s)
+  tab = open_paused()
+  tab.click("Cut all")
+  for batch in Batch.all { tab.click("Recall batch {batch.letter}") }
+  skip_to(tab, "08:30")
+  expect warnings_in(tab).size == 13
+
+  for width in [320, 344, 360, 375, 390, 412, 572, 641, 768, 961, 1024, 1241, 1440] {
+    tab.resize(width, 900)
+    spilling = ["html", ".panel", ".batch", ".warning", ".warning p"].filter(
+      part => tab.overflows_horizontally(css(part))
+    )
+    expect (width, spilling) == (width, [])
+
+    parts = tab.bounding_boxes(css(".batch > *, [aria-label=Batches] > .warning"))
+    for i, part in parts { expect not parts[..i].any(earlier => earlier.overlaps(part)) }
+  }
 }

@@ -40,5 +40,25 @@ pub view Guide(on.close) {
         <shortcuts.Sheet commands={keys.commands}/>
       </section>
     </div>
+    <section class="stuck">
+      <h3>"When a recall is stuck"</h3>
+      <ul>
+        <li>
+          <b>"Too many for the vans."</b>
+          " If more packs are recalled than the vans have racks, the panel of batches says so at once."
+          " The recalls still stand, but they can’t all finish until you lift enough of them."
+        </li>
+        <li>
+          <b>"No progress."</b>
+          " A recalled batch that isn’t all back says when none of its packs has reached a van for an"
+          " hour or more. The wait starts at the recall, and again each time that one reaches a van."
+        </li>
+        <li>
+          <b>"Nothing to trade."</b>
+          " That row also says if no cabinet has a pack ready, while some of the batch is on scooters."
+          " A rider keeps a recalled pack until there’s a good one to trade it for."
+        </li>
+      </ul>
+    </section>
   </dialog.Dialog>
 }

@@ -42,7 +42,12 @@ pub fn City.ready_at(self, site: Site) -> List<PackId> {
   handout.ready_packs(@fleet, site.cabinet(), @terms)
 }
 
-pub fn City.ready_count(self) -> Size { Site.all.sum(site => @ready_at(site).size) }
+pub fn City.ready_count(self) -> Size {
+  claim (result > 0)
+    == any id, pack in @fleet.packs { @fleet.place(id) is :slot(_, _) and @terms.is_ready(pack) }
+
+  Site.all.sum(site => @ready_at(site).size)
+}
 
 pub fn City.waiting_at(self, site: Site) -> Size {
   @riders.count(rider => rider.errand is :waiting(_, _) and rider.site() == site)
@@ -206,7 +211,24 @@ pub fn City.step(edit self) {
   // is put in a van or a rack that doesn't exist.
   claim respects_vans(old @fleet, @fleet, old @vans.size)
 
-  were_in_vans = @waiting_since.map((batch, _) => (batch, census.of_batch(@fleet, batch).in_vans))
+  // A batch's wait starts again just when its count in vans rises, and no minute begins or ends
+  // one.
+  claim every batch: Batch {
+    since = old @waiting_since.get(batch)
+    has_risen = census.count_in_vans(@fleet, batch) > census.count_in_vans(old @fleet, batch)
+    @waiting_since.get(batch) == if since is not none and has_risen { some(@now) } else { since }
+  }
+
+  // Nothing hides a stuck recall: its wait runs on unless one of its own packs has reached a van.
+  claim every batch, since in old @waiting_since {
+    @waiting_since.get(batch) == since or any id, pack in old @fleet.packs {
+      pack.batch == batch
+        and old @fleet.place(id) is not :van(_, _)
+        and @fleet.place(id) is :van(_, _)
+    }
+  }
+
+  were_in_vans = @recalled_in_vans()
   @charge_packs()
   @move_riders()
   @serve_riders()
@@ -219,10 +241,7 @@ pub fn City.step(edit self) {
   @move_vans()
   @fleet.settle_heat(@weather.air(@now))
   @now += 1
-  for (batch, count) in were_in_vans {
-    if census.of_batch(@fleet, batch).in_vans > count { @waiting_since[batch] = @now }
-  }
-
+  @restart_waits(were_in_vans)
   if @now % day.minutes_a_day == 0 { @today = Tally() }
   if @now % minutes_a_sample == 0 { @today.sample(@ready_count()) }
 }
@@ -439,5 +458,29 @@ fn City.move_vans(edit self) {
     if work != Work {} { @cabinets[site.cabinet()].record(@now, :serviced(id, work)) }
     taken = @vans.map(van => van.goal)
     @vans[id].move_on(@fleet, taken)
+  }
+}
+
+// Each recalled batch's count in vans.
+fn City.recalled_in_vans(self) -> Map<Batch, Size> {
+  claim every batch: Batch {
+    result.get(batch)
+      == if @waiting_since.has(batch) { some(census.count_in_vans(@fleet, batch)) } else { none }
+  }
+
+  var counts = Map<Batch, Size>()
+  for batch, _ in @waiting_since { counts[batch] = census.of_batch(@fleet, batch).in_vans }
+  counts
+}
+
+fn City.restart_waits(edit self, were_in_vans: Map<Batch, Size>) {
+  claim every batch: Batch {
+    has_risen =
+      were_in_vans.get(batch) is some(count) and census.count_in_vans(@fleet, batch) > count
+    @waiting_since.get(batch) == if has_risen { some(@now) } else { old @waiting_since.get(batch) }
+  }
+
+  for batch, count in were_in_vans {
+    if census.of_batch(@fleet, batch).in_vans > count { @waiting_since[batch] = @now }
   }
 }

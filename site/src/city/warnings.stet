@@ -8,6 +8,12 @@ pub data Overload { recalled: Int, racks: Int }
 
 // This is none if the vans have a rack for every recalled pack.
 pub fn overload(city: City) -> Overload? {
+  spec wanted = city.fleet.packs.filter(pack => pack.is_recalled).size
+  claim (result is none) == (wanted <= 60 * city.vans.size)
+  claim if result is some(found) {
+    found.recalled == wanted and found.racks == 60 * city.vans.size
+  }
+
   recalled = city.fleet.packs.count(pack => pack.is_recalled)
   racks = city.vans.size * racks_a_van
   if recalled > racks { Overload { recalled, racks } } else { none }
@@ -17,6 +23,25 @@ pub data Stall { hours: Int, has_nothing_to_trade: Bool }
 
 // This is none unless the batch is recalled, is still out, and has waited an hour or more.
 pub fn stall(city: City, batch: Batch) -> Stall? {
+  spec is_out = any id, pack in city.fleet.packs {
+    pack.batch == batch and city.fleet.place(id) is not :van(_, _)
+  }
+
+  spec is_ridden = any id, pack in city.fleet.packs {
+    pack.batch == batch and city.fleet.is_on_scooter(id)
+  }
+
+  spec is_any_ready = any id, pack in city.fleet.packs {
+    city.fleet.place(id) is :slot(_, _) and city.terms.is_ready(pack)
+  }
+
+  claim (result is not none)
+    == (is_out and city.waiting_since.get(batch) is some(since) and city.now >= since + 60)
+  claim if result is some(found) {
+    found.hours * 60 <= city.now - city.waiting_since[batch] < (found.hours + 1) * 60
+      and found.has_nothing_to_trade == (is_ridden and not is_any_ready)
+  }
+
   hours = (city.now - try city.waiting_since.get(batch)) / 60
   if hours < 1 { return none }
   found = census.of_batch(city.fleet, batch)

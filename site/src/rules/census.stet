@@ -11,6 +11,8 @@ pub fn Census.is_all_in_vans(self) -> Bool { @in_vans == @total() }
 
 fn count(places: [Place]) -> Census {
   claim result.total() == places.size
+  claim result.on_scooters == places.count(place => place is :scooter(_, _))
+  claim result.in_vans == places.count(place => place is :van(_, _))
 
   var census = Census {}
   for place in places {
@@ -32,6 +34,14 @@ pub fn of_fleet(fleet: Fleet) -> Census {
 
 pub fn of_those(fleet: Fleet, is_wanted: fn(Pack) -> Bool) -> Census {
   claim result.total() == fleet.packs.count(is_wanted)
+  claim result.in_vans == range_list(0, fleet.packs.size)
+    .count(id => is_wanted(fleet.packs[id]) and fleet.place(id) is :van(_, _))
+  claim result.is_all_in_vans() == every id, pack in fleet.packs {
+    if is_wanted(pack) { fleet.place(id) is :van(_, _) }
+  }
+
+  claim (result.on_scooters > 0)
+    == any id, pack in fleet.packs { is_wanted(pack) and fleet.is_on_scooter(id) }
 
   var places = List<Place>()
   for id, pack in fleet.packs {
@@ -41,6 +51,13 @@ pub fn of_those(fleet: Fleet, is_wanted: fn(Pack) -> Bool) -> Census {
   count(places)
 }
 
+pub spec fn count_in_vans(fleet: Fleet, batch: Batch) -> Int {
+  range_list(0, fleet.packs.size)
+    .count(id => fleet.packs[id].batch == batch and fleet.place(id) is :van(_, _))
+}
+
 pub fn of_batch(fleet: Fleet, batch: Batch) -> Census {
+  claim result.in_vans == count_in_vans(fleet, batch)
+
   of_those(fleet, pack => pack.batch == batch)
 }

@@ -50,10 +50,14 @@ These hold for any city and any minute, with the settings that the operator has 
   any that are resting, by the count under "When a worn pack rests". That uses the cabinet's own
   forecast, which is never less than the riders who are already coming need.
 - **A command reaches the cabinet, batch or pack that it names,** in both cities, and changes nothing
-  else. No minute ends a recall or a cut, or changes a setting.
+  else but that batch's wait. No minute ends a recall or a cut, or changes a setting.
 - At a stop, a van's crew collects every recalled pack and fills every slot, as far as its racks and
   spares allow. It never puts a locked pack in a slot, or takes one with 35% or more unless it's
   recalled. A recalled pack that has reached a van stays in it.
+- **Each warning of a stuck recall is due just when its condition holds,** with the right numbers, as
+  under "When a recall is stuck". A recall starts its batch's wait, and lifting it ends the wait. A
+  minute restarts it just when the batch's count in vans rises, so never unless one of its own
+  packs has reached a van.
 
 | Duty | Its pack | Its power |
 |-|-|-|
@@ -88,6 +92,8 @@ These hold for any city and any minute, with the settings that the operator has 
 - A recalled batch comes all the way back, the vans go where they're needed, and they refill the
   slots and rotate worn packs.
 - The opening stock has only real riders and vans, and packs change hands where both holders are drawn.
+- The page opens and starts over with no waits. It words each warning rightly, and shows it in the
+  same minute whether time runs or is skipped. All of them at once fit at widths from 320 up.
 - The reason that a slot gives in words is true, and a tip that's open keeps up with the clock.
 - How riders behave, the day's figures, each cabinet's history, and what the page shows. The map's
   labels are measured at 1440 and 390 pixels wide, with all eight cabinets cut and queued, and the
@@ -112,6 +118,12 @@ Each recalled batch has its own wait. It starts at the recall, and starts again 
 the batch's count in vans rises, whether time runs or is skipped. A pack that only goes from a
 scooter to a slot doesn't restart it, and neither does midnight or another batch's recall. Lifting
 the recall ends it, and so does starting over.
+
+A wait doesn't show that a recall will never finish. A healthy one can have the line too, while its
+last few packs are on scooters that are parked or have charge left.
+
+The panel's warning is below the rows, so that no button moves from under the pointer as it appears.
+On a short screen you may have to scroll to it.
 
 ## When a worn pack rests
 
@@ -157,7 +169,7 @@ The rest were decided in building it.
 | In site/src | What's there |
 |-|-|
 | rules/ | Packs, who holds them, and the planner. Only `Fleet` can change a pack, and it refuses what breaks a rule |
-| city/ | The simulation: streets, riders, vans and the day's figures |
+| city/ | The simulation: streets, riders, vans, the day's figures and the signs of a stuck recall |
 | console.stet | The page's state and its clock |
 | views/ | What's drawn, with each part's styles and page tests beside it |
 

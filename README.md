@@ -21,6 +21,8 @@ The page opens at 16:30, half an hour before the rush, and saves nothing.
   followed pack's marker pass under these, so nothing on the map hides them or the count.
 - Click a pack to learn why it's being treated as it is, to follow it, or to make it overheat.
 - Point at "Riders each hour" for an hour's figures, or tab to it and use the arrow keys.
+- Book a power cut ahead, in the panel under the map, and watch the planner get ready for it (see
+  "Booked cuts").
 - Change the minimum charge, the gap allowed within a pair, or the weather.
 - Recall a batch. Its packs are locked at once, riders bring them in over the next few hours, and
   the vans collect them. They stay locked until you lift the recall. The panel of batches warns you
@@ -103,6 +105,47 @@ The longest generated runs start from a drawn city at a drawn time, and check ev
 with about seventy commands, midnight included. With the power and terms back to normal, one recall
 then has to finish within a day, and the slots have to refill within six hours of its being lifted.
 
+## Booked cuts
+
+A booking is for one cabinet or all eight, and both cities get it. It starts on an hour or a half
+hour, the next time after now that the clock shows it, and lasts from 30 minutes to 8 hours. A
+cabinet's bookings may touch. One that would overlap is refused whole, naming the first such cabinet.
+
+From its start, up to but not including its end, a cabinet counts as cut in every rule, on the map
+and in the Grid's count. Its panel says "Booked cut until 21:00", allowing for bookings that touch,
+or "Cut off" if it's also cut by hand. The power buttons and the C key work only on cuts by hand, and
+no booking changes a cut by hand, a limit or another booking.
+
+Each booking has a row, in order of start and then as booked.
+
+| It's marked | When | Its button |
+|-|-|-|
+| Booked | Until three hours before its start | Cancel |
+| Preparing | For those three hours, or what's left of them | Cancel |
+| Under way | From its start | Cancel, which ends the cut at once |
+| Over | From its end | Dismiss |
+
+Either button removes the row, and starting over removes them all. Once the cut has started, the row
+counts the swaps at its cabinets during the cut, and the riders turned away or sent elsewhere there,
+in the planner's city.
+
+**While a cabinet prepares,** none of its packs rests or is on Slow charge. Every low pack below
+40 °C is on Fast charge as far as the power goes, in the usual order, and its reason names the
+cabinet's next cut. Matching and topping up go on as usual. Ordinary cabinets don't prepare.
+
+## Where a rider goes to swap
+
+In both cities, a rider who sets off to swap goes to the nearest cabinet that either has power or can
+spare their packs. If there's none, they go to the nearest.
+
+- A cabinet has no power when it's cut, by hand or by a booking, or its limit is zero.
+- It can spare their packs if it holds a suitable pack or pair, and has enough ready for this rider
+  and everyone already coming or waiting, including those who set off earlier in that minute.
+
+A rider who passes over their nearest cabinet counts once as sent elsewhere, there, and not as turned
+away. Its "Latest here" says "Chen Yan was sent on to Wulin Square". A rider who's already on the
+way keeps going, and one who gives up on a cabinet looks for packs, whether or not there's power.
+
 ## When a recall is stuck
 
 The panel of batches has three warnings, all about the city with the planner. They change nothing
@@ -131,7 +174,7 @@ A worn pack that's below the minimum charge rests only if all of these hold:
 
 - The ready packs, and those ahead of it in the line to charge, number at least two more than the
   need that the cabinet expects in the next three hours.
-- The cabinet has a pack ready.
+- The cabinet has a pack ready, and isn't preparing for a booked cut.
 - The cabinet can meet that need. Count its ready packs. Add as many of the others, apart from
   locked and resting ones, as three hours at its present limit could bring to the minimum charge,
   nearest to ready first. A cut cabinet's limit is nothing. The count must be at least the need.

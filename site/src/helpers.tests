@@ -42,3 +42,21 @@ pub fn attribute_of(tab: BrowserTab, selector: Str, name: Str) -> Text {
 pub fn bar_percent(tab: BrowserTab, selector: Str) -> Int {
   number_in(attribute_of(tab, selector, "style"))
 }
+
+// Skips to the next time that the clock shows this, by whole hours and then by minutes.
+pub fn skip_to(tab: BrowserTab, time: Str) {
+  minutes = (minute_of(time) - minute_of(text_of(tab, ".time"))).floor_mod(24 * 60)
+  for _ in 0..minutes / 60 { tab.click("+1 hour") }
+  for _ in 0..minutes % 60 { tab.click("+1 min") }
+  expect text_of(tab, ".time") == time
+}
+
+fn minute_of(time: Str) -> Int { number_in(time) * 60 + number_in(time[3..]) }
+
+// The day's swaps and riders turned away, with the planner and then without it.
+pub fn day_figures(tab: BrowserTab) -> List<Int> {
+  numbers_of(tab, ".ours")[1..3] + numbers_of(tab, ".theirs b")[1..3]
+}
+
+// The time and the words of the newest event at the cabinet that's open.
+pub fn latest_event(tab: BrowserTab) -> List<Text> { tab.texts(css(".history li:first-child > *")) }

@@ -2,6 +2,7 @@
 import ../rules/custody { PackId, ScooterId, VanId }
 import ../rules/service { Work }
 import ./day { Minute }
+import ./sites { Site }
 
 pub const full_supply = 4200
 pub type Supply = Int where 0 <= it <= full_supply
@@ -13,6 +14,7 @@ pub data Handed { id: PackId, percent: Int }
 pub type Happening =
   | swapped(rider: ScooterId, packs: List<Handed>)
   | turned_away(rider: ScooterId, needed_pair: Bool)
+  | sent_on(rider: ScooterId, to: Site)
   | serviced(van: VanId, work: Work)
 
 pub data Event { key serial: Size, at: Minute, happening: Happening }

@@ -53,6 +53,18 @@ pub fn City.waiting_at(self, site: Site) -> Size {
   @riders.count(rider => rider.errand is :waiting(_, _) and rider.site() == site)
 }
 
+// How many packs are needed by the riders who are coming to this cabinet or waiting at it.
+fn City.packs_wanted_at(self, site: Site) -> Int {
+  var wanted = 0
+  for rider in @riders {
+    if rider.site() == site { wanted += @fleet.packs_on(rider.id).size }
+  }
+
+  wanted
+}
+
+pub fn City.has_power(self, site: Site) -> Bool { @cabinets[site.cabinet()].limit() > 0 }
+
 // The usual demand for the time of day, or the riders who are already coming if they want more.
 pub fn City.outlook(self, site: Site) -> Outlook {
   // The forecast is never less than the packs of the riders who are coming here or waiting here.
@@ -60,11 +72,7 @@ pub fn City.outlook(self, site: Site) -> Outlook {
     @riders.filter(rider => rider.site() == site).sum(rider => @fleet.packs_on(rider.id).size)
   claim result.next_hour >= wanted and result.next_three_hours >= wanted
 
-  var coming = 0
-  for rider in @riders {
-    if rider.site() == site { coming += @fleet.packs_on(rider.id).size }
-  }
-
+  coming = @packs_wanted_at(site)
   usual = (site.usual_demand(@now, 1), site.usual_demand(@now, 3))
   Outlook {
     next_hour: max(usual.0.round().to_int_clamped(0, 999), coming),
@@ -309,9 +317,27 @@ fn City.move_riders(edit self) {
   }
 
   for id in 0..@riders.size {
+    if @riders[id].decides_to_swap(@fleet, @now) { @send_to_swap(id) }
     watts = @riders[id].spend_minute(@fleet, @now)
     if watts > 0 { @fleet.drive(id, watts) }
   }
+}
+
+// The rider sets off for the nearest cabinet that has power or can spare their packs, or else just
+// for the nearest.
+fn City.send_to_swap(edit self, id: Size) {
+  nearest = @riders[id].nearest(Site.all)
+  promising = Site.all.filter(site => @has_power(site) or @can_spare_packs(id, site))
+  goal = if promising.is_empty() { nearest } else { @riders[id].nearest(promising) }
+  @riders[id].set_off(goal)
+  if goal != nearest {
+    @cabinets[nearest.cabinet()].record(@now, :sent_on(id, goal))
+  }
+}
+
+fn City.can_spare_packs(self, id: Size, site: Site) -> Bool {
+  handout.choose(@fleet, site.cabinet(), id, @terms, @policy) is not none
+    and @ready_at(site).size >= @packs_wanted_at(site) + @fleet.packs_on(id).size
 }
 
 fn City.serve_riders(edit self) {

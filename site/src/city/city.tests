@@ -1,3 +1,4 @@
+import ../rules/samples { sample }
 import ./day { minutes_a_day }
 
 fn after_one_day(policy: Policy, seed: Int) -> Tally {
@@ -80,4 +81,58 @@ test "in a day, the vans take worn packs from busy cabinets and leave some at qu
   }
 
   expect seen.size == 2
+}
+
+// Hubin Road is cut, and holds packs with these charges. Riders stand beside it, each with this
+// many packs, which have overheated so that they all set off in the next minute.
+fn beside_cut_hubin(percents: [Int], needs: [Int]) -> City {
+  var city = City { policy: each(Policy.planned, :ordinary), fleet: Fleet(), riders: [], vans: [] }
+  city.cabinets[1].is_cut = true
+  for number, percent in percents { city.fleet.add(sample(percent), :slot(1, number)) }
+  for id, need in needs {
+    var arrived = Rider(id, 1)
+    arrived.set_off(:hubin)
+    while arrived.errand is :seeking(_) { _ = arrived.spend_minute(city.fleet, 0) }
+    arrived.ride_off()
+    city.riders.push(arrived)
+    city.fleet.add(sample(50, degrees: 60), :scooter(id, :front))
+    if need == 2 { city.fleet.add(sample(50), :scooter(id, :rear)) }
+  }
+
+  city
+}
+
+fn goals_in(take city: City) -> List<Site> {
+  city.move_riders()
+  city.riders.filter_map(rider => rider.site())
+}
+
+test "a cabinet with no power doesn't promise one pack to two riders who set off in one minute" {
+  expect goals_in(beside_cut_hubin([90, 90, 90], [2, 2, 1, 1]))
+    == [:hubin, :hefang, :hubin, :hefang]
+}
+
+test "two ready packs that don't match can't be spared for a rider who needs a pair" {
+  expect goals_in(beside_cut_hubin([80, 100], [2, 1])) == [:hefang, :hubin]
+}
+
+test "in a blackout a rider crosses the city for the last pack, and the next goes to the nearest" {
+  var city = beside_cut_hubin([], [1, 1])
+  for edit cabinet in city.cabinets { cabinet.supply = 0 }
+  city.fleet.add(sample(80), :slot(Site.station.cabinet(), 0))
+  expect goals_in(city) == [:station, :hubin]
+
+  city.run(5)
+  expect city.cabinets[1].events.map(event => event.happening) == [:sent_on(0, :station)]
+  expect city.today.turned_away() == 0
+}
+
+test "with Hubin Road cut at 16:30, nobody has been turned away there by 19:30" {
+  var city = City(:planned, 2)
+  city.run(16 * 60 + 30)
+  city.cabinets[1].is_cut = true
+  for _ in 0..3 * 60 {
+    city.step()
+    expect not city.cabinets[1].events.any(event => event.happening is :turned_away(_, _))
+  }
 }

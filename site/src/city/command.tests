@@ -61,16 +61,72 @@ fn expect_rules_kept(before: City, after: City) {
     }
   }
 
-  for i, cabinet in before.cabinets {
-    expect drawn[i] <= if cabinet.is_cut { 0 } else { cabinet.supply }
-  }
-
+  for i, site in Site.all { expect drawn[i] <= limit_of(before, site) }
   for scooter in 0..stock.scooter_count { expect_whole_set(before, after, scooter) }
   for site in Site.all { expect_cover_for_rest(before, site) }
   expect_holders_present(before, after)
   expect_day_counted(before, after)
   expect_true_history(before, after)
   expect_fair_rotation(before, after)
+  expect_riders_directed(before, after)
+}
+
+// The cabinet that a rider made for in this minute. They may have got there and swapped already.
+fn goal_of(id: Size, before: City, after: City) -> Site? {
+  if after.fleet.packs_on(id) == before.fleet.packs_on(id) { return after.riders[id].site() }
+  spot = after.riders[id].position(1.0)
+  Site.all.first_where(site => spot_of(:slot(site.cabinet(), 0), after) == spot)
+}
+
+// The charges of the packs that a cabinet has ready as riders set off, which is after its charging.
+fn ready_charges(site: Site, before: City, after: City) -> List<Int> {
+  var charges = List<Int>()
+  for number in 0..12 {
+    id = before.fleet.at(:slot(site.cabinet(), number)) else continue
+    charge = after.fleet.packs[id].charge
+    if not before.fleet.packs[id].is_locked() and charge >= before.terms.minimum * 900 {
+      charges.push(charge)
+    }
+  }
+
+  charges.sorted()
+}
+
+fn packs_needed(scooter: Size) -> Int {
+  if scooter % 4 == 0 { 2 } else { 1 }
+}
+
+// Each rider who sets off goes to the nearest cabinet that has power or packs to spare, if any has.
+fn expect_riders_directed(before: City, after: City) {
+  var promised = List.filled(8, 0)
+  for id, rider in before.riders {
+    if rider.site() is some(site) { promised[site.cabinet()] += packs_needed(id) }
+  }
+
+  for id, rider in before.riders {
+    if rider.site() is not none { continue }
+    goal = goal_of(id, before, after) else continue
+    var choices = List<Site>()
+    for number, site in Site.all {
+      charges = ready_charges(site, before, after)
+      var suits = packs_needed(id) == 1
+      for i in 1..charges.size {
+        if charges[i] - charges[i - 1] <= before.terms.pair_gap * 900 { suits = true }
+      }
+
+      can_spare = suits and charges.size >= promised[number] + packs_needed(id)
+      if limit_of(before, site) > 0 or can_spare { choices.push(site) }
+    }
+
+    nearest = rider.nearest(Site.all)
+    expect goal == if choices.is_empty() { nearest } else { rider.nearest(choices) }
+    promised[goal.cabinet()] += packs_needed(id)
+  }
+}
+
+fn limit_of(city: City, site: Site) -> Size {
+  cabinet = city.cabinets[site.cabinet()]
+  if cabinet.is_cut { 0 } else { cabinet.supply }
 }
 
 // Every pack is with a rider or a van that exists. One that goes between a cabinet and either of
@@ -104,6 +160,11 @@ fn expect_true_history(before: City, after: City) {
           expect before.riders[id].errand == :waiting(Site.all[number], 9)
           expect after.fleet.packs_on(id) == before.fleet.packs_on(id)
             and needed_pair == (id % 4 == 0)
+        }
+        :sent_on(id, goal) => {
+          expect before.riders[id].site() is none and goal_of(id, before, after) == goal
+          expect before.riders[id].nearest(Site.all) == Site.all[number]
+            and goal != Site.all[number]
         }
         :serviced(id, _) => expect spot_of(:van(id, 0), after) == spot_of(:slot(number, 0), after)
       }
@@ -151,8 +212,7 @@ fn expect_cover_for_rest(city: City, site: Site) {
     .filter(number => orders[number].duty != :resting)
     .filter_map(number => city.fleet.at(:slot(site.cabinet(), number)))
     .map(id => city.fleet.packs[id])
-  cabinet = city.cabinets[site.cabinet()]
-  limit = if cabinet.is_cut { 0 } else { cabinet.supply }
+  limit = limit_of(city, site)
   expect not city.ready_at(site).is_empty()
   expect packs_in_reach(awake, limit, city.terms.minimum) >= city.outlook(site).next_three_hours
 }

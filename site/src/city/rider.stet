@@ -86,10 +86,20 @@ fn Rider.is_on_shift(self, now: Minute) -> Bool {
   (@id * 37 + shift * 29) % 100 < day.percent_riding(now)
 }
 
+// Whether the rider sets off to swap in this minute. Asking uses up luck, so ask just once.
+pub fn Rider.decides_to_swap(edit self, fleet: Fleet, now: Minute) -> Bool {
+  if @site() is not none { return false }
+  heeds_recall = @has_recalled_pack(fleet) and @luck.below(minutes_to_notice) == 0
+  is_overheating = fleet.packs_on(@id).any(id => fleet.packs[id].is_overheated())
+  heeds_recall or is_overheating or (@is_on_shift(now) and @percent(fleet) < @swaps_below_percent)
+}
+
+pub fn Rider.set_off(edit self, goal: Site) { @errand = :seeking(goal) }
+
 // Returns the watts that the minute's riding drew from each pack.
 pub fn Rider.spend_minute(edit self, fleet: Fleet, now: Minute) -> Watts {
   @last_position = @vehicle.position()
-  if @site() is none { @errand = @next_errand(fleet, now) }
+  if @site() is none { @errand = @next_errand(now) }
   match @errand {
     :parked => 0
     :riding(goal) => @drive(goal, fleet)
@@ -105,16 +115,9 @@ pub fn Rider.spend_minute(edit self, fleet: Fleet, now: Minute) -> Watts {
   }
 }
 
-fn Rider.next_errand(edit self, fleet: Fleet, now: Minute) -> Errand {
-  is_out = @is_on_shift(now)
-  heeds_recall = @has_recalled_pack(fleet) and @luck.below(minutes_to_notice) == 0
-  is_overheating = fleet.packs_on(@id).any(id => fleet.packs[id].is_overheated())
-  if heeds_recall or is_overheating or (is_out and @percent(fleet) < @swaps_below_percent) {
-    return :seeking(@nearest(Site.all))
-  }
-
+fn Rider.next_errand(edit self, now: Minute) -> Errand {
   if @errand is :riding(goal) and not @vehicle.is_at(goal) { return :riding(goal) }
-  if is_out { :riding(@luck.below(streets.junction_count)) } else { :parked }
+  if @is_on_shift(now) { :riding(@luck.below(streets.junction_count)) } else { :parked }
 }
 
 fn Rider.drive(edit self, goal: Junction, fleet: Fleet) -> Watts {
@@ -125,7 +128,7 @@ fn Rider.drive(edit self, goal: Junction, fleet: Fleet) -> Watts {
   if is_flat { 0 } else if fleet.needs_pair(@id) { 360 } else { 430 }
 }
 
-fn Rider.nearest(self, choices: [Site]) -> Site {
+pub fn Rider.nearest(self, choices: [Site]) -> Site {
   choices.min_by(site => @vehicle.distance_to(site.junction()))
     else panic("there's no site to choose")
 }

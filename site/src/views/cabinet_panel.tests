@@ -1,7 +1,10 @@
 import test_tabs { BrowserTab, css, role, wait }
 import ../city/command { Command }
 import ../city/sites { Site }
-import ../helpers { bar_percent, expected_city, number_in, numbers_of, open_paused, text_of }
+import ../helpers {
+  bar_percent, day_figures, expected_city, latest_event, number_in, numbers_of, open_paused,
+  skip_to, text_of,
+}
 import ../rules/pack { Pack }
 
 with test_tabs
@@ -111,10 +114,27 @@ test "a cut stops this cabinet's charging alone, and its limit is back afterward
   expect tab.count(css(".charging")) > 0 and tab.value("Power limit") == "4200"
   tab.click("Previous cabinet")
   for _ in 0..3 { tab.click("+1 hour") }
-  expect numbers_of(tab, ".demand dd")[0] <= 1 and tab.count(css(".history .refusal")) > 0
+  expect numbers_of(tab, ".demand dd")[0] <= 1 and tab.count(css(".history .refusal")) == 0
 
   tab.click("Restore power")
   expect text_of(tab, ".draw") == "Drawing 3.0 kW of 3.0 kW"
+}
+
+test "riders are sent on from a cabinet that's cut, or whose limit is zero" {
+  set_time_limit(120s)
+  tab = open_paused()
+  if each(true, false) { tab.click("Cut power") } else { tab.type("Power limit", "0") }
+  while not text_of(tab, ".history").contains("sent on") { tab.click("+1 min") }
+  expect latest_event(tab) == ["17:44", "Yang Hao was sent on to Wulin Square"]
+  skip_to(tab, "23:30")
+  expect day_figures(tab) == [375, 49, 352, 107]
+}
+
+test "in a blackout there's nowhere better to go, so a cabinet's history has riders turned away" {
+  tab = open_paused()
+  tab.click("Cut all")
+  skip_to(tab, "19:30")
+  expect tab.count(css(".history .refusal")) > 0
 }
 
 fn duty_of(tab: BrowserTab, serial: Str) -> Text {

@@ -120,7 +120,7 @@ view Beacon(id: PackId) {
 // A ring with a segment for each slot, round the number of packs that are ready.
 view CabinetMarker(site: Site) {
   live ready = console.planned.ready_at(site).size
-  live is_dark = console.planned.cabinets[site.cabinet()].limit() == 0
+  live is_dark = not console.planned.has_power(site)
 
   <g
     class="marker"

@@ -16,7 +16,7 @@ test "three hours into a blackout, no queue covers its neighbor's labels" {
   tab.resize(each(1440, 390), 900)
   tab.click("Cut all")
   for _ in 0..3 { tab.click("+1 hour") }
-  for (site, queue) in [(Site.hubin, 5), (:hefang, 3), (:binjiang, 2)] {
+  for (site, queue) in [(Site.hubin, 4), (:hefang, 3), (:binjiang, 2)] {
     expect text_of(tab, ".marker[aria-label='{site.title}'] .queue") == "{queue} waiting"
   }
 

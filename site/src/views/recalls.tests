@@ -1,5 +1,5 @@
 import test_tabs { BrowserTab, css, wait }
-import ../helpers { bar_percent, number_in, numbers_of, open_paused, text_of }
+import ../helpers { bar_percent, number_in, numbers_of, open_paused, skip_to, text_of }
 
 with test_tabs
 
@@ -84,16 +84,6 @@ fn lines_of(tab: BrowserTab, batch: Batch) -> List<Text> {
   tab.texts(css(".batch:nth-child({Int(batch) + 1}) p"))
 }
 
-// Skips to the next time that the clock shows this, by whole hours and then by minutes.
-fn skip_to(tab: BrowserTab, time: Str) {
-  minutes = (minute_of(time) - minute_of(text_of(tab, ".time"))).floor_mod(24 * 60)
-  for _ in 0..minutes / 60 { tab.click("+1 hour") }
-  for _ in 0..minutes % 60 { tab.click("+1 min") }
-  expect text_of(tab, ".time") == time
-}
-
-fn minute_of(time: Str) -> Int { number_in(time) * 60 + number_in(time[3..]) }
-
 test "a healthy recall has no warning, on its way back or afterward" {
   tab = open_paused()
   tab.click("Recall batch C")
@@ -159,9 +149,11 @@ test "in a blackout, a recall says from its sixtieth minute that it's stuck, unt
 
   tab.click("Restore all")
   skip_to(tab, "02:30")
-  expect lines_of(tab, :c) == ["11 on scooters, 8 in slots, 29 in vans"]
+  expect lines_of(tab, :c) == ["11 on scooters, 11 in slots, 26 in vans"]
   expect warnings_in(tab).is_empty()
-  skip_to(tab, "04:30")
+  skip_to(tab, "04:35")
+  expect lines_of(tab, :c)[0].ends_with(" in vans")
+  skip_to(tab, "04:36")
   expect lines_of(tab, :c) == ["All 48 are back in the vans"]
 }
 

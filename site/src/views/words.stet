@@ -18,6 +18,7 @@ pub fn story(happening: Happening) -> Text {
     }
     :turned_away(id, true) => "{rider.name_of(id)} found no matched pair, and kept the old one"
     :turned_away(id, false) => "{rider.name_of(id)} found nothing ready, and kept the old pack"
+    :sent_on(id, site) => "{rider.name_of(id)} was sent on to {site.title}"
     :serviced(van, work) => "Van {van + 1} {work_done(work)}"
   }
 }

@@ -71,7 +71,7 @@ pub fn give(command: Command) {
 }
 
 pub fn toggle_power(site: Site) {
-  give(:set_cut(site, not @planned.cabinets[site.cabinet()].is_cut))
+  give(:set_cut(site, not @planned.cabinets[site.cabinet()].is_cut_by_hand))
 }
 
 pub fn advance(minutes: Size) {

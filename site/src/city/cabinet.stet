@@ -21,14 +21,9 @@ pub data Event { key serial: Size, at: Minute, happening: Happening }
 
 pub data Cabinet {
   supply: Supply = full_supply,
-  is_cut: Bool = false,
+  is_cut_by_hand: Bool = false,
   // The newest comes first.
   events: List<Event> = [],
-}
-
-// The doors run on a backup battery, so a cut only stops the charging.
-pub fn Cabinet.limit(self) -> Supply {
-  if @is_cut { 0 } else { @supply }
 }
 
 pub fn Cabinet.record(edit self, at: Minute, happening: Happening) {

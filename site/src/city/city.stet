@@ -8,9 +8,10 @@ import ../rules/planner { Brief, Order, Outlook }
 import ../rules/policy { Policy }
 import ../rules/service { Rotation, Work }
 import ../rules/terms { Terms }
-import ./cabinet { Cabinet, Handed }
+import ./cabinet { Cabinet, Handed, Supply }
 import ./day { Minute, Weather }
 import ./rider { Rider, patience_minutes }
+import ./schedule { Schedule }
 import ./sites { Site }
 import ./stock
 import ./tally { Tally, minutes_a_sample }
@@ -22,6 +23,7 @@ pub data City {
   riders: List<Rider>,
   vans: List<Van> = [Van(0, :wulin), Van(1, :binjiang)],
   cabinets: [Cabinet; cabinet_count] = [Cabinet {}; cabinet_count],
+  schedule: Schedule = Schedule(),
   terms: Terms = Terms {},
   weather: Weather = :summer,
   now: Minute = 0,
@@ -37,6 +39,17 @@ pub fn City.new(policy: Policy, seed: Int) -> City {
   city.today.sample(city.ready_count())
   city
 }
+
+pub fn City.is_cut(self, site: Site) -> Bool {
+  @cabinets[site.cabinet()].is_cut_by_hand or @schedule.cuts_off(site, @now)
+}
+
+// The doors run on a backup battery, so a cut only stops the charging.
+pub fn City.limit(self, site: Site) -> Supply {
+  if @is_cut(site) { 0 } else { @cabinets[site.cabinet()].supply }
+}
+
+pub fn City.has_power(self, site: Site) -> Bool { @limit(site) > 0 }
 
 pub fn City.ready_at(self, site: Site) -> List<PackId> {
   handout.ready_packs(@fleet, site.cabinet(), @terms)
@@ -63,8 +76,6 @@ fn City.packs_wanted_at(self, site: Site) -> Int {
   wanted
 }
 
-pub fn City.has_power(self, site: Site) -> Bool { @cabinets[site.cabinet()].limit() > 0 }
-
 // The usual demand for the time of day, or the riders who are already coming if they want more.
 pub fn City.outlook(self, site: Site) -> Outlook {
   // The forecast is never less than the packs of the riders who are coming here or waiting here.
@@ -82,8 +93,7 @@ pub fn City.outlook(self, site: Site) -> Outlook {
 
 // What the cabinet will do with each slot in the coming minute.
 pub fn City.plan(self, site: Site) -> List<Order> {
-  spec cabinet = @cabinets[site.cabinet()]
-  spec supply = if cabinet.is_cut { 0 } else { cabinet.supply }
+  spec supply = if @is_cut(site) { 0 } else { @cabinets[site.cabinet()].supply }
 
   // The planner is told the operator's present settings, and this cabinet's own forecast.
   claim result == planner.plan(
@@ -92,7 +102,7 @@ pub fn City.plan(self, site: Site) -> List<Order> {
     @policy,
   )
   claim result.size == slots_a_cabinet and result.sum(order => order.watts) <= supply
-  claim if cabinet.is_cut {
+  claim if @is_cut(site) {
     every order in result { order.watts == 0 }
   }
 
@@ -100,7 +110,7 @@ pub fn City.plan(self, site: Site) -> List<Order> {
     order.is_true_of(@fleet.pack_in(site.cabinet(), number), @terms, @policy)
   }
 
-  limit = @cabinets[site.cabinet()].limit()
+  limit = @limit(site)
   brief = Brief { cabinet: site.cabinet(), limit, terms: @terms, outlook: @outlook(site) }
   planner.plan(@fleet, brief, @policy)
 }
@@ -111,10 +121,10 @@ pub fn City.plans(self) -> List<List<Order>> {
 
   claim every id, orders in result {
     orders.size == slots_a_cabinet
-      and orders.sum(order => order.watts) <= @cabinets[id].limit()
+      and orders.sum(order => order.watts) <= @limit(Site.all[id])
       and every number, order in orders {
         order.is_true_of(@fleet.pack_in(id, number), @terms, @policy)
-          and (order.watts == 0 or not @cabinets[id].is_cut)
+          and (order.watts == 0 or not @is_cut(Site.all[id]))
       }
   }
 
@@ -128,7 +138,7 @@ spec fn keeps_settings(before: City, after: City) -> Bool {
     and after.weather == before.weather
     and every id in 0..cabinet_count {
       after.cabinets[id].supply == before.cabinets[id].supply
-        and after.cabinets[id].is_cut == before.cabinets[id].is_cut
+        and after.cabinets[id].is_cut_by_hand == before.cabinets[id].is_cut_by_hand
     }
 }
 
@@ -180,7 +190,7 @@ pub fn City.step(edit self) {
 
   // Nothing charges in a cabinet that's cut.
   claim every id, pack in old @fleet.packs {
-    if old @fleet.place(id) is :slot(cabinet, _) and old @cabinets[cabinet].is_cut {
+    if old @fleet.place(id) is :slot(cabinet, _) and (old self).is_cut(Site.all[cabinet]) {
       @fleet.packs[id].charge == pack.charge
     }
   }
@@ -273,7 +283,7 @@ fn City.charge_packs(edit self) {
   }
 
   claim every id, pack in old @fleet.packs {
-    if @fleet.place(id) is :slot(cabinet, _) and old @cabinets[cabinet].is_cut {
+    if @fleet.place(id) is :slot(cabinet, _) and (old self).is_cut(Site.all[cabinet]) {
       @fleet.packs[id].charge == pack.charge
     }
   }
@@ -291,7 +301,7 @@ fn City.charge_packs(edit self) {
     watts = orders.map(order => order.watts)
 
     // The fleet has no reason to cut this plan short.
-    prove watts.size == slots_a_cabinet and watts.sum() <= @cabinets[cabinet].limit()
+    prove watts.size == slots_a_cabinet and watts.sum() <= @limit(Site.all[cabinet])
     prove every id, pack in @fleet.packs {
       if @fleet.place(id) is :slot(holder, number) and holder == cabinet {
         watts[number] == plans[holder][number].watts
@@ -301,7 +311,7 @@ fn City.charge_packs(edit self) {
       }
     }
 
-    _ = @fleet.charge(cabinet, watts, @cabinets[cabinet].limit())
+    _ = @fleet.charge(cabinet, watts, @limit(Site.all[cabinet]))
   }
 }
 

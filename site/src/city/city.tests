@@ -32,7 +32,7 @@ test "the day's figures start again at midnight" {
 test "a rider waits ten minutes at a cabinet with nothing ready, and leaves with the old packs" {
   var city = City(:planned, 1)
   city.terms.minimum = 100
-  for edit cabinet in city.cabinets { cabinet.is_cut = true }
+  for edit cabinet in city.cabinets { cabinet.is_cut_by_hand = true }
   while city.today.turned_away() == 0 or city.ready_count() > 0 { city.step() }
   while not city.riders.any(rider => rider.errand is :waiting(_, 0)) { city.step() }
 
@@ -87,7 +87,7 @@ test "in a day, the vans take worn packs from busy cabinets and leave some at qu
 // many packs, which have overheated so that they all set off in the next minute.
 fn beside_cut_hubin(percents: [Int], needs: [Int]) -> City {
   var city = City { policy: each(Policy.planned, :ordinary), fleet: Fleet(), riders: [], vans: [] }
-  city.cabinets[1].is_cut = true
+  city.cabinets[1].is_cut_by_hand = true
   for number, percent in percents { city.fleet.add(sample(percent), :slot(1, number)) }
   for id, need in needs {
     var arrived = Rider(id, 1)
@@ -130,7 +130,7 @@ test "in a blackout a rider crosses the city for the last pack, and the next goe
 test "with Hubin Road cut at 16:30, nobody has been turned away there by 19:30" {
   var city = City(:planned, 2)
   city.run(16 * 60 + 30)
-  city.cabinets[1].is_cut = true
+  city.cabinets[1].is_cut_by_hand = true
   for _ in 0..3 * 60 {
     city.step()
     expect not city.cabinets[1].events.any(event => event.happening is :turned_away(_, _))

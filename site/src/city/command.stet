@@ -5,11 +5,14 @@ import ../rules/terms { Terms }
 import ./cabinet { Cabinet, Supply }
 import ./city { City }
 import ./day { Weather }
+import ./schedule { BookingId, Request }
 import ./sites { Site }
 
 pub type Command =
   | set_supply(Site, Supply)
   | set_cut(Site, Bool)
+  | book(Request)
+  | remove_booking(BookingId)
   | set_terms(Terms)
   | set_weather(Weather)
   | set_recalled(Batch, Bool)
@@ -25,7 +28,7 @@ pub fn Command.apply(self, edit city: City) {
     was = old city.cabinets[site.cabinet()]
     city.cabinets[site.cabinet()] == match self {
       :set_supply(named, supply) if named == site => Cabinet { ..was, supply }
-      :set_cut(named, is_cut) if named == site => Cabinet { ..was, is_cut }
+      :set_cut(named, is_cut) if named == site => Cabinet { ..was, is_cut_by_hand: is_cut }
       else => was
     }
   }
@@ -59,6 +62,7 @@ pub fn Command.apply(self, edit city: City) {
     ..old city,
     fleet: city.fleet,
     cabinets: city.cabinets,
+    schedule: city.schedule,
     terms: city.terms,
     weather: city.weather,
     waiting_since: city.waiting_since,
@@ -66,7 +70,9 @@ pub fn Command.apply(self, edit city: City) {
 
   match self {
     :set_supply(site, supply) => city.cabinets[site.cabinet()].supply = supply
-    :set_cut(site, is_cut) => city.cabinets[site.cabinet()].is_cut = is_cut
+    :set_cut(site, is_cut) => city.cabinets[site.cabinet()].is_cut_by_hand = is_cut
+    :book(request) => city.schedule.book(request.cut(city.now))
+    :remove_booking(id) => city.schedule.remove(id)
     :set_terms(terms) => city.terms = terms
     :set_weather(weather) => city.weather = weather
     :set_recalled(batch, is_recalled) => {

@@ -5,6 +5,7 @@ import ../rules/fleet { Fleet }
 import ../rules/policy { Policy }
 import ../rules/samples { packs_in_reach }
 import ./day { minutes_a_day }
+import ./schedule { Cut }
 import ./stock
 import ./streets { Point }
 import ./tally { Hour }
@@ -126,7 +127,12 @@ fn expect_riders_directed(before: City, after: City) {
 
 fn limit_of(city: City, site: Site) -> Size {
   cabinet = city.cabinets[site.cabinet()]
-  if cabinet.is_cut { 0 } else { cabinet.supply }
+  is_booked = city.schedule.bookings.any(booking => is_in_force(booking.cut, site, city.now))
+  if cabinet.is_cut_by_hand or is_booked { 0 } else { cabinet.supply }
+}
+
+fn is_in_force(cut: Cut, site: Site, now: Size) -> Bool {
+  cut.start <= now < cut.end and not (cut.scope is :only(named) and named != site)
 }
 
 // Every pack is with a rider or a van that exists. One that goes between a cabinet and either of
@@ -285,15 +291,39 @@ test "every minute keeps the rules as a cut and a low limit drain cabinets that 
   }
 }
 
+test "a booked cut holds when power is restored by hand, and leaves cuts by hand and limits alone" {
+  var city = city_at(16, policy: each(Policy.planned, :ordinary))
+  for command in [
+    Command.set_supply(:hubin, 3000),
+    :set_cut(:wulin, true),
+    :book(Request { scope: :everywhere, time: 17 * 60, length: 120 }),
+  ] {
+    command.apply(edit city)
+  }
+
+  while city.now < 20 * 60 {
+    Command.set_cut(:hubin, false).apply(edit city)
+    expect city.limit(:hubin) == if 17 * 60 <= city.now < 19 * 60 { 0 } else { 3000 }
+    expect city.limit(:wulin) == 0
+    step_checked(edit city)
+  }
+}
+
 // A command that the page could give. Another test tries settings that its sliders can't reach.
 fn drawn_command(edit luck: random.Rng, city: City) -> Command {
   site = Site.all[luck.below(8)]
-  match luck.below(6) {
+  match luck.below(8) {
     0 => :set_supply(site, luck.between(0, 14) * 300)
     1 => :set_cut(site, luck.below(3) == 0)
     2 => :set_terms(Terms { minimum: luck.between(10, 20) * 5, pair_gap: luck.between(1, 15) })
     3 => :set_weather(Weather.all[luck.below(3)])
     4 => :set_recalled(Batch.all[luck.below(6)], luck.below(2) == 0)
+    5 => :book(Request {
+      scope: if luck.below(4) == 0 { :everywhere } else { :only(site) },
+      time: (city.now / 30 + luck.below(16)) % 48 * 30,
+      length: luck.between(1, 16) * 30,
+    })
+    6 => :remove_booking(luck.below(12))
     else => :overheat(luck.below(city.fleet.packs.size))
   }
 }
@@ -321,6 +351,7 @@ fn restore_all_but(edit city: City, recalled: Batch) {
     Command.set_recalled(batch, batch == recalled).apply(edit city)
   }
 
+  for booking in copy city.schedule.bookings { Command.remove_booking(booking.id).apply(edit city) }
   for site in Site.all {
     Command.set_cut(site, false).apply(edit city)
     Command.set_supply(site, 4200).apply(edit city)
@@ -336,9 +367,9 @@ test "every minute keeps the rules through a day of commands, and then a recall 
   var city = City(policy, seed), luck = random.new(seed)
   city.run(luck.below(minutes_a_day))
 
-  // That's about seventy commands, and one midnight.
+  // That's about ninety-five commands, and one midnight.
   for _ in 0..minutes_a_day {
-    while luck.below(20) == 0 { drawn_command(edit luck, city).apply(edit city) }
+    while luck.below(16) == 0 { drawn_command(edit luck, city).apply(edit city) }
     step_checked(edit city)
   }
 

@@ -63,6 +63,7 @@ view Demand(site: Site) {
 
 view Power(site: Site, orders: [Order]) {
   live cabinet = console.planned.cabinets[site.cabinet()]
+  live is_cut = console.planned.is_cut(site)
   live drawn = orders.sum(order => order.watts)
 
   fn set_supply(watts: Int) {
@@ -72,15 +73,18 @@ view Power(site: Site, orders: [Order]) {
   <div class="power">
     <div class="power-heading">
       <h3>"Power"</h3>
-      <span class="draw" class.cut={@cabinet.is_cut}>
-        if @cabinet.is_cut {
+      <span class="draw" class.cut={@is_cut}>
+        if @cabinet.is_cut_by_hand {
           "Cut off"
+        } else if @is_cut {
+          end = console.planned.schedule.free_from(site, console.planned.now)
+          "Booked cut until {day.clock_text(end)}"
         } else {
           "Drawing {words.kilowatts(@drawn)} of {words.kilowatts(@cabinet.supply)}"
         }
       </span>
       <button class="small" on.click={console.toggle_power(site)}>
-        if @cabinet.is_cut {
+        if @cabinet.is_cut_by_hand {
           <Icon name={icons.zap}/>"Restore power"
         } else {
           <Icon name={icons.zap_off}/>"Cut power"
@@ -96,7 +100,10 @@ view Power(site: Site, orders: [Order]) {
           ></i>
         }
       }
-      <i class="withheld" style.width="{percent_of_supply(full_supply - @cabinet.limit())}%"></i>
+      <i
+        class="withheld"
+        style.width="{percent_of_supply(full_supply - console.planned.limit(site))}%"
+      ></i>
     </div>
     <input
       type="range"
@@ -105,7 +112,7 @@ view Power(site: Site, orders: [Order]) {
       min="0"
       max={full_supply}
       step="300"
-      disabled={@cabinet.is_cut}
+      disabled={@is_cut}
       value={Int(@cabinet.supply)}
       on.input={set_supply(value)}
     />

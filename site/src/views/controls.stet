@@ -28,7 +28,8 @@ pub view Controls() {
 }
 
 view Grid() {
-  live cut = console.planned.cabinets.count(cabinet => cabinet.is_cut)
+  live cut = Site.all.count(site => console.planned.is_cut(site))
+  live cut_by_hand = console.planned.cabinets.count(cabinet => cabinet.is_cut_by_hand)
 
   fn cut_all(is_cut: Bool) {
     for site in Site.all { console.give(:set_cut(site, is_cut)) }
@@ -41,10 +42,10 @@ view Grid() {
     </span>
   </div>
   <div class="pair">
-    <button class="small" disabled={@cut == Site.all.size} on.click={cut_all(true)}>
+    <button class="small" disabled={@cut_by_hand == Site.all.size} on.click={cut_all(true)}>
       <Icon name={icons.zap_off}/>"Cut all"
     </button>
-    <button class="small" disabled={@cut == 0} on.click={cut_all(false)}>
+    <button class="small" disabled={@cut_by_hand == 0} on.click={cut_all(false)}>
       <Icon name={icons.zap}/>"Restore all"
     </button>
   </div>

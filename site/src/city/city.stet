@@ -51,6 +51,10 @@ pub fn City.limit(self, site: Site) -> Supply {
 
 pub fn City.has_power(self, site: Site) -> Bool { @limit(site) > 0 }
 
+fn City.is_preparing(self, site: Site) -> Bool {
+  @policy == :planned and @schedule.prepares_for(site, @now) is not none
+}
+
 pub fn City.ready_at(self, site: Site) -> List<PackId> {
   handout.ready_packs(@fleet, site.cabinet(), @terms)
 }
@@ -98,7 +102,7 @@ pub fn City.plan(self, site: Site) -> List<Order> {
   // The planner is told the operator's present settings, and this cabinet's own forecast.
   claim result == planner.plan(
     @fleet,
-    Brief { cabinet: site.cabinet(), limit: supply, terms: @terms, outlook: @outlook(site) },
+    Brief { cabinet: site.cabinet(), limit: supply, terms: @terms, outlook: @outlook(site), is_preparing: @is_preparing(site) },
     @policy,
   )
   claim result.size == slots_a_cabinet and result.sum(order => order.watts) <= supply
@@ -110,8 +114,7 @@ pub fn City.plan(self, site: Site) -> List<Order> {
     order.is_true_of(@fleet.pack_in(site.cabinet(), number), @terms, @policy)
   }
 
-  limit = @limit(site)
-  brief = Brief { cabinet: site.cabinet(), limit, terms: @terms, outlook: @outlook(site) }
+  brief = Brief { cabinet: site.cabinet(), limit: @limit(site), terms: @terms, outlook: @outlook(site), is_preparing: @is_preparing(site) }
   planner.plan(@fleet, brief, @policy)
 }
 

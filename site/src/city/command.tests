@@ -65,6 +65,7 @@ fn expect_rules_kept(before: City, after: City) {
   for i, site in Site.all { expect drawn[i] <= limit_of(before, site) }
   for scooter in 0..stock.scooter_count { expect_whole_set(before, after, scooter) }
   for site in Site.all { expect_cover_for_rest(before, site) }
+  for site in Site.all { expect_haste_before_cut(before, site) }
   expect_holders_present(before, after)
   expect_day_counted(before, after)
   expect_true_history(before, after)
@@ -221,6 +222,16 @@ fn expect_cover_for_rest(city: City, site: Site) {
   limit = limit_of(city, site)
   expect not city.ready_at(site).is_empty()
   expect packs_in_reach(awake, limit, city.terms.minimum) >= city.outlook(site).next_three_hours
+}
+
+fn expect_haste_before_cut(city: City, site: Site) {
+  is_near = city.schedule.bookings.any(
+    booking => is_in_force(booking.cut, site, booking.cut.start)
+      and 0 < booking.cut.start - city.now <= 180
+  )
+  if is_near and city.policy == :planned {
+    expect not city.plan(site).any(order => order.duty is :resting | :gentle)
+  }
 }
 
 fn expect_whole_set(before: City, after: City, scooter: Size) {

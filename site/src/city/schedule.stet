@@ -88,3 +88,11 @@ pub fn Schedule.free_from(self, site: Site, now: Minute) -> Minute {
 
   free
 }
+
+// The start of the cabinet's next cut, if that's near enough to prepare for.
+pub fn Schedule.prepares_for(self, site: Site, now: Minute) -> Minute? {
+  next = try @bookings.first_where(
+    booking => booking.cut.scope.has(site) and booking.cut.phase(now) == :preparing
+  )
+  next.cut.start
+}

@@ -41,6 +41,13 @@ test "cuts that touch run on as one, in whatever order they were booked, until o
   expect schedule.free_from(:hubin, 18 * 60) == 21 * 60 and schedule.cuts_off(:hubin, 22 * 60)
 }
 
+test "a cabinet prepares for the next of its cuts, even during another" {
+  schedule = schedule_of([hours(:everywhere, 19, 20), hours(:only(:hubin), 18, 19)])
+  expect [14, 15, 17, 18, 19].map(hour => schedule.prepares_for(:hubin, hour * 60))
+    == [none, some(18 * 60), some(18 * 60), some(19 * 60), none]
+  expect schedule.prepares_for(:wulin, 15 * 60) is none
+}
+
 test "a schedule agrees with a plain diary of half hours" (seed: Int) {
   var schedule = Schedule(), luck = random.new(seed), now = 0
 

@@ -33,7 +33,14 @@ pub data Order { duty: Duty, watts: Watts = 0 }
 pub data Outlook { next_hour: Size, next_three_hours: Size }
 
 // What the planner knows about a cabinet, apart from its packs.
-pub data Brief { cabinet: CabinetId, limit: Size, terms: Terms, outlook: Outlook }
+pub data Brief {
+  cabinet: CabinetId,
+  limit: Size,
+  terms: Terms,
+  outlook: Outlook,
+  // A booked cut is near, so every pack is wanted, whatever the outlook.
+  is_preparing: Bool = false,
+}
 
 data Stocked { number: SlotNumber, pack: Pack }
 data Request { number: SlotNumber, order: Order }
@@ -299,7 +306,7 @@ fn concentrate(chargeable: [Stocked], fleet: Fleet, brief: Brief) -> List<Reques
     invariant every asked in requests { asked.order.duty != :resting or resting.has(asked.number) }
 
     covered = ready + ahead
-    if covered < brief.outlook.next_hour + spare_packs {
+    if brief.is_preparing or covered < brief.outlook.next_hour + spare_packs {
       requests.insert(0, request(stocked, :fast, cool_watts(stocked.pack)))
     } else if stocked.pack.is_worn()
         and covered >= brief.outlook.next_three_hours + spare_packs

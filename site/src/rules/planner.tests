@@ -10,8 +10,10 @@ fn orders_for(
   limit: Size,
   outlook: Outlook,
   policy: Policy = :planned,
+  is_preparing: Bool = false,
 ) -> List<(Duty, Int)> {
-  orders = plan(cabinet_of(packs), Brief { cabinet: 0, limit, terms: Terms {}, outlook }, policy)
+  brief = Brief { cabinet: 0, limit, terms: Terms {}, outlook, is_preparing }
+  orders = plan(cabinet_of(packs), brief, policy)
   orders[..packs.size].map(order => (order.duty, Int(order.watts)))
 }
 
@@ -25,6 +27,19 @@ test "when it's quiet, packs charge gently and a worn one rests" {
   packs = [sample(100), sample(98), sample(30), sample(70, cycles: 700)]
   expect orders_for(packs, 4000, quiet)
     == [(:ready, 0), (:topping_up, 500), (:gentle, 500), (:resting, 0)]
+}
+
+test "before a booked cut, every low pack charges fast as far as the power goes, however quiet it is" {
+  packs = [sample(100), sample(98), sample(30), sample(70, cycles: 700), sample(50, degrees: 40)]
+  expect orders_for(packs, 4000, quiet, is_preparing: true)
+    == [(:ready, 0), (:topping_up, 500), (:fast, 1200), (:fast, 1200), (:cooling, 0)]
+  expect orders_for(packs, 900, quiet, is_preparing: true)
+    == [(:ready, 0), (:ready, 0), (:queued, 0), (:fast, 900), (:cooling, 0)]
+}
+
+test "matching still comes first before a booked cut" {
+  expect orders_for([sample(100), sample(90), sample(50)], 1500, quiet, is_preparing: true)
+    == [(:ready, 0), (:matching, 1200), (:fast, 300)]
 }
 
 test "a worn pack is woken for a rush that's still hours away" {

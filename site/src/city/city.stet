@@ -8,7 +8,7 @@ import ../rules/planner { Brief, Order, Outlook }
 import ../rules/policy { Policy }
 import ../rules/service { Rotation, Work }
 import ../rules/terms { Terms }
-import ./cabinet { Cabinet, Handed, Supply }
+import ./cabinet { Cabinet, Handed, Happening, Supply }
 import ./day { Minute, Weather }
 import ./rider { Rider, patience_minutes }
 import ./schedule { Schedule }
@@ -102,7 +102,13 @@ pub fn City.plan(self, site: Site) -> List<Order> {
   // The planner is told the operator's present settings, and this cabinet's own forecast.
   claim result == planner.plan(
     @fleet,
-    Brief { cabinet: site.cabinet(), limit: supply, terms: @terms, outlook: @outlook(site), is_preparing: @is_preparing(site) },
+    Brief {
+      cabinet: site.cabinet(),
+      limit: supply,
+      terms: @terms,
+      outlook: @outlook(site),
+      is_preparing: @is_preparing(site),
+    },
     @policy,
   )
   claim result.size == slots_a_cabinet and result.sum(order => order.watts) <= supply
@@ -114,7 +120,14 @@ pub fn City.plan(self, site: Site) -> List<Order> {
     order.is_true_of(@fleet.pack_in(site.cabinet(), number), @terms, @policy)
   }
 
-  brief = Brief { cabinet: site.cabinet(), limit: @limit(site), terms: @terms, outlook: @outlook(site), is_preparing: @is_preparing(site) }
+  brief = Brief {
+    cabinet: site.cabinet(),
+    limit: @limit(site),
+    terms: @terms,
+    outlook: @outlook(site),
+    is_preparing: @is_preparing(site),
+  }
+
   planner.plan(@fleet, brief, @policy)
 }
 
@@ -343,9 +356,7 @@ fn City.send_to_swap(edit self, id: Size) {
   promising = Site.all.filter(site => @has_power(site) or @can_spare_packs(id, site))
   goal = if promising.is_empty() { nearest } else { @riders[id].nearest(promising) }
   @riders[id].set_off(goal)
-  if goal != nearest {
-    @cabinets[nearest.cabinet()].record(@now, :sent_on(id, goal))
-  }
+  if goal != nearest { @record(nearest, :sent_on(id, goal)) }
 }
 
 fn City.can_spare_packs(self, id: Size, site: Site) -> Bool {
@@ -452,7 +463,7 @@ fn City.see_off(edit self, id: Size, site: Site) {
   taken = @fleet.packs_on(id)
   handed = taken.map(pack => Handed { id: pack, percent: @fleet.packs[pack].percent() })
   @today.count_swap(@now, taken.map(pack => @fleet.packs[pack]))
-  @cabinets[site.cabinet()].record(@now, :swapped(id, handed))
+  @record(site, :swapped(id, handed))
   @riders[id].ride_off()
 }
 
@@ -471,7 +482,7 @@ fn City.turn_away(edit self, id: Size, site: Site) {
     other => handout.choose(@fleet, other.cabinet(), id, @terms, @policy) is not none
   )
   @today.count_turned_away(@now)
-  @cabinets[site.cabinet()].record(@now, :turned_away(id, @fleet.needs_pair(id)))
+  @record(site, :turned_away(id, @fleet.needs_pair(id)))
   @riders[id].look_elsewhere(site, stocked, @now)
 }
 
@@ -494,10 +505,16 @@ fn City.move_vans(edit self) {
       id,
       if @policy == :planned { rotation } else { none },
     )
-    if work != Work {} { @cabinets[site.cabinet()].record(@now, :serviced(id, work)) }
+    if work != Work {} { @record(site, :serviced(id, work)) }
     taken = @vans.map(van => van.goal)
     @vans[id].move_on(@fleet, taken)
   }
+}
+
+// Puts this in the cabinet's history, and in the counts of a booked cut that's under way there.
+fn City.record(edit self, site: Site, happening: Happening) {
+  @cabinets[site.cabinet()].record(@now, happening)
+  @schedule.count(site, @now, happening)
 }
 
 // Each recalled batch's count in vans.

@@ -70,7 +70,8 @@ fn expect_rules_kept(before: City, after: City) {
   expect_day_counted(before, after)
   expect_true_history(before, after)
   expect_fair_rotation(before, after)
-  expect_riders_directed(before, after)
+  passed_over = expect_riders_directed(before, after)
+  expect_cuts_counted(before, after, passed_over)
 }
 
 // The cabinet that a rider made for in this minute. They may have got there and swapped already.
@@ -99,8 +100,9 @@ fn packs_needed(scooter: Size) -> Int {
 }
 
 // Each rider who sets off goes to the nearest cabinet that has power or packs to spare, if any has.
-fn expect_riders_directed(before: City, after: City) {
-  var promised = List.filled(8, 0)
+// This returns the nearest cabinet of each who went to another.
+fn expect_riders_directed(before: City, after: City) -> List<Site> {
+  var promised = List.filled(8, 0), passed_over = List<Site>()
   for id, rider in before.riders {
     if rider.site() is some(site) { promised[site.cabinet()] += packs_needed(id) }
   }
@@ -123,7 +125,32 @@ fn expect_riders_directed(before: City, after: City) {
     nearest = rider.nearest(Site.all)
     expect goal == if choices.is_empty() { nearest } else { rider.nearest(choices) }
     promised[goal.cabinet()] += packs_needed(id)
+    if goal != nearest { passed_over.push(nearest) }
   }
+
+  passed_over
+}
+
+// A minute changes nothing in a booking but its counts, which gain what happened in its cut.
+fn expect_cuts_counted(before: City, after: City, passed_over: [Site]) {
+  var bookings = copy before.schedule.bookings
+  for edit booking in bookings {
+    booking.counts.sent_elsewhere += passed_over.count(
+      site => is_in_force(booking.cut, site, before.now)
+    )
+  }
+
+  for id, rider in before.riders {
+    has_swapped = after.fleet.packs_on(id) != before.fleet.packs_on(id)
+    if not has_swapped and rider.errand is not :waiting(_, 9) { continue }
+    site = rider.site() else (goal_of(id, before, after) else panic("a rider swapped nowhere"))
+    for edit booking in bookings {
+      if not is_in_force(booking.cut, site, before.now) { continue }
+      if has_swapped { booking.counts.swaps += 1 } else { booking.counts.turned_away += 1 }
+    }
+  }
+
+  expect after.schedule.bookings == bookings
 }
 
 fn limit_of(city: City, site: Site) -> Size {
@@ -318,6 +345,15 @@ test "a booked cut holds when power is restored by hand, and leaves cuts by hand
     expect city.limit(:wulin) == 0
     step_checked(edit city)
   }
+}
+
+test "every minute keeps the rules through the longest cut, whose counts run on past midnight" {
+  var city = city_at(16)
+  Command.book(Request { scope: :everywhere, time: 17 * 60, length: 8 * 60 }).apply(edit city)
+  for _ in 0..10 * 60 { step_checked(edit city) }
+  counts = city.schedule.bookings[0].counts
+  expect counts.swaps > 0 and counts.sent_elsewhere > 0
+  expect counts.turned_away > city.today.turned_away()
 }
 
 // A command that the page could give. Another test tries settings that its sliders can't reach.

@@ -1,4 +1,5 @@
 // The power cuts that have been booked ahead.
+import ./cabinet { Happening }
 import ./day { Minute, minutes_a_day }
 import ./sites { Site }
 
@@ -52,7 +53,19 @@ fn Cut.overlaps_at(self, site: Site, other: Cut) -> Bool {
 
 pub type BookingId = Size
 
-pub data Booking { key id: BookingId, cut: Cut }
+// What has happened at a booking's cabinets during its cut.
+pub data Counts { swaps: Size = 0, turned_away: Size = 0, sent_elsewhere: Size = 0 }
+
+fn Counts.add(edit self, happening: Happening) {
+  match happening {
+    :swapped(_, _) => @swaps += 1
+    :turned_away(_, _) => @turned_away += 1
+    :sent_on(_, _) => @sent_elsewhere += 1
+    :serviced(_, _) => {}
+  }
+}
+
+pub data Booking { key id: BookingId, cut: Cut, counts: Counts = Counts {} }
 
 // The bookings are in order of start, and then as they were booked.
 pub type Schedule { pub readonly bookings: List<Booking> = [], next_id: BookingId = 0 }
@@ -74,6 +87,12 @@ pub fn Schedule.book(edit self, cut: Cut) {
 
 // This cancels a booking, or dismisses one that's over.
 pub fn Schedule.remove(edit self, id: BookingId) { @bookings.retain(booking => booking.id != id) }
+
+pub fn Schedule.count(edit self, site: Site, now: Minute, happening: Happening) {
+  for edit booking in @bookings {
+    if booking.cut.covers(site, now) { booking.counts.add(happening) }
+  }
+}
 
 pub fn Schedule.cuts_off(self, site: Site, now: Minute) -> Bool {
   @bookings.any(booking => booking.cut.covers(site, now))

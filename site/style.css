@@ -63,12 +63,13 @@ html, body { background: var(--night); color: var(--ink); font-variant-numeric: 
   .controls { grid-template-columns: repeat(auto-fit, minmax(272px, 1fr)); align-items: start }
 }
 
-/* In one column, the cabinet comes straight after the map, and the charts come last. */
+/* In one column, the cabinet comes straight after the map, then the bookings, and the charts come last. */
 @media (max-width: 960px) {
   .console { padding-inline: 8px }
   .console > main { display: flex; flex-direction: column; align-items: stretch }
   .middle { display: contents }
-  .middle > :last-child { order: 1 }
+  .bookings, .controls { order: 1 }
+  .middle > :last-child { order: 2 }
 }
 
 .panel { background: var(--panel); border: 1px solid var(--edge); border-radius: 12px; padding: 14px; min-width: 0 }

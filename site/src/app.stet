@@ -6,6 +6,7 @@ import ./city/city { City }
 import ./city/command { Command }
 import ./console
 import ./rules/fleet { Fleet }
+import ./views/bookings { Bookings }
 import ./views/cabinet_panel { CabinetPanel }
 import ./views/controls { Controls }
 import ./views/day_charts { DayCharts }
@@ -35,7 +36,7 @@ view Page() {
   >
     <TopBar/>
     <main>
-      <div class="middle"><Scoreboard/><Stage/><DayCharts/></div>
+      <div class="middle"><Scoreboard/><Stage/><Bookings/><DayCharts/></div>
       <div class="close-up"><CabinetPanel site={console.selected}/><PackCard/></div>
       <div class="controls"><Controls/><Recalls/></div>
     </main>

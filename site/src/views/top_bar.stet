@@ -36,7 +36,7 @@ fn rush_text(now: day.Minute) -> Text {
 }
 
 fn ask_to_start_over() {
-  detail = "The city goes back to 16:30 on day 1, with no cuts or recalls."
+  detail = "The city goes back to 16:30 on day 1, with no cuts, bookings or recalls."
   if await dialog.confirm("Start the evening again?", detail: detail, accept: "Start again") {
     console.start_over()
   }

@@ -1,0 +1,204 @@
+import test_tabs { BrowserTab, css, role }
+import ../helpers { day_figures, latest_event, numbers_of, open_paused, skip_to, text_of }
+
+with test_tabs
+
+const evening_cut = "Hubin Road, day 1, 18:00 to 21:00"
+const hubin_is_taken = "Hubin Road already has a cut booked then."
+
+fn book(tab: BrowserTab, cabinet: Str, time: Str, length: Str) {
+  tab.type("Cabinet", cabinet)
+  tab.type("Starts at", time)
+  tab.type("Lasts", length)
+  tab.click("Book cut")
+}
+
+fn open_with_evening_cut() -> BrowserTab {
+  tab = open_paused()
+  book(tab, "Hubin Road", "18:00", "3 hours")
+  tab
+}
+
+// Each row's name, its mark, and its counts if it has any.
+fn rows_in(tab: BrowserTab) -> List<Text> { tab.texts(css(".booking > div > *")) }
+
+fn refusals_in(tab: BrowserTab) -> List<Text> { tab.texts(css(".bookings [role=alert]")) }
+
+fn charges_nothing(tab: BrowserTab) -> Bool { tab.count(css(".slot.charging")) == 0 }
+
+test "a booked cut starts and ends by itself, and its row counts what happened meanwhile" {
+  set_time_limit(120s)
+  tab = open_with_evening_cut()
+  expect rows_in(tab) == [evening_cut, "Preparing"] and refusals_in(tab).is_empty()
+  skip_to(tab, "17:59")
+  expect text_of(tab, ".draw") == "Drawing 4.2 kW of 4.2 kW" and not charges_nothing(tab)
+
+  skip_to(tab, "18:00")
+  expect numbers_of(tab, ".demand dd")[0] == 6 and charges_nothing(tab)
+  expect text_of(tab, ".draw") == "Booked cut until 21:00" and tab.is_disabled("Power limit")
+  expect text_of(tab, ".marker[aria-label='Hubin Road'] .no-power") == "No power"
+  expect text_of(tab, ".grid-state") == "1 of 8 cut off"
+  expect rows_in(tab) == [evening_cut, "Under way", "0 swaps, 0 turned away, 0 sent elsewhere"]
+
+  skip_to(tab, "18:26")
+  expect numbers_of(tab, ".demand dd")[0] == 3
+  skip_to(tab, "18:27")
+  expect latest_event(tab) == ["18:26", "Chen Yan was sent on to Wulin Square"]
+  skip_to(tab, "20:59")
+  expect charges_nothing(tab)
+
+  finished: List<Text> = [evening_cut, "Over", "5 swaps, 0 turned away, 16 sent elsewhere"]
+  skip_to(tab, "21:00")
+  expect text_of(tab, ".draw") == "Drawing 4.2 kW of 4.2 kW" and rows_in(tab) == finished
+  skip_to(tab, "23:30")
+  expect rows_in(tab) == finished and day_figures(tab) == [376, 38, 354, 112]
+  tab.click("Dismiss {evening_cut}")
+  expect rows_in(tab).is_empty()
+}
+
+test "with notice, the whole city gets through a cut at lunchtime" {
+  set_time_limit(120s)
+  tab = open_paused()
+  book(tab, "All cabinets", "11:00", "3 hours")
+  name = "All cabinets, day 2, 11:00 to 14:00"
+  skip_to(tab, "07:59")
+  expect rows_in(tab) == [name, "Booked"] and tab.count(css(".marker .duty-resting")) == 14
+  skip_to(tab, "08:00")
+  expect rows_in(tab) == [name, "Preparing"]
+  expect tab.count(css(".marker :is(.duty-resting, .duty-gentle)")) == 0
+
+  skip_to(tab, "11:00")
+  expect numbers_of(tab, ".ours")[0] == 79 and numbers_of(tab, ".theirs b")[0] == 76
+  expect text_of(tab, ".grid-state") == "8 of 8 cut off"
+  expect tab.is_disabled("Restore all") and not tab.is_disabled("Cut all")
+  skip_to(tab, "14:00")
+  expect rows_in(tab) == [name, "Over", "57 swaps, 0 turned away, 10 sent elsewhere"]
+  skip_to(tab, "16:30")
+  expect day_figures(tab)[1] == 5
+}
+
+test "the same cut by hand, with no notice, turns more riders away" {
+  set_time_limit(120s)
+  tab = open_paused()
+  skip_to(tab, "11:00")
+  tab.click("Cut all")
+  expect numbers_of(tab, ".ours")[0] == 60
+  skip_to(tab, "14:00")
+  tab.click("Restore all")
+  skip_to(tab, "16:30")
+  expect day_figures(tab)[1] == 23
+}
+
+test "the power buttons and key work only on cuts by hand, which outlast a booking as a limit does" {
+  set_time_limit(120s)
+  tab = open_with_evening_cut()
+  tab.type("Power limit", "3000")
+  skip_to(tab, "19:00")
+  tab.click("Cut power")
+  expect text_of(tab, ".draw") == "Cut off" and text_of(tab, ".grid-state") == "1 of 8 cut off"
+  tab.click("Restore all")
+  expect text_of(tab, ".draw") == "Booked cut until 21:00" and charges_nothing(tab)
+
+  tab.press("c")
+  skip_to(tab, "21:00")
+  expect text_of(tab, ".phase") == "Over" and text_of(tab, ".draw") == "Cut off"
+  tab.click("Restore power")
+  expect text_of(tab, ".draw") == "Drawing 3.0 kW of 3.0 kW"
+}
+
+test "bookings may touch but not overlap, and starting over clears them" {
+  set_time_limit(120s)
+  tab = open_with_evening_cut()
+  for (cabinet, time) in [("Hubin Road", "20:30"), ("All cabinets", "17:30")] {
+    book(tab, cabinet, time, "1 hour")
+    expect refusals_in(tab) == [hubin_is_taken] and rows_in(tab) == [evening_cut, "Preparing"]
+  }
+
+  book(tab, "Wulin Square", "16:30", "30 minutes")
+  book(tab, "Hubin Road", "21:00", "1 hour")
+  expect refusals_in(tab).is_empty()
+  expect tab.texts(css(".booking strong"))
+    == [evening_cut, "Hubin Road, day 1, 21:00 to 22:00", "Wulin Square, day 2, 16:30 to 17:00"]
+  skip_to(tab, "17:30")
+  expect text_of(tab, ".grid-state") == "All 8 connected"
+  skip_to(tab, "18:00")
+  expect text_of(tab, ".draw") == "Booked cut until 22:00"
+  skip_to(tab, "21:00")
+  expect charges_nothing(tab)
+
+  for control in ["Start over", "Start again"] { tab.click(control) }
+  expect rows_in(tab).is_empty()
+  skip_to(tab, "23:30")
+  expect day_figures(tab) == [375, 25, 358, 84]
+}
+
+test "a refusal goes when the form is changed, or what was in the way has gone" {
+  tab = open_with_evening_cut()
+  tab.click("Book cut")
+  expect refusals_in(tab) == [hubin_is_taken]
+  match each(0..3) {
+    0 => tab.type("Lasts", "8 hours")
+    1 => tab.click("Cancel {evening_cut}")
+    else => for control in ["Start over", "Start again"] { tab.click(control) }
+  }
+
+  expect refusals_in(tab).is_empty()
+}
+
+test "cancelling a cut ends it at once, and a cut can run past midnight" {
+  set_time_limit(120s)
+  tab = open_with_evening_cut()
+  skip_to(tab, "19:00")
+  expect text_of(tab, ".counts") == "5 swaps, 0 turned away, 4 sent elsewhere"
+  tab.click("Cancel {evening_cut}")
+  expect rows_in(tab).is_empty() and text_of(tab, ".draw") == "Drawing 4.2 kW of 4.2 kW"
+
+  for control in ["Start over", "Start again"] { tab.click(control) }
+  book(tab, "Binjiang", "23:00", "2 hours")
+  expect rows_in(tab) == ["Binjiang, day 1, 23:00 to 01:00", "Booked"]
+  tab.click(role(:button, "Binjiang"))
+  skip_to(tab, "00:59")
+  expect charges_nothing(tab)
+  skip_to(tab, "01:00")
+  expect text_of(tab, ".draw") == "Drawing 3.0 kW of 4.2 kW"
+  expect text_of(tab, ".counts") == "1 swap, 0 turned away, 0 sent elsewhere"
+}
+
+test "a cut can be booked and cancelled by keyboard, and typing a name sets off no shortcut" {
+  set_time_limit(120s)
+  tab = open_paused()
+  tab.resize(1440, 900)
+  expect tab.bounding_box("Book cut").y < 860.0
+  tab.focus("Cabinet")
+  for key in ["h", "tab", "down", "tab", "end", "tab", "enter"] { tab.press(key) }
+  expect rows_in(tab) == ["Hefang Street, day 1, 18:30 to 02:30", "Preparing"]
+  expect text_of(tab, ".time") == "16:30"
+  for key in ["tab", "enter"] { tab.press(key) }
+  expect rows_in(tab).is_empty() and tab.is_focused(css(".bookings"))
+}
+
+test "bookings fit at any width, and don't push the batches down" {
+  set_time_limit(120s)
+  tab = open_with_evening_cut()
+  book(tab, "All cabinets", "17:00", "1 hour")
+  book(tab, "Gongchen Bridge", "19:00", "1.5 hours")
+  for _ in 0..2 { book(tab, "Gongchen Bridge", "23:30", "30 minutes") }
+  skip_to(tab, "18:30")
+  expect tab.texts(css(".phase")) == ["Over", "Under way", "Preparing", "Booked"]
+  expect refusals_in(tab) == ["Gongchen Bridge already has a cut booked then."]
+
+  for width in [320, 344, 360, 390, 412, 641, 768, 961, 1024, 1241, 1440] {
+    tab.resize(width, 900)
+    spilling = ["html", ".panel", ".bookings form", ".booking > div", ".power-heading"].filter(
+      part => tab.overflows_horizontally(css(part))
+    )
+    expect (width, spilling) == (width, [])
+
+    parts =
+      tab.bounding_boxes(css(".bookings :is(select, button, p, strong, span), .power-heading > *"))
+    for i, part in parts { expect not parts[..i].any(earlier => earlier.overlaps(part)) }
+  }
+
+  // That's where they were before cuts could be booked.
+  expect tab.bounding_box(css("[aria-label=Batches]")).y <= 493.0
+}

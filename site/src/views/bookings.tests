@@ -1,4 +1,4 @@
-import test_tabs { BrowserTab, css, role }
+import test_tabs { BrowserTab, css, role, wait }
 import ../helpers { day_figures, latest_event, numbers_of, open_paused, skip_to, text_of }
 
 with test_tabs
@@ -25,6 +25,42 @@ fn rows_in(tab: BrowserTab) -> List<Text> { tab.texts(css(".booking > div > *"))
 fn refusals_in(tab: BrowserTab) -> List<Text> { tab.texts(css(".bookings [role=alert]")) }
 
 fn charges_nothing(tab: BrowserTab) -> Bool { tab.count(css(".slot.charging")) == 0 }
+
+// The duty and the watts of each pack that Hubin Road has on Slow charge when the page opens.
+fn slow_packs(tab: BrowserTab) -> List<Text> {
+  (duties, watts) = (tab.texts(css(".slot .duty")), tab.texts(css(".slot .watts")))
+  ["P-042", "P-046", "P-047"]
+    .filter_map(serial => tab.texts(css(".slot .serial")).find(serial))
+    .map(slot => "{duties[slot]}: {watts[slot]}")
+}
+
+test "a cabinet starts to prepare as soon as a cut is booked" {
+  tab = open_paused()
+  expect text_of(tab, ".draw") == "Drawing 3.9 kW of 4.2 kW"
+  expect slow_packs(tab) == List.filled(3, "Slow charge: 500 W")
+  book(tab, "Hubin Road", "18:00", "3 hours")
+  expect text_of(tab, ".draw") == "Drawing 4.2 kW of 4.2 kW"
+  expect slow_packs(tab) == ["Fast charge: 1200 W", "Fast charge: 600 W", "Queued: "]
+}
+
+test "a fast charge's reason names the cabinet's next cut, in the slot's tip and the pack's card" {
+  set_time_limit(120s)
+  tab = open_with_evening_cut()
+  reason = "A cut is booked for 18:00, so the cabinet is getting every pack ready."
+  tab.hover(css(".slot .serial", text: "P-042"))
+  wait(1s)
+  expect text_of(tab, ".floating-panel") == reason
+  tab.click(css(".slot .serial", text: "P-150"))
+  expect text_of(tab, ".why") == "Fast charge. {reason}"
+
+  book(tab, "All cabinets", "17:00", "30 minutes")
+  expect text_of(tab, ".why") == "Fast charge. {reason.replace("18:00", "17:00")}"
+
+  // Another cabinet's cut is no reason here.
+  book(tab, "Wulin Square", "18:00", "1 hour")
+  for name in [evening_cut, "All cabinets, day 1, 17:00 to 17:30"] { tab.click("Cancel {name}") }
+  expect text_of(tab, ".why").starts_with("Fast charge. The cabinet wants more packs ready")
+}
 
 test "a booked cut starts and ends by itself, and its row counts what happened meanwhile" {
   set_time_limit(120s)

@@ -10,6 +10,7 @@ import ./words
 
 pub view CabinetPanel(site: Site) {
   live orders = console.plans[site.cabinet()]
+  live next_cut = console.planned.schedule.prepares_for(site, console.planned.now)
 
   <section class="panel cabinet" aria-label="Selected cabinet">
     <header>
@@ -32,7 +33,11 @@ pub view CabinetPanel(site: Site) {
     <Demand site={site}/>
     <div class="slots">
       for number, order in @orders key number {
-        <Slot id={console.planned.fleet.at(:slot(site.cabinet(), number))} order={order}/>
+        <Slot
+          id={console.planned.fleet.at(:slot(site.cabinet(), number))}
+          order={order}
+          reason={words.reason(order.duty, @next_cut)}
+        />
       }
     </div>
     <Power site={site} orders={@orders}/>

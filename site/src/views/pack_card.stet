@@ -34,7 +34,7 @@ view Followed(id: PackId) {
   <p class="why">
     if @duty is some(doing) {
       <strong class="duty-{doing.name}">"{doing.label}. "</strong>
-      {doing.reason}
+      {pack_facts.reason_for(id, doing, console.planned)}
     } else if console.planned.fleet.is_on_scooter(id) {
       <strong>"In use. "</strong>
       "It comes back when the rider runs low."

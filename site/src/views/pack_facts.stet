@@ -43,6 +43,11 @@ pub fn duty_of(id: PackId, city: City, plans: [List<Order>]) -> Duty? {
   if city.fleet.packs[id].is_overheated() { :overheated } else { none }
 }
 
+pub fn reason_for(id: PackId, duty: Duty, city: City) -> Text {
+  :slot(cabinet, _) = city.fleet.place(id) else return duty.reason
+  words.reason(duty, city.schedule.prepares_for(Site.all[cabinet], city.now))
+}
+
 fn place_text(id: PackId, city: City) -> Text {
   match city.fleet.place(id) {
     :slot(cabinet, number) => "{Site.all[cabinet].title}, slot {number + 1}"

@@ -7,8 +7,8 @@ import ../rules/planner { Order }
 import ./live_tip { LiveTip }
 import ./words
 
-pub view Slot(id: PackId?, order: Order) {
-  <LiveTip text={order.duty.reason}><Door id={id} order={order}/></LiveTip>
+pub view Slot(id: PackId?, order: Order, reason: Str) {
+  <LiveTip text={reason}><Door id={id} order={order}/></LiveTip>
 }
 
 view Door(id: PackId?, order: Order) {

@@ -1,7 +1,9 @@
 // How the page words things.
 import ../city/cabinet { Happening }
+import ../city/day { Minute }
 import ../city/rider
 import ../rules/custody { PackId }
+import ../rules/planner { Duty }
 import ../rules/service { Work }
 
 pub const second_city = "A second city runs alongside, with the same riders and your commands. Its cabinets share power evenly and hand out the fullest pack."
@@ -9,6 +11,15 @@ pub const second_city = "A second city runs alongside, with the same riders and 
 pub fn serial(id: PackId) -> Text { "P-{(id + 1).zero_pad(3)}" }
 
 pub fn kilowatts(watts: Int) -> Text { "{(F64(watts) / 1000.0).to_fixed(1)} kW" }
+
+// `next_cut` is the start of the cut that the pack's cabinet is preparing for, if there is one.
+pub fn reason(duty: Duty, next_cut: Minute?) -> Text {
+  if duty == :fast and next_cut is some(start) {
+    "A cut is booked for {day.clock_text(start)}, so the cabinet is getting every pack ready."
+  } else {
+    duty.reason
+  }
+}
 
 pub fn story(happening: Happening) -> Text {
   match happening {

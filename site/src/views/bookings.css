@@ -2,6 +2,7 @@ section { display: grid; gap: 8px }
 
 form { display: grid; grid-template-columns: 3fr 2fr 2fr auto; align-items: end; gap: 8px; max-width: none; margin: 0 }
 label { gap: 3px; min-width: 0; font-size: 12px; font-weight: 400; color: var(--dim) }
+form button { align-self: end }
 select { width: 100%; color: var(--ink) }
 .hint, .refusal { margin: 0; font-size: 12px }
 .hint { color: var(--dim) }

@@ -16,6 +16,7 @@ h2 { flex: 1; font-size: 19px }
 .power-bar { display: flex; height: 14px; overflow: hidden; border-radius: 4px; background: var(--well) }
 .share { box-sizing: border-box; flex: none; border-right: 2px solid var(--well); background: var(--tone) }
 .withheld { margin-left: auto; background: repeating-linear-gradient(135deg, #5b2724 0 4px, var(--well) 4px 8px) }
+.limit { display: flex; align-items: center; gap: 9px; font-size: 12.5px; font-weight: 400; white-space: nowrap }
 
 .history { display: grid; gap: 4px; margin: -4px 0 0; padding: 0; list-style: none; font-size: 12px; line-height: 1.35 }
 .history li { display: flex; gap: 9px; margin: 0 }

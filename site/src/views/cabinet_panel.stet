@@ -110,17 +110,19 @@ view Power(site: Site, orders: [Order]) {
         style.width="{percent_of_supply(full_supply - console.planned.limit(site))}%"
       ></i>
     </div>
-    <input
-      type="range"
-      aria-label="Power limit"
-      aria-valuetext={words.kilowatts(@cabinet.supply)}
-      min="0"
-      max={full_supply}
-      step="300"
-      disabled={@is_cut}
-      value={Int(@cabinet.supply)}
-      on.input={set_supply(value)}
-    />
+    <label class="limit">
+      "Power limit"
+      <input
+        type="range"
+        aria-valuetext={words.kilowatts(@cabinet.supply)}
+        min="0"
+        max={full_supply}
+        step="300"
+        disabled={@is_cut}
+        value={Int(@cabinet.supply)}
+        on.input={set_supply(value)}
+      />
+    </label>
   </div>
 }
 

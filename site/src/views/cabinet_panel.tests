@@ -95,6 +95,7 @@ test "the arrows go round the cabinets in both directions" {
 test "a lower limit is concentrated, and the slots' watts add up to the draw" {
   tab = open_paused()
   tab.click("+1 hour")
+  expect text_of(tab, ".power label") == "Power limit"
   tab.type("Power limit", "1500")
   expect text_of(tab, ".draw") == "Drawing 1.5 kW of 1.5 kW"
   watts = numbers_of(tab, ".charging .watts")

@@ -7,6 +7,8 @@ dd { margin: 0 }
 .theirs { max-width: 76px; font-size: 11px; line-height: 1.2; color: var(--dim); cursor: help }
 .theirs b { color: var(--ink) }
 
+/* In two rows, the measures share their grid lines, so that figures line up both down and across. */
 @media (max-width: 640px) {
-  .scoreboard { grid-template-columns: 1fr 1fr }
+  .scoreboard { grid-template-columns: repeat(2, min-content auto); column-gap: 8px }
+  .scoreboard > div { grid-area: span 2 / span 2; grid-template: subgrid / subgrid }
 }

@@ -45,3 +45,18 @@ test "the operator's commands reach the other city too" {
   for _ in 0..5 { tab.click("+1 hour") }
   expect numbers_of(tab, ".ours")[0] == 0 and numbers_of(tab, ".theirs b")[0] == 0
 }
+
+test "on a phone, the figures line up down and across, however many digits they have" {
+  set_time_limit(120s)
+  tab = open_paused()
+  tab.resize(each(390, 320), 800)
+  for _ in 0..3 {
+    for figure in [".ours", ".theirs"] {
+      [ready, served, turned_away, worn] = tab.bounding_boxes(css(figure)) else never
+      expect ready.x == turned_away.x and served.x == worn.x
+      expect ready.y == served.y and turned_away.y == worn.y
+    }
+
+    for _ in 0..4 { tab.click("+1 hour") }
+  }
+}

@@ -50,6 +50,8 @@ test "the guide opens and closes" {
   tab = open_paused()
   tab.click("How it works")
   expect tab.is_visible("Every pack is in exactly one slot, scooter or van.")
+  expect tab.texts(css(".cuts b"))
+    == ["Booking.", "Preparing.", "During the cut.", "Sent elsewhere."]
   expect tab.texts(css(".stuck b"))
     == ["Too many for the vans.", "No progress.", "Nothing to trade."]
   tab.press("escape")

@@ -34,12 +34,41 @@ pub view Guide(on.close) {
           <li>"Every pack is in exactly one slot, scooter or van."</li>
           <li>"A recalled or overheated pack is never charged or handed out."</li>
           <li>"A rider who needs two gets a matched pair, or keeps the old one."</li>
-          <li>"No cabinet draws more than its limit."</li>
+          <li>"No cabinet draws more than its limit, or charges during a booked cut."</li>
         </ul>
         <h3>"Keys"</h3>
         <shortcuts.Sheet commands={keys.commands}/>
       </section>
     </div>
+    <section class="cuts">
+      <h3>"Power cuts"</h3>
+      <ul>
+        <li>
+          <b>"Booking."</b>
+          " Under the map, book a cut for one cabinet or all eight. It starts the next time that the clock"
+          " shows the time you choose, and lasts from 30 minutes to 8 hours, in both cities. A cabinet’s"
+          " bookings may touch, but one that would overlap is refused."
+        </li>
+        <li>
+          <b>"Preparing."</b>
+          " For the three hours before a booked cut, no pack there rests or is on Slow charge. Every low"
+          " pack below 40 °C is on Fast charge, as far as the power goes. Ordinary cabinets don’t prepare."
+        </li>
+        <li>
+          <b>"During the cut."</b>
+          " Its row counts the swaps at its cabinets, and the riders turned away or sent elsewhere, and"
+          " stays until you dismiss it. Cancel ends the cut at once. The power buttons and key work only"
+          " on cuts by hand."
+        </li>
+        <li>
+          <b>"Sent elsewhere."</b>
+          " A cabinet has no power if it’s cut or its limit is zero. Riders who set off to swap pass it"
+          " over, unless it has a suitable pack or pair, and enough ready for them and everyone already"
+          " coming or waiting. If no cabinet will do, they go to the nearest. This is so in both cities,"
+          " and doesn’t count as being turned away."
+        </li>
+      </ul>
+    </section>
     <section class="stuck">
       <h3>"When a recall is stuck"</h3>
       <ul>

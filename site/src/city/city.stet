@@ -11,7 +11,7 @@ import ../rules/terms { Terms }
 import ./cabinet { Cabinet, Handed, Happening, Supply }
 import ./day { Minute, Weather }
 import ./rider { Rider, patience_minutes }
-import ./schedule { Schedule }
+import ./schedule { Schedule, keeps_bookings }
 import ./sites { Site }
 import ./stock
 import ./tally { Tally, minutes_a_sample }
@@ -41,6 +41,10 @@ pub fn City.new(policy: Policy, seed: Int) -> City {
 }
 
 pub fn City.is_cut(self, site: Site) -> Bool {
+  claim result
+    == (@cabinets[site.cabinet()].is_cut_by_hand
+      or any booking in @schedule.bookings { booking.cut.is_in_force(site, @now) })
+
   @cabinets[site.cabinet()].is_cut_by_hand or @schedule.cuts_off(site, @now)
 }
 
@@ -120,6 +124,11 @@ pub fn City.plan(self, site: Site) -> List<Order> {
     order.is_true_of(@fleet.pack_in(site.cabinet(), number), @terms, @policy)
   }
 
+  // With a cut three hours off or less, the planner lets no pack rest or take its time.
+  claim if @policy == :planned and @schedule.has_cut_soon(site, @now) {
+    every order in result { order.duty is not :resting | :gentle }
+  }
+
   brief = Brief {
     cabinet: site.cabinet(),
     limit: @limit(site),
@@ -152,6 +161,7 @@ spec fn keeps_settings(before: City, after: City) -> Bool {
   after.policy == before.policy
     and after.terms == before.terms
     and after.weather == before.weather
+    and keeps_bookings(before.schedule, after.schedule)
     and every id in 0..cabinet_count {
       after.cabinets[id].supply == before.cabinets[id].supply
         and after.cabinets[id].is_cut_by_hand == before.cabinets[id].is_cut_by_hand
@@ -204,7 +214,7 @@ pub fn City.step(edit self) {
     }
   }
 
-  // Nothing charges in a cabinet that's cut.
+  // Nothing charges in a cabinet that's cut, by hand or by a booking.
   claim every id, pack in old @fleet.packs {
     if old @fleet.place(id) is :slot(cabinet, _) and (old self).is_cut(Site.all[cabinet]) {
       @fleet.packs[id].charge == pack.charge

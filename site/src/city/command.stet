@@ -5,7 +5,7 @@ import ../rules/terms { Terms }
 import ./cabinet { Cabinet, Supply }
 import ./city { City }
 import ./day { Weather }
-import ./schedule { BookingId, Request }
+import ./schedule { BookingId, Request, answers_booking }
 import ./sites { Site }
 
 pub type Command =
@@ -31,6 +31,18 @@ pub fn Command.apply(self, edit city: City) {
       :set_cut(named, is_cut) if named == site => Cabinet { ..was, is_cut_by_hand: is_cut }
       else => was
     }
+  }
+
+  claim match self {
+    :book(request) => answers_booking(old city.schedule, city.schedule, request.cut(city.now))
+    :remove_booking(id) =>
+      city.schedule.bookings == (old city.schedule.bookings).filter(booking => booking.id != id)
+    else => identical(city.schedule, old city.schedule)
+  }
+
+  // Whatever else is pressed, a booking stands until it's removed by name.
+  claim every booking in old city.schedule.bookings {
+    self == :remove_booking(booking.id) or city.schedule.bookings.has(booking)
   }
 
   // A recall reaches every pack of its batch, and a fault reaches its one pack. No other changes.

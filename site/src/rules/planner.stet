@@ -154,6 +154,10 @@ pub fn plan(fleet: Fleet, brief: Brief, policy: Policy) -> List<Order> {
     }
   }
 
+  claim if policy == :planned and brief.is_preparing {
+    every order in result { order.duty is not :resting | :gentle }
+  }
+
   // No pack rests unless the cabinet can do without all those that do.
   claim if result.any(order => order.duty == :resting) {
     any resting: List<SlotNumber> {
@@ -284,6 +288,10 @@ fn concentrate(chargeable: [Stocked], fleet: Fleet, brief: Brief) -> List<Reques
     every other in result {
       asked.order.duty != :matching or not is_fuller(other.number, asked.number, fleet, brief)
     }
+  }
+
+  claim if brief.is_preparing {
+    every asked in result { asked.order.duty is not :resting | :gentle }
   }
 
   claim if result.any(asked => asked.order.duty == :resting) {

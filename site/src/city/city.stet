@@ -76,6 +76,9 @@ pub fn City.waiting_at(self, site: Site) -> Size {
 
 // How many packs are needed by the riders who are coming to this cabinet or waiting at it.
 fn City.packs_wanted_at(self, site: Site) -> Int {
+  claim result
+    == @riders.filter(rider => rider.site() == site).sum(rider => @fleet.packs_on(rider.id).size)
+
   var wanted = 0
   for rider in @riders {
     if rider.site() == site { wanted += @fleet.packs_on(rider.id).size }
@@ -359,14 +362,48 @@ fn City.move_riders(edit self) {
   }
 }
 
-// The rider sets off for the nearest cabinet that has power or can spare their packs, or else just
-// for the nearest.
+// Whether the cabinet has power, or can spare this rider's packs.
+spec fn City.is_promising(self, id: ScooterId, site: Site) -> Bool {
+  wanted =
+    @riders.filter(rider => rider.site() == site).sum(rider => @fleet.packs_on(rider.id).size)
+  (not @is_cut(site) and @cabinets[site.cabinet()].supply != 0)
+    or (@is_stocked_for(id, site) and @ready_at(site).size - wanted >= @fleet.packs_on(id).size)
+}
+
 fn City.send_to_swap(edit self, id: Size) {
+  proved require id < @riders.size
+  claim identical(@fleet, old @fleet)
+
+  // The rider sets off for the nearest promising cabinet, or for the nearest of all if none is.
+  spec is_hopeless = every site: Site { not (old self).is_promising(id, site) }
+  claim @riders[id].errand is :seeking(goal)
+    and (is_hopeless or (old self).is_promising(id, goal))
+    and every site: Site {
+      if is_hopeless or (old self).is_promising(id, site) {
+        old @riders[id].distance_to(goal) <= old @riders[id].distance_to(site)
+      }
+    }
+
+  // Nobody has to ride past a cabinet that has power, or counts as turned away for being sent on.
+  claim every site: Site {
+    if (old self).has_power(site) and @riders[id].site() is some(goal) {
+      old @riders[id].distance_to(goal) <= old @riders[id].distance_to(site)
+    }
+  }
+
+  claim identical(@today, old @today)
+
   nearest = @riders[id].nearest(Site.all)
-  promising = Site.all.filter(site => @has_power(site) or @can_spare_packs(id, site))
+  promising = @promising_sites(id)
   goal = if promising.is_empty() { nearest } else { @riders[id].nearest(promising) }
   @riders[id].set_off(goal)
   if goal != nearest { @record(nearest, :sent_on(id, goal)) }
+}
+
+fn City.promising_sites(self, id: Size) -> List<Site> {
+  claim every site: Site { result.has(site) == @is_promising(id, site) }
+
+  Site.all.filter(site => @has_power(site) or @can_spare_packs(id, site))
 }
 
 fn City.can_spare_packs(self, id: Size, site: Site) -> Bool {

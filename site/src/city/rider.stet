@@ -128,7 +128,11 @@ fn Rider.drive(edit self, goal: Junction, fleet: Fleet) -> Watts {
   if is_flat { 0 } else if fleet.needs_pair(@id) { 360 } else { 430 }
 }
 
+pub spec fn Rider.distance_to(self, site: Site) -> Int { @vehicle.distance_to(site.junction()) }
+
 pub fn Rider.nearest(self, choices: [Site]) -> Site {
+  claim choices.has(result) and every site in choices { @distance_to(result) <= @distance_to(site) }
+
   choices.min_by(site => @vehicle.distance_to(site.junction()))
     else panic("there's no site to choose")
 }

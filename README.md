@@ -28,7 +28,7 @@ The page opens at 16:30, half an hour before the rush, and saves nothing.
   the vans collect them. They stay locked until you lift the recall. The panel of batches warns you
   if it's stuck (see "When a recall is stuck").
 
-"How it works" explains the colors and the warnings, and lists the keys.
+"How it works" explains the colors, the cuts and the warnings, and lists the keys.
 
 ## The rules
 
@@ -51,8 +51,18 @@ These hold for any city and any minute, with the settings that the operator has 
 - **A pack rests only if its cabinet has a pack ready, and can cover the next three hours** without
   any that are resting, by the count under "When a worn pack rests". That uses the cabinet's own
   forecast, which is never less than the riders who are already coming need.
-- **A command reaches the cabinet, batch or pack that it names,** in both cities, and changes nothing
-  else but that batch's wait. No minute ends a recall or a cut, or changes a setting.
+- **A command reaches the cabinet, batch, pack or booking that it names,** in both cities, and changes
+  nothing else but that batch's wait. No minute ends a recall or a cut by hand, changes a setting, or
+  adds, moves or removes a booking.
+- **A cabinet charges nothing in any minute of a booked cut,** and a booking stands, whatever else is
+  pressed, until it's cancelled or dismissed.
+- A booking starts the next time that the clock shows its time, and lasts as long as was asked. It's
+  refused whole just when it would overlap another at one of its cabinets, and the cabinet to name is
+  the first of those. Bookings are kept in order, and each has the mark given under "Booked cuts".
+- **For three hours before a booked cut, the planner has no pack there resting or on Slow charge.** So
+  by the table below, every low pack below 40 °C is on Fast charge, or all the power is in use.
+- **The cabinet that's chosen for a rider who sets off is the nearest that has power or can spare
+  their packs,** or the nearest of all if there's none. Choosing it counts nobody as turned away.
 - At a stop, a van's crew collects every recalled pack and fills every slot, as far as its racks and
   spares allow. It never puts a locked pack in a slot, or takes one with 35% or more unless it's
   recalled. A recalled pack that has reached a van stays in it.
@@ -90,6 +100,13 @@ These hold for any city and any minute, with the settings that the operator has 
   covers which low packs charge fast or slowly, and the margin of two packs before one rests. In the
   test's three summer days it turns away less than half as many riders as ordinary cabinets do, but
   nothing says that its plans are the best.
+- A booking's counts, the time in "Booked cut until", and which cut a fast charge's reason names.
+  While a cabinet prepares, the order of its fast charges, and that matching and topping up go on.
+- Each rider who sets off has a cabinet chosen in turn, and one who's sent on is noted once, at their
+  nearest cabinet.
+- With no bookings and power everywhere, the evening's figures are what they were before cuts could
+  be booked.
+- Booking works by keyboard, fits at widths from 320 up, and doesn't move the batches at 1440×900.
 - The forecast's usual demand, and how fast packs drain, warm, cool and wear.
 - A recalled batch comes all the way back, the vans go where they're needed, and they refill the
   slots and rotate worn packs.
@@ -102,8 +119,9 @@ These hold for any city and any minute, with the settings that the operator has 
   opening screen's slots and panels at widths from 320 up.
 
 The longest generated runs start from a drawn city at a drawn time, and check every minute of a day
-with about seventy commands, midnight included. With the power and terms back to normal, one recall
-then has to finish within a day, and the slots have to refill within six hours of its being lifted.
+with about ninety-five commands, bookings and midnight included. With the power and terms back to
+normal, one recall then has to finish within a day, and the slots have to refill within six hours of
+its being lifted.
 
 ## Booked cuts
 
@@ -187,11 +205,12 @@ that may not rest charges slowly if there's power left, and is Queued if there's
 
 ## Decisions where the brief was silent
 
-The owner has settled these four.
+The owner has settled these five.
 
 - A scooter goes on running on a recalled or overheated pack until there's a good one to trade, so
   no rider is stranded. In a blackout, that lasts until the power is back.
 - The page says when a recall is stuck, as above.
+- A healthy recall may show a wait, and one ready pack counts as something to trade.
 - A worn pack may rest while a rider who needs two is turned away. One ready pack is enough to allow
   a rest, though it's no use to that rider.
 - The count that lets a pack rest ignores heat, as "When a worn pack rests" says.
@@ -200,6 +219,11 @@ The rest were decided in building it.
 
 - The map, the riders and the packs' physics are plausible inventions, and not measurements.
 - A cut stops charging, but the doors still open, so packs that are ready can be handed out.
+- The power limit's slider is disabled during a booked cut, as it is in a cut by hand.
+- The first cabinet that a refusal names goes by the order of the arrows, from Wulin Square. The
+  refusal goes when the form is changed, or the cut would no longer overlap.
+- A cabinet prepares for its next cut even while it's cut, so its worn packs are then Queued.
+- The panel of bookings is between the map and the charts. In one column, it follows the cabinet.
 - A rider waits ten minutes, and then tries another cabinet, or parks if none is stocked and their
   shift is over. Each such visit counts as turned away.
 - If so many batches are recalled that the good packs or the vans' racks run out, the recall stalls
@@ -212,11 +236,12 @@ The rest were decided in building it.
 | In site/src | What's there |
 |-|-|
 | rules/ | Packs, who holds them, and the planner. Only `Fleet` can change a pack, and it refuses what breaks a rule |
-| city/ | The simulation: streets, riders, vans, the day's figures and the signs of a stuck recall |
+| city/ | The simulation: streets, riders, vans, booked cuts, the day's figures and the signs of a stuck recall |
 | console.stet | The page's state and its clock |
 | views/ | What's drawn, with each part's styles and page tests beside it |
 
 The page uses Stet's look, data table, zoomable, tabs, dialog, toasts, tooltips, shortcuts and
 icons. It leaves out panes, since the columns have to stack on a phone, and combobox, since there
-are only eight cabinets and the table has its own search. Stet has no part for charts here, so
+are only eight cabinets and the table has its own search. The bookings are a plain list and not a
+data table, since each row is a phrase and their order is fixed. Stet has no part for charts here, so
 those are plain SVG.

@@ -12,6 +12,14 @@ been tried only in Chromium.
     stet prove          # proves the claims
     stet test           # runs the tests, some of them in Chromium
 
+## A question for the owner
+
+**What should a last resort be when the fullest packs can't be handed out?** The ticket says the
+fullest pack, or the two fullest. SPEC.md says that a recalled or overheated pack is never handed out,
+and that a pair is within the allowed gap. Those rules are kept, and the rider takes the fullest pack
+or pair that they allow. So from 100%, 93%, 79% and 76%, with a gap of 5%, a rider who needs two takes
+the last two. The other choice is to turn that rider away. The ticket's cases fit either.
+
 ## Using it
 
 The page opens at 16:30, half an hour before the rush, and saves nothing.
@@ -24,6 +32,8 @@ The page opens at 16:30, half an hour before the rush, and saves nothing.
 - Book a power cut ahead, in the panel under the map, and watch the planner get ready for it (see
   "Booked cuts").
 - Change the minimum charge, the gap allowed within a pair, or the weather.
+- Turn on "Last resort", so that a rider who's about to give up takes a pack below the minimum (see
+  "The last resort").
 - Recall a batch. Its packs are locked at once, riders bring them in over the next few hours, and
   the vans collect them. They stay locked until you lift the recall. The panel of batches warns you
   if it's stuck (see "When a recall is stuck").
@@ -164,6 +174,25 @@ A rider who passes over their nearest cabinet counts once as sent elsewhere, the
 away. Its "Latest here" says "Chen Yan was sent on to Wulin Square". A rider who's already on the
 way keeps going, and one who gives up on a cabinet looks for packs, whether or not there's power.
 
+## The last resort
+
+"Last resort" is off when the page opens and after starting over. Both cities get it, and it applies
+at once, also to riders who are already waiting.
+
+While it's on, a rider whose ten minutes are up, and who would be turned away, takes the cabinet's
+fullest pack instead, or its two fullest if they need two. This is the one exception to the minimum
+charge.
+
+- Each pack must have at least 50%. Fullest goes by exact charge, and a tie goes to the lower slot.
+- A recalled or overheated pack is passed over, however full it is.
+- A pair must still be within the allowed gap. If the two fullest aren't, the rider takes the fullest
+  two that are.
+- If that leaves nothing, the rider is turned away.
+
+It counts as a swap and not as turned away, in the day's figures, the charts and a booked cut's row.
+"Latest here" says "Zhao Yan took P-041 at 68% as a last resort", and names the fuller of two first.
+It has no part in which packs count as ready, how the planner charges or how riders choose a cabinet.
+
 ## When a recall is stuck
 
 The panel of batches has three warnings, all about the city with the planner. They change nothing
@@ -224,8 +253,8 @@ The rest were decided in building it.
   refusal goes when the form is changed, or the cut would no longer overlap.
 - A cabinet prepares for its next cut even while it's cut, so its worn packs are then Queued.
 - The panel of bookings is between the map and the charts. In one column, it follows the cabinet.
-- A rider waits ten minutes, and then tries another cabinet, or parks if none is stocked and their
-  shift is over. Each such visit counts as turned away.
+- A rider who has waited ten minutes, and gets no last resort, tries another cabinet, or parks if none
+  is stocked and their shift is over. Each such visit counts as turned away.
 - If so many batches are recalled that the good packs or the vans' racks run out, the recall stalls
   until one is lifted.
 - Lifting a recall returns the batch to service at once, wherever its packs are.

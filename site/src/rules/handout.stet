@@ -47,11 +47,24 @@ pub fn choose(
     every offer: Offer { not fleet.allows(offer, cabinet, scooter, terms) }
   }
 
-  if fleet.at(:scooter(scooter, :front)) is none { return none }
   var ready = ready_packs(fleet, cabinet, terms)
   ready.sort_by(id => policy.rank(fleet.packs[id]))
-  if not fleet.needs_pair(scooter) { return :one(try ready.first()) }
-  (first, second) = try matched_pair(ready, fleet, terms)
+  earliest_offer(ready, fleet, scooter, terms)
+}
+
+// The fullest pack or pair that these terms allow, whatever its wear.
+pub fn fullest(fleet: Fleet, cabinet: CabinetId, scooter: ScooterId, terms: Terms) -> Offer? {
+  // The packs come in the order of their slots, and the sort leaves a tie that way.
+  var ready = ready_packs(fleet, cabinet, terms)
+  ready.sort_by(id => -fleet.packs[id].charge)
+  earliest_offer(ready, fleet, scooter, terms)
+}
+
+// The earliest of these packs, or their earliest pair if the scooter needs two.
+fn earliest_offer(ids: [PackId], fleet: Fleet, scooter: ScooterId, terms: Terms) -> Offer? {
+  if fleet.at(:scooter(scooter, :front)) is none { return none }
+  if not fleet.needs_pair(scooter) { return :one(try ids.first()) }
+  (first, second) = try matched_pair(ids, fleet, terms)
   :pair(first, second)
 }
 

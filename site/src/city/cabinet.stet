@@ -12,7 +12,7 @@ const events_kept = 5
 pub data Handed { id: PackId, percent: Int }
 
 pub type Happening =
-  | swapped(rider: ScooterId, packs: List<Handed>)
+  | swapped(rider: ScooterId, packs: List<Handed>, is_last_resort: Bool)
   | turned_away(rider: ScooterId, needed_pair: Bool)
   | sent_on(rider: ScooterId, to: Site)
   | serviced(van: VanId, work: Work)

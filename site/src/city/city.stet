@@ -203,6 +203,17 @@ spec fn City.are_at_one_cabinet(self, one: Place, other: Place) -> Bool {
   @cabinet_at(one) is not none and @cabinet_at(one) == @cabinet_at(other)
 }
 
+// Whether Last resort is on, and this rider has waited their ten minutes.
+spec fn City.is_due_last_resort(self, id: ScooterId) -> Bool {
+  @terms.has_last_resort
+    and id < @riders.size
+    and @riders[id].errand is :waiting(_, minutes)
+    and minutes >= 10
+}
+
+// What a last resort has to meet. The claims use this, and share no code with what they check.
+spec fn from_half(terms: Terms) -> Terms { Terms { ..terms, minimum: 50 } }
+
 pub fn City.step(edit self) {
   // A recall, a cut or any other setting stays until the operator changes it.
   claim keeps_recalls(old @fleet, @fleet) and keeps_settings(old self, self)
@@ -233,11 +244,13 @@ pub fn City.step(edit self) {
     }
   }
 
-  // A rider keeps the old pack or pair, or else leaves with as many, which have the operator's
-  // present minimum and are within the present gap.
+  // A rider keeps the old pack or pair, or else leaves with as many, which are within the present
+  // gap. They have the operator's present minimum, or 50% if the rider is due a last resort.
   claim every scooter: ScooterId {
     keeps_packs(old @fleet, @fleet, scooter)
       or has_full_set(old @fleet, @fleet, scooter, old @terms)
+      or ((old self).before_swaps().is_due_last_resort(scooter)
+        and has_full_set(old @fleet, @fleet, scooter, from_half(old @terms)))
   }
 
   // A pack goes only to a rider who's waiting at its cabinet. It may have been left there by
@@ -416,6 +429,8 @@ fn City.serve_riders(edit self) {
   claim every scooter: ScooterId {
     keeps_packs(old @fleet, @fleet, scooter)
       or has_full_set(old @fleet, @fleet, scooter, old @terms)
+      or ((old self).is_due_last_resort(scooter)
+        and has_full_set(old @fleet, @fleet, scooter, from_half(old @terms)))
   }
 
   claim every id, from in old @fleet.custody.places {
@@ -486,31 +501,45 @@ spec fn City.is_stocked_for(self, id: ScooterId, site: Site) -> Bool {
 fn City.serve(edit self, id: Size, site: Site) {
   proved require id < @riders.size and @riders[id].waiting_site() == site
 
-  // The rider is served just if the cabinet has something for them.
+  // The rider is served just if the cabinet has something for them, or a last resort that they're
+  // due.
   spec is_stocked = (old self).is_stocked_for(id, site)
-  claim is_stocked == not keeps_packs(old @fleet, @fleet, id)
-  claim is_stocked == (@riders[id].errand is :riding(_))
+  spec is_last_resort = not is_stocked and (old self).is_due_last_resort(id) and any offer: Offer {
+    (old @fleet).allows(offer, site.cabinet(), id, from_half(old @terms))
+  }
+
+  claim (is_stocked or is_last_resort) == not keeps_packs(old @fleet, @fleet, id)
+  claim (is_stocked or is_last_resort) == (@riders[id].errand is :riding(_))
   claim @riders.size == old @riders.size
     and every other, rider in old @riders { other == id or @riders[other].errand == rider.errand }
   claim @fleet.packs == old @fleet.packs and respects_locks(old @fleet, @fleet)
-  claim keeps_packs(old @fleet, @fleet, id) or has_full_set(old @fleet, @fleet, id, old @terms)
+  claim if is_stocked { has_full_set(old @fleet, @fleet, id, old @terms) }
+  claim if is_last_resort { has_full_set(old @fleet, @fleet, id, from_half(old @terms)) }
   claim every other: ScooterId { other == id or keeps_packs(old @fleet, @fleet, other) }
 
   offer = handout.choose(@fleet, site.cabinet(), id, @terms, @policy)
   if offer is some(packs) and @fleet.swap(packs, site.cabinet(), id, @terms) {
-    @see_off(id, site)
+    @see_off(id, site, false)
   } else if @riders[id].errand is :waiting(_, minutes) and minutes >= patience_minutes {
-    @turn_away(id, site)
+    if @swap_as_last_resort(id, site) { @see_off(id, site, true) } else { @turn_away(id, site) }
   }
 }
 
-fn City.see_off(edit self, id: Size, site: Site) {
+// Returns false if the rider keeps the old packs.
+fn City.swap_as_last_resort(edit self, id: Size, site: Site) -> Bool {
+  if not @terms.has_last_resort { return false }
+  terms = @terms.for_last_resort()
+  offer = handout.fullest(@fleet, site.cabinet(), id, terms) else return false
+  @fleet.swap(offer, site.cabinet(), id, terms)
+}
+
+fn City.see_off(edit self, id: Size, site: Site, is_last_resort: Bool) {
   claim identical(@fleet, old @fleet)
 
   taken = @fleet.packs_on(id)
   handed = taken.map(pack => Handed { id: pack, percent: @fleet.packs[pack].percent() })
   @today.count_swap(@now, taken.map(pack => @fleet.packs[pack]))
-  @record(site, :swapped(id, handed))
+  @record(site, :swapped(id, handed, is_last_resort))
   @riders[id].ride_off()
 }
 

@@ -136,3 +136,38 @@ test "with Hubin Road cut at 16:30, nobody has been turned away there by 19:30" 
     expect not city.cabinets[1].events.any(event => event.happening is :turned_away(_, _))
   }
 }
+
+// The riders of `beside_cut_hubin`, with no power anywhere, a minute before their time is up.
+fn about_to_give_up(percents: [Int], needs: [Int]) -> City {
+  var city = beside_cut_hubin(percents, needs)
+  for edit cabinet in city.cabinets { cabinet.supply = 0 }
+  city.terms.has_last_resort = true
+  city.run(10)
+  expect city.riders.all(rider => rider.errand == :waiting(:hubin, 9))
+  city
+}
+
+test "riders whose time is up together take their last resorts in turn, and none is shared" {
+  var city = about_to_give_up([60, 70, 58, 49], [1, 2, 1])
+  city.step()
+  expect city.cabinets[1].events.map(event => event.happening).reversed() == [
+    :swapped(0, [Handed { id: 1, percent: 70 }], true),
+    :swapped(1, [Handed { id: 0, percent: 60 }, Handed { id: 2, percent: 58 }], true),
+    // A minute's riding took the packs that the others left to just under 50%.
+    :turned_away(2, false),
+  ]
+}
+
+test "a pack that's ready in a rider's last minute is no last resort" {
+  var city = about_to_give_up([70], [1])
+  city.terms.minimum = 70
+  city.step()
+  expect city.cabinets[1].events[0].happening == :swapped(0, [Handed { id: 0, percent: 70 }], false)
+}
+
+test "a rider who's waiting gets no last resort once it's turned off" {
+  var city = about_to_give_up([70], [1])
+  city.terms.has_last_resort = false
+  city.step()
+  expect city.cabinets[1].events[0].happening == :turned_away(0, false)
+}

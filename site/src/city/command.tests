@@ -44,6 +44,7 @@ test "a recalled batch comes back gradually, and the slots refill once the recal
 // This checks one minute against the brief, without any of the code that enforces it.
 fn expect_rules_kept(before: City, after: City) {
   expect Set.of(after.fleet.custody.places).size == before.fleet.packs.size
+  resorted = expect_last_resorts(before, after)
   var drawn = List.filled(8, 0)
   for id, pack in before.fleet.packs {
     (from, to) = (before.fleet.place(id), after.fleet.place(id))
@@ -55,10 +56,11 @@ fn expect_rules_kept(before: City, after: City) {
       drawn[cabinet] += gained
     }
 
-    if to != from and to is :scooter(_, _) {
+    if to != from and to is :scooter(scooter, _) {
       // A pack can pass through a slot within a minute, if two riders swap one after the other.
       expect from is not :van(_, _) and not is_unsafe
-      expect after.fleet.packs[id].percent() >= before.terms.minimum
+      least = if resorted.has(scooter) { 50 } else { before.terms.minimum }
+      expect after.fleet.packs[id].percent() >= least
     }
   }
 
@@ -68,10 +70,62 @@ fn expect_rules_kept(before: City, after: City) {
   for site in Site.all { expect_haste_before_cut(before, site) }
   expect_holders_present(before, after)
   expect_day_counted(before, after)
-  expect_true_history(before, after)
+  expect_true_history(before, after, resorted)
   expect_fair_rotation(before, after)
   passed_over = expect_riders_directed(before, after)
   expect_cuts_counted(before, after, passed_over)
+}
+
+// The riders whose ten minutes are up are served before any other. If nothing is ready for one,
+// they take the fullest from 50%, just if Last resort is on. This returns those who did.
+fn expect_last_resorts(before: City, after: City) -> List<Size> {
+  var resorted = List<Size>()
+  for number, site in Site.all {
+    var held =
+      List.filled_by(12, slot => slot).filter_map(slot => before.fleet.at(:slot(number, slot)))
+    for id, rider in before.riders {
+      if rider.errand != :waiting(site, 9) { continue }
+      (had, has) = (before.fleet.packs_on(id), after.fleet.packs_on(id))
+      fullest = fullest_set(held, had.size, 50, before, after)
+      if not fullest_set(held, had.size, before.terms.minimum, before, after).is_empty() {
+        expect has != had
+      } else if before.terms.has_last_resort and not fullest.is_empty() {
+        expect has == fullest
+        resorted.push(id)
+      } else {
+        expect has == had
+      }
+
+      for bay, taken in has {
+        if held.find(taken) is some(slot) { held[slot] = had[bay] }
+      }
+    }
+  }
+
+  resorted
+}
+
+// This tries every pack or pair of those that are held, which are in the order of their slots.
+fn fullest_set(held: [Size], need: Int, least: Int, before: City, after: City) -> List<Size> {
+  usable = held.filter(
+    id => not before.fleet.packs[id].is_recalled
+      and before.fleet.packs[id].temperature < 52_000
+      and after.fleet.packs[id].charge >= least * 900
+  )
+  var best = List<Size>(), most = (0, 0)
+  for first in usable {
+    for second in usable {
+      charges = (after.fleet.packs[first].charge, after.fleet.packs[second].charge)
+      is_set = (first == second) == (need == 1)
+        and (charges.0 - charges.1).abs() <= before.terms.pair_gap * 900
+      if is_set and (best.is_empty() or charges > most) {
+        best = if need == 1 { [first] } else { [first, second] }
+        most = charges
+      }
+    }
+  }
+
+  best
 }
 
 // The cabinet that a rider made for in this minute. They may have got there and swapped already.
@@ -181,11 +235,12 @@ fn spot_of(place: Place, city: City) -> Point {
 }
 
 // What a cabinet has noted about a rider in this minute is what happened.
-fn expect_true_history(before: City, after: City) {
+fn expect_true_history(before: City, after: City, resorted: [Size]) {
   for number, cabinet in after.cabinets {
     for event in cabinet.events.filter(event => event.at == before.now) {
       match event.happening {
-        :swapped(id, handed) => {
+        :swapped(id, handed, is_last_resort) => {
+          expect is_last_resort == resorted.has(id)
           expect handed.map(pack => pack.id) == after.fleet.packs_on(id)
           expect handed.all(pack => pack.percent == after.fleet.packs[pack.id].charge / 900)
           expect spot_of(:scooter(id, :front), after) == spot_of(:slot(number, 0), after)
@@ -356,13 +411,38 @@ test "every minute keeps the rules through the longest cut, whose counts run on 
   expect counts.turned_away > city.today.turned_away()
 }
 
+test "every minute keeps the rules with Last resort on, through a heatwave, a recall and a booked cut" {
+  var city = city_at(16, policy: each(Policy.planned, :ordinary))
+  for command in [
+    Command.set_terms(Terms { minimum: 95, pair_gap: each(2, 10), has_last_resort: true }),
+    :set_weather(:heatwave),
+    :set_recalled(:c, true),
+    :book(Request { scope: :everywhere, time: 18 * 60, length: 60 }),
+  ] {
+    command.apply(edit city)
+  }
+
+  var needs_met = Set<Int>()
+  for _ in 0..8 * 60 {
+    before = copy city
+    step_checked(edit city)
+    for id in expect_last_resorts(before, city) { needs_met.add(packs_needed(id)) }
+  }
+
+  expect needs_met.size == 2
+}
+
 // A command that the page could give. Another test tries settings that its sliders can't reach.
 fn drawn_command(edit luck: random.Rng, city: City) -> Command {
   site = Site.all[luck.below(8)]
   match luck.below(8) {
     0 => :set_supply(site, luck.between(0, 14) * 300)
     1 => :set_cut(site, luck.below(3) == 0)
-    2 => :set_terms(Terms { minimum: luck.between(10, 20) * 5, pair_gap: luck.between(1, 15) })
+    2 => :set_terms(Terms {
+      minimum: luck.between(10, 20) * 5,
+      pair_gap: luck.between(1, 15),
+      has_last_resort: luck.below(2) == 0,
+    })
     3 => :set_weather(Weather.all[luck.below(3)])
     4 => :set_recalled(Batch.all[luck.below(6)], luck.below(2) == 0)
     5 => :book(Request {

@@ -79,7 +79,7 @@ pub data Counts { swaps: Size = 0, turned_away: Size = 0, sent_elsewhere: Size =
 
 fn Counts.add(edit self, happening: Happening) {
   match happening {
-    :swapped(_, _) => @swaps += 1
+    :swapped(_, _, _) => @swaps += 1
     :turned_away(_, _) => @turned_away += 1
     :sent_on(_, _) => @sent_elsewhere += 1
     :serviced(_, _) => {}

@@ -1,9 +1,9 @@
 // What the operator promises a rider about the packs that a cabinet hands out.
 import ./pack { Pack, Percent, one_percent }
 
-pub const last_resort_minimum = 50
+const last_resort_minimum = 50
 
-pub data Terms { minimum: Percent = 80, pair_gap: Percent = 5 }
+pub data Terms { minimum: Percent = 80, pair_gap: Percent = 5, has_last_resort: Bool = false }
 
 // A last resort is an exception to the minimum charge, and to nothing else.
 pub fn Terms.for_last_resort(self) -> Terms { Terms { ..self, minimum: last_resort_minimum } }

@@ -23,9 +23,10 @@ pub fn reason(duty: Duty, next_cut: Minute?) -> Text {
 
 pub fn story(happening: Happening) -> Text {
   match happening {
-    :swapped(id, packs) => {
+    :swapped(id, packs, is_last_resort) => {
       taken = packs.map(pack => "{serial(pack.id)} at {pack.percent}%").join(" and ")
-      "{rider.name_of(id)} took {taken}"
+      manner = if is_last_resort { " as a last resort" } else { "" }
+      "{rider.name_of(id)} took {taken}{manner}"
     }
     :turned_away(id, true) => "{rider.name_of(id)} found no matched pair, and kept the old one"
     :turned_away(id, false) => "{rider.name_of(id)} found nothing ready, and kept the old pack"

@@ -60,3 +60,12 @@ pub fn day_figures(tab: BrowserTab) -> List<Int> {
 
 // The time and the words of the newest event at the cabinet that's open.
 pub fn latest_event(tab: BrowserTab) -> List<Text> { tab.texts(css(".history li:first-child > *")) }
+
+// This goes by the arrows, since a click on the map would move the test to Chromium.
+pub fn open_cabinet(tab: BrowserTab, title: Str) {
+  for _ in 0..8 {
+    if text_of(tab, ".cabinet h2") != title { tab.click("Next cabinet") }
+  }
+
+  expect text_of(tab, ".cabinet h2") == title
+}

@@ -1,5 +1,7 @@
 import test_tabs { BrowserTab, css, role, wait }
-import ../helpers { day_figures, latest_event, numbers_of, open_paused, skip_to, text_of }
+import ../helpers {
+  day_figures, latest_event, numbers_of, open_cabinet, open_paused, skip_to, text_of,
+}
 
 with test_tabs
 
@@ -90,6 +92,26 @@ test "a booked cut starts and ends by itself, and its row counts what happened m
   expect rows_in(tab) == finished and day_figures(tab) == [376, 38, 354, 112]
   tab.click("Dismiss {evening_cut}")
   expect rows_in(tab).is_empty()
+}
+
+test "a last resort counts as a swap in a booked cut's row" {
+  set_time_limit(120s)
+  tab = open_paused()
+  book(tab, "Qianjiang CBD", "18:00", "1 hour")
+  open_cabinet(tab, "Qianjiang CBD")
+  skip_to(tab, "18:00")
+  tab.click("Last resort")
+  skip_to(tab, "18:13")
+  expect latest_event(tab) == ["18:12", "Zhao Yan took P-041 at 50% as a last resort"]
+  skip_to(tab, "18:17")
+  expect latest_event(tab) == ["18:16", "Li Wei found nothing ready, and kept the old pack"]
+  skip_to(tab, "19:00")
+  expect text_of(tab, ".counts") == "1 swap, 1 turned away, 5 sent elsewhere"
+
+  for control in ["Start over", "Start again"] { tab.click(control) }
+  book(tab, "Qianjiang CBD", "18:00", "1 hour")
+  skip_to(tab, "19:00")
+  expect text_of(tab, ".counts") == "0 swaps, 2 turned away, 5 sent elsewhere"
 }
 
 test "with notice, the whole city gets through a cut at lunchtime" {
@@ -235,6 +257,6 @@ test "bookings fit at any width, and don't push the batches down" {
     for i, part in parts { expect not parts[..i].any(earlier => earlier.overlaps(part)) }
   }
 
-  // That's where they were before cuts could be booked.
-  expect tab.bounding_box(css("[aria-label=Batches]")).y <= 493.0
+  // That's where they are with no bookings.
+  expect tab.bounding_box(css("[aria-label=Batches]")).y <= 555.5
 }

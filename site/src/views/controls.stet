@@ -73,6 +73,20 @@ view Handout() {
     step={1}
     on.slide={console.give(:set_terms(Terms { ..@terms, pair_gap: value }))}
   />
+  <div class="setting">
+    <label>
+      <input
+        type="checkbox"
+        aria-describedby="last-resort-hint"
+        checked={@terms.has_last_resort}
+        on.change={console.give(:set_terms(Terms { ..@terms, has_last_resort: checked }))}
+      />
+      "Last resort"
+    </label>
+    <small id="last-resort-hint">
+      "A rider who's about to give up takes the fullest there is, from 50%."
+    </small>
+  </div>
 }
 
 view PercentSlider(

@@ -1,5 +1,7 @@
-import test_tabs { css }
-import ../helpers { expected_city, numbers_of, open_paused, text_of }
+import test_tabs { BrowserTab, css }
+import ../helpers {
+  day_figures, expected_city, latest_event, numbers_of, open_cabinet, open_paused, skip_to, text_of,
+}
 
 with test_tabs
 
@@ -53,4 +55,124 @@ test "a heatwave warms the air, and leaves more packs cooling" {
   }
 
   expect tab.count(css(".segment.duty-cooling")) > warm
+}
+
+const zhao_yan_resorts = "Zhao Yan took P-041 at 68% as a last resort"
+
+fn open_at_qianjiang(time: Str) -> BrowserTab {
+  tab = open_paused()
+  open_cabinet(tab, "Qianjiang CBD")
+  skip_to(tab, time)
+  tab
+}
+
+test "Last resort is off when the page opens and after starting over" {
+  set_time_limit(120s)
+  tab = open_paused()
+  expect not tab.is_checked("Last resort")
+  expect tab.is_visible("A rider who's about to give up takes the fullest there is, from 50%.")
+  tab.click("Last resort")
+  expect tab.is_checked("Last resort")
+  for control in ["Start over", "Start again"] { tab.click(control) }
+  expect not tab.is_checked("Last resort")
+  skip_to(tab, "23:30")
+  expect day_figures(tab) == [375, 25, 358, 84]
+}
+
+test "Last resort and the sliders keep what the others were set to" {
+  tab = open_paused()
+  tab.type("Minimum charge", "60")
+  tab.click("Last resort")
+  tab.type("Gap within a pair", "2")
+  expect tab.texts(css(".setting strong")) == ["60%", "2%"] and tab.is_checked("Last resort")
+  tab.type("Minimum charge", "65")
+  expect tab.is_checked("Last resort")
+}
+
+test "with Last resort left off, Zhao Yan is turned away" {
+  tab = open_at_qianjiang("18:13")
+  expect latest_event(tab) == ["18:12", "Zhao Yan found nothing ready, and kept the old pack"]
+  skip_to(tab, "18:29")
+  expect day_figures(tab) == [258, 6, 245, 12]
+}
+
+test "Last resort applies at once to a rider who's already waiting" {
+  tab = open_at_qianjiang("18:12")
+  tab.click("Last resort")
+  skip_to(tab, "18:13")
+  expect latest_event(tab) == ["18:12", zhao_yan_resorts]
+}
+
+test "through the rush, riders whose time is up take the fullest from 50%, in both cities" {
+  set_time_limit(120s)
+  tab = open_at_qianjiang("18:00")
+  tab.click("Last resort")
+  skip_to(tab, "18:12")
+  expect day_figures(tab)[..2] == [242, 1] and not tab.has_text(css(".history"), "Zhao Yan")
+  waiting = numbers_of(tab, ".demand dd")[2]
+  skip_to(tab, "18:13")
+  expect day_figures(tab)[..2] == [243, 1] and latest_event(tab) == ["18:12", zhao_yan_resorts]
+  expect numbers_of(tab, ".demand dd")[2] == waiting - 1
+  skip_to(tab, "18:29")
+  expect day_figures(tab) == [260, 1, 247, 10]
+
+  skip_to(tab, "18:48")
+  expect latest_event(tab)
+    == ["18:47", "Ma Fang took P-084 at 61% and P-228 at 56% as a last resort"]
+  expect day_figures(tab)[..2] == [277, 1]
+
+  open_cabinet(tab, "Hefang Street")
+  skip_to(tab, "18:59")
+  expect tab.texts(css(".history li > *"))[..4] == [
+    "18:58",
+    "Zhao Lei found nothing ready, and kept the old pack",
+    "18:58",
+    "Wang Tao took P-089 at 64% as a last resort",
+  ]
+  skip_to(tab, "19:45")
+  expect day_figures(tab)[..2] == [310, 5]
+
+  tab.click("Last resort")
+  skip_to(tab, "19:55")
+  tab.click("Last resort")
+  open_cabinet(tab, "Hubin Road")
+  skip_to(tab, "21:04")
+  expect latest_event(tab) == ["21:03", "Chen Jing took P-060 at 50% as a last resort"]
+  skip_to(tab, "21:14")
+  expect latest_event(tab) == ["21:13", "Huang Bo found no matched pair, and kept the old one"]
+  expect day_figures(tab)[..2] == [351, 10]
+}
+
+test "Last resort works by keyboard, and the shortcuts still work while it has the focus" {
+  tab = open_paused()
+  tab.focus("Gap within a pair")
+  for key in ["tab", "space", "m"] { tab.press(key) }
+  expect tab.is_focused("Last resort") and tab.is_checked("Last resort")
+  expect text_of(tab, ".time") == "16:31"
+  tab.press("space")
+  expect not tab.is_checked("Last resort")
+}
+
+test "all six batches are on the opening screen at 1440 by 900" {
+  set_time_limit(120s)
+  tab = open_paused()
+  tab.resize(1440, 900)
+  expect tab.bounding_boxes(css(".batch")).count(row => row.y + row.height <= 900.0) == 6
+}
+
+test "Last resort and its longest event fit at any width" {
+  set_time_limit(120s)
+  tab = open_at_qianjiang("18:00")
+  tab.click("Last resort")
+  skip_to(tab, "18:48")
+  for width in [320, 360, 390, 641, 961, 1241, 1440] {
+    tab.resize(width, 900)
+    spilling = ["html", ".panel", ".setting", ".history li"].filter(
+      part => tab.overflows_horizontally(css(part))
+    )
+    expect (width, spilling) == (width, [])
+
+    parts = tab.bounding_boxes(css(".setting > *, .history li > *"))
+    for i, part in parts { expect not parts[..i].any(earlier => earlier.overlaps(part)) }
+  }
 }

@@ -40,6 +40,23 @@ pub view Guide(on.close) {
         <shortcuts.Sheet commands={keys.commands}/>
       </section>
     </div>
+    <section class="last-resort">
+      <h3>"Last resort"</h3>
+      <ul>
+        <li>
+          <b>"Instead of giving up."</b>
+          " A rider waits ten minutes for a pack that’s ready. While Last resort is on, one who would then"
+          " be turned away takes the cabinet’s fullest pack, or its two fullest, if each has at least 50%."
+          " This is the one exception to the minimum charge. It counts as a swap, in both cities."
+        </li>
+        <li>
+          <b>"What still holds."</b>
+          " A recalled or overheated pack is passed over. A pair has to be within the gap, so if the two"
+          " fullest aren’t, the rider takes the fullest two that are. Which packs count as ready, how"
+          " they’re charged and how riders choose a cabinet don’t change."
+        </li>
+      </ul>
+    </section>
     <section class="cuts">
       <h3>"Power cuts"</h3>
       <ul>

@@ -498,6 +498,22 @@ spec fn City.is_stocked_for(self, id: ScooterId, site: Site) -> Bool {
   any offer: Offer { @fleet.allows(offer, site.cabinet(), id, @terms) }
 }
 
+// Whether the cabinet had no fuller pack or pair on these terms than what the scooter has now.
+spec fn has_fullest(before: Fleet, after: Fleet, site: Site, id: ScooterId, terms: Terms) -> Bool {
+  front = after.at(:scooter(id, :front)) else return false
+  taken: Offer = if after.at(:scooter(id, :rear)) is some(rear) {
+    :pair(front, rear)
+  } else {
+    :one(front)
+  }
+
+  before.allows(taken, site.cabinet(), id, terms) and every other: Offer {
+    if before.allows(other, site.cabinet(), id, terms) {
+      other == taken or handout.is_fuller_offer(taken, other, before)
+    }
+  }
+}
+
 fn City.serve(edit self, id: Size, site: Site) {
   proved require id < @riders.size and @riders[id].waiting_site() == site
 
@@ -515,6 +531,12 @@ fn City.serve(edit self, id: Size, site: Site) {
   claim @fleet.packs == old @fleet.packs and respects_locks(old @fleet, @fleet)
   claim if is_stocked { has_full_set(old @fleet, @fleet, id, old @terms) }
   claim if is_last_resort { has_full_set(old @fleet, @fleet, id, from_half(old @terms)) }
+
+  // A last resort is the fullest there is.
+  claim if is_last_resort {
+    has_fullest(old @fleet, @fleet, site, id, from_half(old @terms))
+  }
+
   claim every other: ScooterId { other == id or keeps_packs(old @fleet, @fleet, other) }
 
   offer = handout.choose(@fleet, site.cabinet(), id, @terms, @policy)
@@ -527,6 +549,16 @@ fn City.serve(edit self, id: Size, site: Site) {
 
 // Returns false if the rider keeps the old packs.
 fn City.swap_as_last_resort(edit self, id: Size, site: Site) -> Bool {
+  spec half = from_half(old @terms)
+  claim result
+    == (old @terms.has_last_resort
+      and any offer: Offer { (old @fleet).allows(offer, site.cabinet(), id, half) })
+  claim if result {
+    has_fullest(old @fleet, @fleet, site, id, half)
+  } else {
+    identical(self, old self)
+  }
+
   if not @terms.has_last_resort { return false }
   terms = @terms.for_last_resort()
   offer = handout.fullest(@fleet, site.cabinet(), id, terms) else return false
@@ -557,6 +589,7 @@ fn City.turn_away(edit self, id: Size, site: Site) {
   stocked = Site.all.filter(
     other => handout.choose(@fleet, other.cabinet(), id, @terms, @policy) is not none
   )
+  prove every other: Site { stocked.has(other) == @is_stocked_for(id, other) }
   @today.count_turned_away(@now)
   @record(site, :turned_away(id, @fleet.needs_pair(id)))
   @riders[id].look_elsewhere(site, stocked, @now)

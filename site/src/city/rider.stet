@@ -142,6 +142,10 @@ pub fn Rider.ride_off(edit self) { @errand = :riding(@luck.below(streets.junctio
 // The rider gives up on `tried`, and makes for the nearest other cabinet that the app says is
 // stocked. If there's none, a rider who's still on shift tries one at random, and the rest park.
 pub fn Rider.look_elsewhere(edit self, tried: Site, stocked: [Site], now: Minute) {
+  claim if any site in stocked { site != tried } {
+    @errand is :seeking(next) and next != tried and stocked.has(next)
+  }
+
   others = stocked.filter(site => site != tried)
   @errand = if not others.is_empty() {
     :seeking(@nearest(others))

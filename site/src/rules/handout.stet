@@ -7,6 +7,10 @@ import ./terms { Terms }
 pub fn ready_packs(fleet: Fleet, cabinet: CabinetId, terms: Terms) -> List<PackId> {
   claim every id in result { fleet.can_hand_out(id, cabinet, terms) }
   claim result.all_distinct(id => id)
+  claim every i, later in result {
+    every earlier in result[..i] { slot_of(earlier, fleet) < slot_of(later, fleet) }
+  }
+
   claim every id in 0..fleet.packs.size {
     if fleet.can_hand_out(id, cabinet, terms) { result.has(id) }
   }
@@ -52,11 +56,47 @@ pub fn choose(
   earliest_offer(ready, fleet, scooter, terms)
 }
 
+// Whether one pack has more charge than another, or as much and a lower slot.
+spec fn is_fuller(one: PackId, other: PackId, fleet: Fleet) -> Bool {
+  (charge, other_charge) = (fleet.packs[one].charge, fleet.packs[other].charge)
+  charge > other_charge or (charge == other_charge and slot_of(one, fleet) < slot_of(other, fleet))
+}
+
+spec fn slot_of(id: PackId, fleet: Fleet) -> Int {
+  if fleet.place(id) is :slot(_, number) { number } else { slots_a_cabinet }
+}
+
+spec fn is_fullest_first(ids: [PackId], fleet: Fleet) -> Bool {
+  every later in 0..ids.size {
+    every earlier in 0..later { is_fuller(ids[earlier], ids[later], fleet) }
+  }
+}
+
+// Whether one offer's first pack is the fuller, or it's the same pack and its second is.
+pub spec fn is_fuller_offer(one: Offer, other: Offer, fleet: Fleet) -> Bool {
+  match (one, other) {
+    (:one(id), :one(other_id)) => is_fuller(id, other_id, fleet)
+    (:pair(first, second), :pair(other_first, other_second)) => is_fuller(first, other_first, fleet)
+      or (first == other_first and is_fuller(second, other_second, fleet))
+    else => false
+  }
+}
+
 // The fullest pack or pair that these terms allow, whatever its wear.
 pub fn fullest(fleet: Fleet, cabinet: CabinetId, scooter: ScooterId, terms: Terms) -> Offer? {
+  claim if result is some(offer) { fleet.allows(offer, cabinet, scooter, terms) }
+  claim every other: Offer {
+    if fleet.allows(other, cabinet, scooter, terms) {
+      result is some(offer) and (offer == other or is_fuller_offer(offer, other, fleet))
+    }
+  }
+
+  claim if result is some(:pair(first, second)) { is_fuller(first, second, fleet) }
+
   // The packs come in the order of their slots, and the sort leaves a tie that way.
   var ready = ready_packs(fleet, cabinet, terms)
   ready.sort_by(id => -fleet.packs[id].charge)
+  prove is_fullest_first(ready, fleet)
   earliest_offer(ready, fleet, scooter, terms)
 }
 
@@ -78,6 +118,17 @@ pub fn matched_pair(ids: [PackId], fleet: Fleet, terms: Terms) -> (PackId, PackI
   claim if result is none {
     every first in ids {
       every second in ids { not is_pair(first, second, fleet, terms) }
+    }
+  }
+
+  claim if is_fullest_first(ids, fleet) and result is some((first, second)) {
+    every one in ids {
+      every other in ids {
+        if is_pair(one, other, fleet, terms) {
+          is_fuller(first, one, fleet)
+            or (first == one and (second == other or is_fuller(second, other, fleet)))
+        }
+      }
     }
   }
 

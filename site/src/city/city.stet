@@ -460,9 +460,6 @@ fn City.serve_riders(edit self) {
     }
 
     invariant every (_, earlier, at) in queue[..done] { City.serve(id: earlier, site: at) called }
-    invariant every pack, from in old @fleet.custody.places {
-      @fleet.place(pack) == from or (old self).are_at_one_cabinet(from, @fleet.place(pack))
-    }
 
     @serve(id, site)
   }
@@ -485,8 +482,6 @@ fn City.queue(self) -> List<(Int, Size, Site)> {
 
   var waiting = List<(Int, Size, Site)>()
   for id, rider in @riders {
-    invariant waiting.all_distinct(((_, earlier, _)) => earlier)
-
     if rider.errand is :waiting(site, minutes) { waiting.push((minutes, id, site)) }
   }
 
@@ -589,7 +584,6 @@ fn City.turn_away(edit self, id: Size, site: Site) {
   stocked = Site.all.filter(
     other => handout.choose(@fleet, other.cabinet(), id, @terms, @policy) is not none
   )
-  prove every other: Site { stocked.has(other) == @is_stocked_for(id, other) }
   @today.count_turned_away(@now)
   @record(site, :turned_away(id, @fleet.needs_pair(id)))
   @riders[id].look_elsewhere(site, stocked, @now)

@@ -38,7 +38,7 @@ The page opens at 16:30, half an hour before the rush, and saves nothing.
   the vans collect them. They stay locked until you lift the recall. The panel of batches warns you
   if it's stuck (see "When a recall is stuck").
 
-"How it works" explains the colors, the cuts and the warnings, and lists the keys.
+"How it works" explains the colors, the last resort, the cuts and the warnings, and lists the keys.
 
 ## The rules
 
@@ -50,7 +50,12 @@ These hold for any city and any minute, with the settings that the operator has 
   minute makes a pack or loses one.
 - **A recalled or overheated pack is never charged or handed out.** Overheated means 52 °C or more.
 - **A rider who needs two gets two within the allowed gap, or keeps the old pair.** A scooter always
-  has as many packs as it had, and every pack that's handed out has the minimum charge.
+  has as many packs as it had. This rule and the one above hold for a last resort too.
+- **Nobody gets a pack below the minimum charge unless Last resort is on and they've waited their ten
+  minutes. Nobody gets one below 50% as a last resort.**
+- Such a rider gets a last resort just when the cabinet has nothing suitable, and has a pack or pair
+  from 50% that the rules above allow. It's the fullest of those, with a tie going to the lower slot.
+  The wait is the rider's own count of minutes, and that it keeps time is only tested.
 - A pack goes only to a rider who's waiting at its cabinet. Everyone who's waiting gets a turn each
   minute, longest wait first, and is served if the cabinet then holds a suitable pack or pair. A
   rider who gives up is sent to another cabinet that holds one, if there is any.
@@ -116,6 +121,9 @@ These hold for any city and any minute, with the settings that the operator has 
   nearest cabinet.
 - With no bookings and power everywhere, the evening's figures are what they were before cuts could
   be booked.
+- A last resort counts as a swap, and "Latest here" says so. It's off at the start, and with it off
+  the evening's figures are what they were before it was added. Its checkbox works by keyboard, fits
+  at widths from 320 up, and leaves all six batches on the opening screen at 1440×900.
 - Booking works by keyboard, fits at widths from 320 up, and doesn't move the batches at 1440×900.
 - The forecast's usual demand, and how fast packs drain, warm, cool and wear.
 - A recalled batch comes all the way back, the vans go where they're needed, and they refill the
@@ -213,7 +221,7 @@ A wait doesn't show that a recall will never finish. A healthy one can have the 
 last few packs are on scooters that are parked or have charge left.
 
 The panel's warning is below the rows, so that no button moves from under the pointer as it appears.
-On a short screen you may have to scroll to it.
+At 1440×900, or on a shorter screen, you have to scroll to it.
 
 ## When a worn pack rests
 

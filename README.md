@@ -44,69 +44,88 @@ The page opens at 16:30, half an hour before the rush, and saves nothing.
 
 ### Proved
 
-These hold for any city and any minute, with the settings that the operator has at the time.
+These hold in every minute, whatever the operator has set. A pack is *overheated* at 52 °C or more,
+and *locked* if it's overheated or recalled. If it isn't locked, it's *ready* at the minimum charge or
+above, and *low* below that.
 
-- **Every pack is in exactly one slot, scooter or van,** and no slot, bay or rack holds two. No
-  minute makes a pack or loses one.
-- **A recalled or overheated pack is never charged or handed out.** Overheated means 52 °C or more.
-- **A rider who needs two gets two within the allowed gap, or keeps the old pair.** A scooter always
-  has as many packs as it had. This rule and the one above hold for a last resort too.
+**Packs and riders**
+
+- **Every pack is in exactly one slot, scooter or van,** and no slot holds two. No pack appears or
+  goes missing.
+- **A recalled or overheated pack is never charged or handed out,** even as a last resort.
+- **A rider who needs two gets two within the allowed gap, or keeps the old pair,** even as a last
+  resort. A scooter always has as many packs as it had.
 - **Nobody gets a pack below the minimum charge unless Last resort is on and they've waited their ten
   minutes. Nobody gets one below 50% as a last resort.**
-- Such a rider gets a last resort just when the cabinet has nothing suitable, and has a pack or pair
-  from 50% that the rules above allow. It's the fullest of those, with a tie going to the lower slot.
-  The wait is the rider's own count of minutes, and that it keeps time is only tested.
-- A pack goes only to a rider who's waiting at its cabinet. Everyone who's waiting gets a turn each
-  minute, longest wait first, and is served if the cabinet then holds a suitable pack or pair. A
-  rider who gives up is sent to another cabinet that holds one, if there is any.
-- **Each slot takes just the watts that its plan shows,** and no other pack gains any charge. A
-  cabinet never draws more than its limit, and a cut one draws nothing.
-- A pack is charged only below 40 °C, and charging never overheats it.
-- **The duty that the planner gives a slot is true of its pack,** as in the table below.
-- **A pack rests only if its cabinet has a pack ready, and can cover the next three hours** without
-  any that are resting, by the count under "When a worn pack rests". That uses the cabinet's own
-  forecast, which is never less than the riders who are already coming need.
-- **A command reaches the cabinet, batch, pack or booking that it names,** in both cities, and changes
-  nothing else but that batch's wait. No minute ends a recall or a cut by hand, changes a setting, or
-  adds, moves or removes a booking.
-- **A cabinet charges nothing in any minute of a booked cut,** and a booking stands, whatever else is
-  pressed, until it's cancelled or dismissed.
-- A booking starts the next time that the clock shows its time, and lasts as long as was asked. It's
-  refused whole just when it would overlap another at one of its cabinets, and the cabinet to name is
-  the first of those. Bookings are kept in order, and each has the mark given under "Booked cuts".
-- **For three hours before a booked cut, the planner has no pack there resting or on Slow charge.** So
-  by the table below, every low pack below 40 °C is on Fast charge, or all the power is in use.
-- **The cabinet that's chosen for a rider who sets off is the nearest that has power or can spare
-  their packs,** or the nearest of all if there's none. Choosing it counts nobody as turned away.
-- At a stop, a van's crew collects every recalled pack and fills every slot, as far as its racks and
-  spares allow. It never puts a locked pack in a slot, or takes one with 35% or more unless it's
-  recalled. A recalled pack that has reached a van stays in it.
-- **Each warning of a stuck recall is due just when its condition holds,** with the right numbers, as
-  under "When a recall is stuck". A recall starts its batch's wait, and lifting it ends the wait. A
-  minute restarts it just when the batch's count in vans rises, so never unless one of its own
-  packs has reached a van.
+- A cabinet hands packs only to the riders who are waiting at it. Each minute they all get a turn,
+  longest wait first. A rider is served if it has a ready pack, or a ready pair within the gap if
+  they need two.
+- With Last resort on, a rider who's still unserved after ten minutes gets the fullest pack or pair
+  that the rules above allow, if there is one. A tie goes to the lower slot.
+- A rider who sets off to swap is sent to the nearest cabinet that has power or can spare their packs,
+  or else to the nearest of all. That doesn't count as being turned away.
+- A rider who's turned away is sent to another cabinet that could serve them, if there is one.
 
-| Duty | Its pack | Its power |
+**Charging**
+
+- **A cabinet never draws more than its limit, and draws nothing while it's cut,** by hand or by a
+  booking.
+- Each pack in a slot takes exactly the watts shown for it, and no other pack gains charge.
+- A pack is charged only below 40 °C, and charging never overheats it.
+- A worn pack rests only if its cabinet has a pack ready, and the packs that aren't resting can meet
+  its forecast for three hours. The forecast is at least what the riders already coming need. The
+  count ignores heat, so it doesn't promise that nobody is turned away (see "When a worn pack rests").
+- For three hours before a booked cut, the planner has no pack there Resting or on Slow charge. Every
+  low pack below 40 °C is on Fast charge, unless all the power is in use.
+- The label that the planner gives a slot is true of its pack:
+
+| Label | Its pack | Its power |
 |-|-|-|
 | Recalled | is recalled | None |
-| Overheated | is at 52 °C or more, and isn't recalled | None |
-| Ready | is ready: neither of those, and at the minimum charge or above | None |
+| Overheated | is overheated, and isn't recalled | None |
+| Ready | is ready | None |
 | Topping up | is ready, and below 40 °C | Up to 500 W |
-| Matching | is the same, and another ready pack is fuller, but no two make a pair | Some, and fuller packs get none |
-| Cooling | is low: not locked, but below the minimum. It's at 40 °C or more | None |
-| Fast charge | is low, and below 40 °C | Some |
-| Slow charge | is the same | Up to 500 W |
-| Queued | is the same, and all of the cabinet's limit is in use | None |
+| Matching | is ready and below 40 °C. Another ready pack is fuller, but no two make a pair | Some, and fuller packs get none |
+| Cooling | is low, and at 40 °C or more | None |
+| Fast charge | is low, and below 40 °C | Some. How much is only tested |
+| Slow charge | is low, and below 40 °C | Up to 500 W |
+| Queued | is low and below 40 °C, and all of the cabinet's power is in use | None |
 | Resting | is low, below 40 °C and worn | None |
 | Empty | isn't there | None |
 
+**The operator's commands**
+
+- **A command reaches the setting, cabinet, batch, pack or booking that it names,** in both cities,
+  and changes no other.
+- Recalls, cuts by hand and settings stay until the operator changes them. A booking stays until it's
+  cancelled or dismissed.
+- A booked cut starts the next time that the clock shows its time, and lasts as long as was asked.
+  Bookings are kept in order, and marked as "Booked cuts" says.
+- A booking that would overlap another at one of its cabinets is refused whole, naming the first such
+  cabinet. Every other booking is taken.
+
+**Vans and recalls**
+
+- When a van stops at a cabinet, its crew collects every recalled pack and fills every slot, as far as
+  its racks and spares allow. They never put a locked pack in a slot, and take a pack with 35% or
+  more only if it's recalled.
+- A recalled pack that has reached a van stays there until the recall is lifted.
+- **Each warning of a stuck recall is due exactly when "When a recall is stuck" says,** with the right
+  numbers. A batch's wait starts at its recall, and restarts only when one of its own packs reaches a
+  van.
+
 ### Where the proofs stop
 
-- They end at the values that the page is given. That it draws those values, and that each control
-  gives the right command, is only tested. The compiler does check that the page calls the fleet's
-  present ways of changing a pack only from a minute or a command. Starting over replaces both cities.
-- They say nothing of a minute or a command that panics. Indexes and sums that aren't proved
-  safe are checked at run time, and so is that the pack to overheat exists.
+- **Time and travel are only tested.** The proofs take a rider's count of minutes and the distances
+  along the streets as given. They don't say that a rider ever sets off or gives up, that a van ever
+  stops at a cabinet, or that a recall finishes.
+- **The screen is only tested:** that it shows the right values, and that each control gives the right
+  command.
+- "Start over" replaces both cities, so no rule holds across it. Apart from that, the compiler checks
+  that only a passing minute or a command changes a pack. A new way to change one would have to be
+  added to that check.
+- The proofs say nothing of a minute or a command that stops with an error. Some indexes and sums are
+  checked only as the page runs.
 - The proof that a command reaches both cities rests on Stet's experimental model of a page.
 
 ### Only tested
@@ -115,6 +134,9 @@ These hold for any city and any minute, with the settings that the operator has 
   covers which low packs charge fast or slowly, and the margin of two packs before one rests. In the
   test's three summer days it turns away less than half as many riders as ordinary cabinets do, but
   nothing says that its plans are the best.
+- Fast charge is up to 1200 W. Near 40 °C it drops to 500 W, and it gets less if the power runs out.
+- The planner hands out fresher packs first. Ordinary cabinets share their power evenly, and hand out
+  their fullest.
 - A booking's counts, the time in "Booked cut until", and which cut a fast charge's reason names.
   While a cabinet prepares, the order of its fast charges, and that matching and topping up go on.
 - Each rider who sets off has a cabinet chosen in turn, and one who's sent on is noted once, at their

@@ -432,6 +432,23 @@ test "every minute keeps the rules with Last resort on, through a heatwave, a re
   expect needs_met.size == 2
 }
 
+test "a cabinet that two recalls have emptied turns nobody away all day" {
+  var city = City(:planned, 2)
+  for (time, batch) in [(21 * 60 + 30, Batch.c), (27 * 60 + 30, :e)] {
+    city.run(time - city.now)
+    Command.set_recalled(batch, true).apply(edit city)
+  }
+
+  city.run(minutes_a_day + 5 * 60 + 14 - city.now)
+  while city.now < minutes_a_day + 16 * 60 + 30 {
+    step_checked(edit city)
+    expect not city.fleet.custody.places.any(place => place is :slot(1, _))
+    expect not city.cabinets[1].events.any(
+      event => event.at == city.now - 1 and event.happening is :turned_away(_, _)
+    )
+  }
+}
+
 // A command that the page could give. Another test tries settings that its sliders can't reach.
 fn drawn_command(edit luck: random.Rng, city: City) -> Command {
   site = Site.all[luck.below(8)]

@@ -2,8 +2,8 @@ import test_tabs { BrowserTab, css, role, wait }
 import ../city/command { Command }
 import ../city/sites { Site }
 import ../helpers {
-  bar_percent, day_figures, expected_city, latest_event, number_in, numbers_of, open_paused,
-  skip_to, text_of,
+  bar_percent, day_figures, expected_city, latest_event, number_in, numbers_of, open_cabinet,
+  open_paused, skip_to, text_of,
 }
 import ../rules/pack { Pack }
 
@@ -136,6 +136,39 @@ test "in a blackout there's nowhere better to go, so a cabinet's history has rid
   tab.click("Cut all")
   skip_to(tab, "19:30")
   expect tab.count(css(".history .refusal")) > 0
+}
+
+test "riders are sent on from a cabinet that two recalls have emptied, though it has power" {
+  set_time_limit(120s)
+  tab = open_paused()
+  for (time, letter) in [("21:30", "C"), ("03:30", "E")] {
+    skip_to(tab, time)
+    tab.click("Recall batch {letter}")
+  }
+
+  skip_to(tab, "05:14")
+  expect tab.texts(css(".history li > *"))[..4] == [
+    "05:13",
+    "Van 1 collected 5 recalled packs",
+    "05:13",
+    "Ma Fang was sent on to Hefang Street",
+  ]
+  skip_to(tab, "06:42")
+  expect latest_event(tab) == ["06:41", "Chen Bo was sent on to Hefang Street"]
+  skip_to(tab, "16:30")
+  expect tab.texts(css(".slot .duty")) == List.filled(12, "Empty")
+  expect tab.count(css(".history .refusal")) == 0
+    and text_of(tab, ".grid-state") == "All 8 connected"
+}
+
+test "a rider who needs two is sent on from a full cabinet where all but one pack is recalled" {
+  tab = open_paused()
+  for letter in ["A", "B", "C"] { tab.click("Recall batch {letter}") }
+  open_cabinet(tab, "Binjiang")
+  skip_to(tab, "16:59")
+  expect tab.count(css(".slot.duty-recalled")) == 11 and duty_of(tab, "P-216") != "Recalled"
+  skip_to(tab, "17:00")
+  expect latest_event(tab) == ["16:59", "Xu Wei was sent on to Hefang Street"]
 }
 
 fn duty_of(tab: BrowserTab, serial: Str) -> Text {

@@ -375,31 +375,65 @@ fn City.move_riders(edit self) {
   }
 }
 
-// Whether the cabinet has power, or can spare this rider's packs.
+spec fn City.holds_unrecalled(self, site: Site, pack: PackId) -> Bool {
+  pack < @fleet.packs.size
+    and @fleet.is_in_cabinet(pack, site.cabinet())
+    and not @fleet.packs[pack].is_recalled
+}
+
+// Whether the cabinet holds fewer packs than this rider needs, not counting recalled ones.
+spec fn City.is_bare_for(self, id: ScooterId, site: Site) -> Bool {
+  match @fleet.packs_on(id).size {
+    0 => false
+    1 => every pack: PackId { not @holds_unrecalled(site, pack) }
+    else => every one: PackId {
+      every other: PackId {
+        if @holds_unrecalled(site, one) and @holds_unrecalled(site, other) { one == other }
+      }
+    }
+  }
+}
+
+// Whether a rider who's setting off may choose this cabinet.
+spec fn City.is_choice(self, id: ScooterId, site: Site) -> Bool {
+  not @is_bare_for(id, site) or every other: Site { @is_bare_for(id, other) }
+}
+
+// Whether the cabinet is a choice that has power, or can spare this rider's packs.
 spec fn City.is_promising(self, id: ScooterId, site: Site) -> Bool {
   wanted =
     @riders.filter(rider => rider.site() == site).sum(rider => @fleet.packs_on(rider.id).size)
-  (not @is_cut(site) and @cabinets[site.cabinet()].supply != 0)
-    or (@is_stocked_for(id, site) and @ready_at(site).size - wanted >= @fleet.packs_on(id).size)
+  @is_choice(id, site)
+    and ((not @is_cut(site) and @cabinets[site.cabinet()].supply != 0)
+      or (@is_stocked_for(id, site) and @ready_at(site).size - wanted >= @fleet.packs_on(id).size))
 }
 
 fn City.send_to_swap(edit self, id: Size) {
   proved require id < @riders.size
   claim identical(@fleet, old @fleet)
 
-  // The rider sets off for the nearest promising cabinet, or for the nearest of all if none is.
+  // The rider sets off for the nearest promising cabinet, or for the nearest choice if none is.
   spec is_hopeless = every site: Site { not (old self).is_promising(id, site) }
   claim @riders[id].errand is :seeking(goal)
+    and (old self).is_choice(id, goal)
     and (is_hopeless or (old self).is_promising(id, goal))
     and every site: Site {
-      if is_hopeless or (old self).is_promising(id, site) {
+      if (is_hopeless and (old self).is_choice(id, site)) or (old self).is_promising(id, site) {
         old @riders[id].distance_to(goal) <= old @riders[id].distance_to(site)
       }
     }
 
-  // Nobody has to ride past a cabinet that has power, or counts as turned away for being sent on.
+  // Nobody sets off for a bare cabinet while there's one that isn't.
+  claim if @riders[id].site() is some(goal) and (old self).is_bare_for(id, goal) {
+    every site: Site { (old self).is_bare_for(id, site) }
+  }
+
+  // Nobody has to ride past a cabinet that has power and isn't bare, or counts as turned away for
+  // being sent on.
   claim every site: Site {
-    if (old self).has_power(site) and @riders[id].site() is some(goal) {
+    if (old self).has_power(site)
+        and not (old self).is_bare_for(id, site)
+        and @riders[id].site() is some(goal) {
       old @riders[id].distance_to(goal) <= old @riders[id].distance_to(site)
     }
   }
@@ -579,6 +613,13 @@ fn City.turn_away(edit self, id: Size, site: Site) {
       and @riders[id].errand is :seeking(next)
       and next != site
       and (old self).is_stocked_for(id, next)
+  }
+
+  // Nobody tries a bare cabinet next while there's another to try that isn't.
+  claim if id < @riders.size
+      and @riders[id].site() is some(next)
+      and (old self).is_bare_for(id, next) {
+    every other: Site { other == site or (old self).is_bare_for(id, other) }
   }
 
   stocked = Site.all.filter(

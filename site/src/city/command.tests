@@ -74,6 +74,7 @@ fn expect_rules_kept(before: City, after: City) {
   expect_fair_rotation(before, after)
   passed_over = expect_riders_directed(before, after)
   expect_cuts_counted(before, after, passed_over)
+  expect_second_choices(before, after)
 }
 
 // The riders whose ten minutes are up are served before any other. If nothing is ready for one,
@@ -153,7 +154,39 @@ fn packs_needed(scooter: Size) -> Int {
   if scooter % 4 == 0 { 2 } else { 1 }
 }
 
-// Each rider who sets off goes to the nearest cabinet that has power or packs to spare, if any has.
+fn count_unrecalled(ids: [Size], city: City) -> Int {
+  ids.count(id => not city.fleet.packs[id].is_recalled)
+}
+
+// How many packs each cabinet holds, apart from recalled ones.
+fn unrecalled_in_cabinets(city: City) -> List<Int> {
+  var counts = List.filled(8, 0)
+  for id, place in city.fleet.custody.places {
+    if place is :slot(cabinet, _) and not city.fleet.packs[id].is_recalled { counts[cabinet] += 1 }
+  }
+
+  counts
+}
+
+// Those of these cabinets that aren't bare for the rider, or all of them if they all are.
+fn choices_among(sites: [Site], scooter: Size, unrecalled: [Int]) -> List<Site> {
+  rest = sites.filter(site => unrecalled[site.cabinet()] >= packs_needed(scooter))
+  if rest.is_empty() { sites } else { rest }
+}
+
+// A rider who gives up tries one of the other cabinets, as those before them in the minute left it.
+fn expect_second_choices(before: City, after: City) {
+  var unrecalled = unrecalled_in_cabinets(before)
+  for id, rider in before.riders {
+    :waiting(tried, 9) = rider.errand else continue
+    unrecalled[tried.cabinet()] += count_unrecalled(before.fleet.packs_on(id), before)
+      - count_unrecalled(after.fleet.packs_on(id), before)
+    next = after.riders[id].site() else continue
+    expect choices_among(Site.all.filter(site => site != tried), id, unrecalled).has(next)
+  }
+}
+
+// Each rider who sets off goes to the nearest choice that has power or packs to spare, if any has.
 // This returns the nearest cabinet of each who went to another.
 fn expect_riders_directed(before: City, after: City) -> List<Site> {
   var promised = List.filled(8, 0), passed_over = List<Site>()
@@ -164,20 +197,21 @@ fn expect_riders_directed(before: City, after: City) -> List<Site> {
   for id, rider in before.riders {
     if rider.site() is not none { continue }
     goal = goal_of(id, before, after) else continue
-    var choices = List<Site>()
-    for number, site in Site.all {
+    choices = choices_among(Site.all, id, unrecalled_in_cabinets(before))
+    var promising = List<Site>()
+    for site in choices {
       charges = ready_charges(site, before, after)
       var suits = packs_needed(id) == 1
       for i in 1..charges.size {
         if charges[i] - charges[i - 1] <= before.terms.pair_gap * 900 { suits = true }
       }
 
-      can_spare = suits and charges.size >= promised[number] + packs_needed(id)
-      if limit_of(before, site) > 0 or can_spare { choices.push(site) }
+      can_spare = suits and charges.size >= promised[site.cabinet()] + packs_needed(id)
+      if limit_of(before, site) > 0 or can_spare { promising.push(site) }
     }
 
     nearest = rider.nearest(Site.all)
-    expect goal == if choices.is_empty() { nearest } else { rider.nearest(choices) }
+    expect goal == rider.nearest(if promising.is_empty() { choices } else { promising })
     promised[goal.cabinet()] += packs_needed(id)
     if goal != nearest { passed_over.push(nearest) }
   }

@@ -38,7 +38,8 @@ The page opens at 16:30, half an hour before the rush, and saves nothing.
   the vans collect them. They stay locked until you lift the recall. The panel of batches warns you
   if it's stuck (see "When a recall is stuck").
 
-"How it works" explains the colors, the last resort, the cuts and the warnings, and lists the keys.
+"How it works" explains the colors, the last resort, the cuts, bare cabinets and the warnings, and
+lists the keys.
 
 ## The rules
 
@@ -62,8 +63,11 @@ above, and *low* below that.
   they need two.
 - With Last resort on, a rider who's still unserved after ten minutes gets the fullest pack or pair
   that the rules above allow, if there is one. A tie goes to the lower slot.
-- A rider who sets off to swap is sent to the nearest cabinet that has power or can spare their packs,
-  or else to the nearest of all. That doesn't count as being turned away.
+- **No rider chooses a bare cabinet while one of their other choices isn't bare,** on setting off or
+  after giving up. A cabinet is *bare* if it holds fewer packs than they need, not counting recalled
+  ones.
+- Of the choices that this leaves, a rider who sets off to swap is sent to the nearest that has power
+  or can spare their packs, or else to the nearest. That doesn't count as being turned away.
 - A rider who's turned away is sent to another cabinet that could serve them, if there is one.
 
 **Charging**
@@ -140,7 +144,8 @@ above, and *low* below that.
 - A booking's counts, the time in "Booked cut until", and which cut a fast charge's reason names.
   While a cabinet prepares, the order of its fast charges, and that matching and topping up go on.
 - Each rider who sets off has a cabinet chosen in turn, and one who's sent on is noted once, at their
-  nearest cabinet.
+  nearest cabinet. One who's on the way keeps going, even if the cabinet becomes bare. One who gives
+  up during a shift, with nothing stocked, may try any of the choices that are left.
 - With no bookings and power everywhere, the evening's figures are what they were before cuts could
   be booked.
 - A last resort counts as a swap, and "Latest here" says so. It's off at the start, and with it off
@@ -193,8 +198,14 @@ cabinet's next cut. Matching and topping up go on as usual. Ordinary cabinets do
 
 ## Where a rider goes to swap
 
-In both cities, a rider who sets off to swap goes to the nearest cabinet that either has power or can
-spare their packs. If there's none, they go to the nearest.
+In both cities, a rider first leaves out the cabinets that are bare, even those with power. If all
+their choices are bare, they leave out none.
+
+- A cabinet is bare for a rider if it holds fewer packs than they need, not counting recalled ones.
+  Low and overheated packs count, and so do those that other riders are coming for.
+
+A rider who sets off to swap goes to the nearest of the rest that either has power or can spare their
+packs. If there's none, they go to the nearest of the rest.
 
 - A cabinet has no power when it's cut, by hand or by a booking, or its limit is zero.
 - It can spare their packs if it holds a suitable pack or pair, and has enough ready for this rider
@@ -202,7 +213,11 @@ spare their packs. If there's none, they go to the nearest.
 
 A rider who passes over their nearest cabinet counts once as sent elsewhere, there, and not as turned
 away. Its "Latest here" says "Chen Yan was sent on to Wulin Square". A rider who's already on the
-way keeps going, and one who gives up on a cabinet looks for packs, whether or not there's power.
+way keeps going.
+
+A rider who gives up on a cabinet chooses among the other seven, whether or not there's power. They go
+to the nearest that could serve them. If none could, they try one at random, again leaving out the
+bare ones, or park if their shift is over.
 
 ## The last resort
 
@@ -287,6 +302,7 @@ The rest were decided in building it.
   is stocked and their shift is over. Each such visit counts as turned away.
 - If so many batches are recalled that the good packs or the vans' racks run out, the recall stalls
   until one is lifted.
+- The vans don't share out the packs that a recall leaves, so a cabinet can stay bare until it's lifted.
 - Lifting a recall returns the batch to service at once, wherever its packs are.
 - A pack is worn from 600 cycles. Vans carry worn packs from busy cabinets to quiet ones.
 

@@ -53,6 +53,7 @@ test "the guide opens and closes" {
   expect tab.texts(css(".last-resort b")) == ["Instead of giving up.", "What still holds."]
   expect tab.texts(css(".cuts b"))
     == ["Booking.", "Preparing.", "During the cut.", "Sent elsewhere."]
+  expect tab.texts(css(".bare b")) == ["Too few packs.", "Riders pass it over."]
   expect tab.texts(css(".stuck b"))
     == ["Too many for the vans.", "No progress.", "Nothing to trade."]
   tab.press("escape")

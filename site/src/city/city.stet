@@ -375,23 +375,8 @@ fn City.move_riders(edit self) {
   }
 }
 
-spec fn City.holds_unrecalled(self, site: Site, pack: PackId) -> Bool {
-  pack < @fleet.packs.size
-    and @fleet.is_in_cabinet(pack, site.cabinet())
-    and not @fleet.packs[pack].is_recalled
-}
-
-// Whether the cabinet holds fewer packs than this rider needs, not counting recalled ones.
-spec fn City.is_bare_for(self, id: ScooterId, site: Site) -> Bool {
-  match @fleet.packs_on(id).size {
-    0 => false
-    1 => every pack: PackId { not @holds_unrecalled(site, pack) }
-    else => every one: PackId {
-      every other: PackId {
-        if @holds_unrecalled(site, one) and @holds_unrecalled(site, other) { one == other }
-      }
-    }
-  }
+fn City.is_bare_for(self, id: ScooterId, site: Site) -> Bool {
+  handout.is_bare(@fleet, site.cabinet(), id)
 }
 
 // Whether a rider who's setting off may choose this cabinet.
@@ -441,16 +426,24 @@ fn City.send_to_swap(edit self, id: Size) {
   claim identical(@today, old @today)
 
   nearest = @riders[id].nearest(Site.all)
-  promising = @promising_sites(id)
-  goal = if promising.is_empty() { nearest } else { @riders[id].nearest(promising) }
+  choices = sites.without_bare(Site.all, @bare_sites(id))
+  promising = @promising_sites(id, choices)
+  goal = @riders[id].nearest(if promising.is_empty() { choices } else { promising })
   @riders[id].set_off(goal)
   if goal != nearest { @record(nearest, :sent_on(id, goal)) }
 }
 
-fn City.promising_sites(self, id: Size) -> List<Site> {
+fn City.bare_sites(self, id: Size) -> List<Site> {
+  claim every site: Site { result.has(site) == @is_bare_for(id, site) }
+
+  Site.all.filter(site => @is_bare_for(id, site))
+}
+
+fn City.promising_sites(self, id: Size, choices: [Site]) -> List<Site> {
+  proved require every site: Site { choices.has(site) == @is_choice(id, site) }
   claim every site: Site { result.has(site) == @is_promising(id, site) }
 
-  Site.all.filter(site => @has_power(site) or @can_spare_packs(id, site))
+  choices.filter(site => @has_power(site) or @can_spare_packs(id, site))
 }
 
 fn City.can_spare_packs(self, id: Size, site: Site) -> Bool {
@@ -625,9 +618,10 @@ fn City.turn_away(edit self, id: Size, site: Site) {
   stocked = Site.all.filter(
     other => handout.choose(@fleet, other.cabinet(), id, @terms, @policy) is not none
   )
+  bare = @bare_sites(id)
   @today.count_turned_away(@now)
   @record(site, :turned_away(id, @fleet.needs_pair(id)))
-  @riders[id].look_elsewhere(site, stocked, @now)
+  @riders[id].look_elsewhere(site, stocked, bare, @now)
 }
 
 fn City.move_vans(edit self) {

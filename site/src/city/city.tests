@@ -52,7 +52,7 @@ test "riders on their way raise the forecast, and only those who have arrived ar
   expect city.outlook(:hubin) == Outlook { next_hour: 1, next_three_hours: 1 }
 
   // Rider 0 takes a pair and rider 1 takes one pack. The app sends both to Hubin Road.
-  for id in 0..2 { city.riders[id].look_elsewhere(:wulin, [:hubin], 0) }
+  for id in 0..2 { city.riders[id].look_elsewhere(:wulin, [:hubin], [], 0) }
   expect city.outlook(:hubin).next_hour == 3 and city.waiting_at(:hubin) == 0
   for _ in 0..60 { _ = city.riders[0].spend_minute(city.fleet, 0) }
   expect city.outlook(:hubin).next_hour == 3 and city.waiting_at(:hubin) == 1
@@ -84,7 +84,8 @@ test "in a day, the vans take worn packs from busy cabinets and leave some at qu
 }
 
 // Hubin Road is cut, and holds packs with these charges. Riders stand beside it, each with this
-// many packs, which have overheated so that they all set off in the next minute.
+// many packs, which have overheated so that they all set off in the next minute. Every cabinet has
+// two flat packs as well, from batch F, so that none is bare.
 fn beside_cut_hubin(percents: [Int], needs: [Int]) -> City {
   var city = City { policy: each(Policy.planned, :ordinary), fleet: Fleet(), riders: [], vans: [] }
   city.cabinets[1].is_cut_by_hand = true
@@ -97,6 +98,10 @@ fn beside_cut_hubin(percents: [Int], needs: [Int]) -> City {
     city.riders.push(arrived)
     city.fleet.add(sample(50, degrees: 60), :scooter(id, :front))
     if need == 2 { city.fleet.add(sample(50), :scooter(id, :rear)) }
+  }
+
+  for cabinet in 0..8 {
+    for number in 10..12 { city.fleet.add(sample(0, batch: :f), :slot(cabinet, number)) }
   }
 
   city
@@ -125,6 +130,42 @@ test "in a blackout a rider crosses the city for the last pack, and the next goe
   city.run(5)
   expect city.cabinets[1].events.map(event => event.happening) == [:sent_on(0, :station)]
   expect city.today.turned_away() == 0
+}
+
+test "an overheated pack keeps a cabinet from being bare, but one is too few for a pair" {
+  var city = beside_cut_hubin([10], [1, 2])
+  city.cabinets[1].is_cut_by_hand = false
+  city.fleet.overheat(0)
+  city.fleet.set_recalled(:f, true)
+  for number in 0..2 {
+    city.fleet.add(sample(0), :slot(Site.station.cabinet(), number))
+  }
+
+  expect goals_in(city) == [:hubin, :station]
+}
+
+test "a rider passes bare cabinets that have power, even for one that has none and nothing ready" {
+  var city = beside_cut_hubin([], [1])
+  city.cabinets[1].is_cut_by_hand = false
+  city.fleet.set_recalled(:f, true)
+  city.fleet.add(sample(0), :slot(Site.station.cabinet(), 0))
+  city.cabinets[Site.station.cabinet()].is_cut_by_hand = true
+  city.step()
+  expect city.cabinets[1].events.map(event => event.happening) == [:sent_on(0, :station)]
+}
+
+test "if every cabinet is bare, a rider goes to the nearest that has power" {
+  var city = beside_cut_hubin([], [1])
+  city.fleet.set_recalled(:f, true)
+  expect goals_in(city) == [:hefang]
+}
+
+test "a rider keeps going to a cabinet that becomes bare on the way" {
+  var city = beside_cut_hubin([10], [1])
+  city.step()
+  city.fleet.set_recalled(:f, true)
+  city.run(10)
+  expect city.riders[0].errand is :waiting(:hefang, _)
 }
 
 test "with Hubin Road cut at 16:30, nobody has been turned away there by 19:30" {

@@ -140,17 +140,23 @@ pub fn Rider.nearest(self, choices: [Site]) -> Site {
 pub fn Rider.ride_off(edit self) { @errand = :riding(@luck.below(streets.junction_count)) }
 
 // The rider gives up on `tried`, and makes for the nearest other cabinet that the app says is
-// stocked. If there's none, a rider who's still on shift tries one at random, and the rest park.
-pub fn Rider.look_elsewhere(edit self, tried: Site, stocked: [Site], now: Minute) {
+// stocked. If there's none, a rider who's still on shift tries one at random, leaving out the bare
+// ones, and the rest park.
+pub fn Rider.look_elsewhere(edit self, tried: Site, stocked: [Site], bare: [Site], now: Minute) {
   claim if any site in stocked { site != tried } {
     @errand is :seeking(next) and next != tried and stocked.has(next)
+  }
+
+  claim if @site() is some(next) and bare.has(next) and not stocked.has(next) {
+    every site: Site { site == tried or bare.has(site) }
   }
 
   others = stocked.filter(site => site != tried)
   @errand = if not others.is_empty() {
     :seeking(@nearest(others))
   } else if @is_on_shift(now) {
-    :seeking(tried.beside(@luck.between(1, Site.all.size - 1)))
+    choices = sites.without_bare(tried.others(), bare)
+    :seeking(choices[@luck.below(choices.size)])
   } else {
     :parked
   }

@@ -37,3 +37,17 @@ pub fn Site.usual_demand(self, now: Minute, hours: Size) -> F64 {
 pub fn Site.beside(self, steps: Int) -> Site {
   Site.all[(Int(self) + steps).floor_mod(Site.all.size)]
 }
+
+// Every site but this one, from the next in the list.
+pub fn Site.others(self) -> List<Site> { List.filled_by(Site.all.size - 1, i => @beside(i + 1)) }
+
+// A rider leaves out the cabinets that are bare, unless all their choices are.
+pub fn without_bare(choices: [Site], bare: [Site]) -> List<Site> {
+  claim every site: Site {
+    result.has(site)
+      == (choices.has(site) and (not bare.has(site) or every other in choices { bare.has(other) }))
+  }
+
+  rest = choices.filter(site => not bare.has(site))
+  if rest.is_empty() { choices } else { rest }
+}

@@ -36,6 +36,44 @@ pub fn ready_packs(fleet: Fleet, cabinet: CabinetId, terms: Terms) -> List<PackI
   ready
 }
 
+spec fn is_unrecalled_in(cabinet: CabinetId, id: PackId, fleet: Fleet) -> Bool {
+  id < fleet.packs.size and fleet.is_in_cabinet(id, cabinet) and not fleet.packs[id].is_recalled
+}
+
+// Whether the cabinet holds fewer packs than the scooter needs, not counting recalled ones. A low
+// or overheated pack counts, since waiting can mend that.
+pub fn is_bare(fleet: Fleet, cabinet: CabinetId, scooter: ScooterId) -> Bool {
+  spec has_one = any id: PackId { is_unrecalled_in(cabinet, id, fleet) }
+  spec has_two = any one: PackId {
+    any other: PackId {
+      one != other
+        and is_unrecalled_in(cabinet, one, fleet)
+        and is_unrecalled_in(cabinet, other, fleet)
+    }
+  }
+
+  spec need = fleet.packs_on(scooter).size
+  claim result == ((need >= 1 and not has_one) or (need == 2 and not has_two))
+
+  var held = List<PackId>()
+  for number in 0..slots_a_cabinet {
+    invariant held.all_distinct(id => id)
+    invariant every id: PackId {
+      held.has(id) == (is_unrecalled_in(cabinet, id, fleet) and slot_of(id, fleet) < number)
+    }
+
+    id = fleet.at(:slot(cabinet, number)) else continue
+    if not fleet.packs[id].is_recalled { held.push(id) }
+  }
+
+  prove if held.size >= 1 { is_unrecalled_in(cabinet, held[0], fleet) }
+  prove if held.size >= 2 {
+    held[0] != held[1] and is_unrecalled_in(cabinet, held[1], fleet)
+  }
+
+  held.size < fleet.packs_on(scooter).size
+}
+
 // The best offer that the cabinet can make to this scooter.
 pub fn choose(
   fleet: Fleet,

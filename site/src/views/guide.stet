@@ -81,8 +81,24 @@ pub view Guide(on.close) {
           <b>"Sent elsewhere."</b>
           " A cabinet has no power if it’s cut or its limit is zero. Riders who set off to swap pass it"
           " over, unless it has a suitable pack or pair, and enough ready for them and everyone already"
-          " coming or waiting. If no cabinet will do, they go to the nearest. This is so in both cities,"
-          " and doesn’t count as being turned away."
+          " coming or waiting. If no cabinet will do, they go to the nearest that isn’t bare. This is so in"
+          " both cities, and doesn’t count as being turned away."
+        </li>
+      </ul>
+    </section>
+    <section class="bare">
+      <h3>"When a cabinet is bare"</h3>
+      <ul>
+        <li>
+          <b>"Too few packs."</b>
+          " Recalls can leave a cabinet bare for a rider: it holds fewer packs than they need, not counting"
+          " recalled ones."
+        </li>
+        <li>
+          <b>"Riders pass it over."</b>
+          " When they set off, or try another after giving up, they leave it out even if it has power,"
+          " unless all their choices are bare. Setting off past the nearest counts as sent elsewhere. A rider"
+          " who’s already on the way keeps going. This is so in both cities."
         </li>
       </ul>
     </section>

@@ -102,28 +102,32 @@ test "three recalls stall when the vans are full, and lifting one leaves the oth
   set_time_limit(120s)
   tab = open_paused()
   for letter in ["A", "B", "C"] { tab.click("Recall batch {letter}") }
-  skip_to(tab, "20:30")
-  expect warnings_in(tab) == List.filled(3, no_progress("1 hour")) + [too_many(144)]
+
+  // The last of A's and B's packs to fit reach a van at 19:18, and the last of C's at 19:38.
+  skip_to(tab, "20:38")
+  stuck: List<Text> = [no_progress("1 hour"), nothing_to_trade]
+  expect warnings_in(tab) == stuck + stuck + stuck + [too_many(144)]
 
   // One of C's packs goes from a scooter to a slot in this hour.
   skip_to(tab, "21:30")
   riding = number_in(lines_of(tab, :c)[0])
   skip_to(tab, "22:30")
   expect number_in(lines_of(tab, :c)[0]) == riding - 1
-  expect lines_of(tab, :c)[0].ends_with(" 38 in vans") and numbers_of(tab, ".ours")[0] == 1
-  expect warnings_in(tab) == List.filled(3, no_progress("3 hours")) + [too_many(144)]
+  expect lines_of(tab, :c)[0].ends_with(" 37 in vans") and numbers_of(tab, ".ours")[0] == 1
+  waits = ["3 hours", "3 hours", "2 hours"].map(time => no_progress(time))
+  expect warnings_in(tab) == waits + [too_many(144)]
 
   tab.click("Lift the recall of batch A")
-  expect lines_of(tab, :a).is_empty() and warnings_in(tab) == List.filled(2, no_progress("3 hours"))
-  skip_to(tab, "23:20")
-  expect not lines_of(tab, :c)[0].ends_with(" 41 in vans")
-  skip_to(tab, "23:21")
-  expect lines_of(tab, :c)[0].ends_with(" 41 in vans")
-  skip_to(tab, "23:30")
+  expect lines_of(tab, :a).is_empty() and warnings_in(tab) == waits[1..]
+  skip_to(tab, "22:31")
+  expect lines_of(tab, :c)[0].ends_with(" 37 in vans")
+  skip_to(tab, "22:32")
+  expect lines_of(tab, :c)[0].ends_with(" 39 in vans")
+  skip_to(tab, "22:46")
   expect lines_of(tab, :b) is [counts, warning]
-    and counts.ends_with(" 43 in vans")
-    and warning == no_progress("4 hours")
-  expect lines_of(tab, :c) is [only] and only.ends_with(" 41 in vans")
+    and counts.ends_with(" 42 in vans")
+    and warning == no_progress("3 hours")
+  expect lines_of(tab, :c) is [only] and only.ends_with(" 39 in vans")
 }
 
 // The page at 18:30, when the power has been off for two hours and C has just been recalled.

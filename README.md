@@ -39,7 +39,8 @@ The page opens at 16:30, half an hour before the rush, and saves nothing.
   if it's stuck (see "When a recall is stuck").
 
 "How it works" explains the colors, the last resort, the cuts, bare cabinets and the warnings, and
-lists the keys.
+lists the keys. No letter key acts while the Batch, State or Columns list in "All packs" is open,
+wherever the focus is.
 
 ## The rules
 
@@ -158,6 +159,7 @@ above, and *low* below that.
 - The opening stock has only real riders and vans, and packs change hands where both holders are drawn.
 - The page opens and starts over with no waits. It words each warning rightly, and shows it in the
   same minute whether time runs or is skipped. All of them at once fit at widths from 320 up.
+- The letter keys do nothing while a list or a dialog is open, and work again once it's closed.
 - The reason that a slot gives in words is true, and a tip that's open keeps up with the clock.
 - How riders behave, the day's figures, each cabinet's history, and what the page shows. The map's
   labels are measured at 1440 and 390 pixels wide, with all eight cabinets cut and queued, and the

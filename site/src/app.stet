@@ -32,7 +32,10 @@ view Page() {
 
   <div
     class="console dark"
-    on.keydown={if @listener.press(event, keys.commands) is some(shortcut) { keys.run(shortcut) }}
+    on.keydown={
+      if keys.is_list_open() { return }
+      if @listener.press(event, keys.commands) is some(shortcut) { keys.run(shortcut) }
+    }
   >
     <TopBar/>
     <main>

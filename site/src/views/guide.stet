@@ -38,6 +38,7 @@ pub view Guide(on.close) {
         </ul>
         <h3>"Keys"</h3>
         <shortcuts.Sheet commands={keys.commands}/>
+        <p>"They do nothing while one of the lists in “All packs” is open."</p>
       </section>
     </div>
     <section class="last-resort">

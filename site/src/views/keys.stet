@@ -12,6 +12,12 @@ pub const commands: List<Command<Shortcut>> = [
   Command { id: :toggle_power, label: "Cut or restore its power", keys: "c" },
 ]
 
+// While a list is open, a letter is meant for the list. It stays open when the focus leaves it, so
+// this asks the page and not the event. Tips and toasts are popovers too, but manual ones.
+pub fn is_list_open() -> Bool {
+  not Window.find("[popover=auto]:popover-open", "popover").is_empty()
+}
+
 pub fn run(shortcut: Shortcut) {
   match shortcut {
     :toggle_playing => console.toggle_playing()

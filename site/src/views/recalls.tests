@@ -161,6 +161,38 @@ test "in a blackout, a recall says from its sixtieth minute that it's stuck, unt
   expect lines_of(tab, :c) == ["All 48 are back in the vans"]
 }
 
+// How far each batch's button is from the panel's top left corner.
+fn button_spots(tab: BrowserTab) -> List<(F64, F64)> {
+  panel = tab.bounding_box(css("[aria-label=Batches]"))
+  tab.bounding_boxes(css(".batch button")).map(box => (box.x - panel.x, box.y - panel.y))
+}
+
+test "no button moves as a blackout's warnings come and go" {
+  set_time_limit(120s)
+  tab = open_in_blackout()
+  tab.resize(each(1440, 320), 900)
+  spots = button_spots(tab)
+  for time in ["20:51", "01:30"] {
+    skip_to(tab, time)
+    expect warnings_in(tab).size == 2 and button_spots(tab) == spots
+  }
+
+  tab.click("Restore all")
+  skip_to(tab, "02:30")
+  expect warnings_in(tab).is_empty() and button_spots(tab) == spots
+}
+
+test "at 1440 by 900, a batch's warnings and all six batches can be read without scrolling" {
+  set_time_limit(120s)
+  tab = open_in_blackout()
+  tab.resize(1440, 900)
+  skip_to(tab, "20:51")
+  expect lines_of(tab, :c)[1..] == [no_progress("1 hour"), nothing_to_trade]
+  expect tab.bounding_box(css(".top-bar")).y == 0.0
+  expect tab.bounding_boxes(css(".batch, .warning p")).count(box => box.y + box.height <= 900.0)
+    == 8
+}
+
 test "lifting a recall ends its wait, and so does starting over" {
   set_time_limit(120s)
   tab = open_in_blackout()

@@ -1,3 +1,4 @@
+import random
 import test_tabs { BrowserTab, css, wait }
 import ../helpers { bar_percent, number_in, numbers_of, open_paused, skip_to, text_of }
 
@@ -180,6 +181,41 @@ test "no button moves as a blackout's warnings come and go" {
   tab.click("Restore all")
   skip_to(tab, "02:30")
   expect warnings_in(tab).is_empty() and button_spots(tab) == spots
+}
+
+// Clicks a batch's button, which has to stay where it is.
+fn toggle_in_place(tab: BrowserTab, batch: Batch, width: Int) {
+  (spot, page) = (button_spots(tab)[Int(batch)], tab.bounding_box(css(".console")))
+  tab.click(css(".batch:nth-child({Int(batch) + 1}) button"))
+  expect button_spots(tab)[Int(batch)] == spot
+
+  // Here the panel can be at the foot of the page, which would scroll if it got any shorter.
+  if width > 960 {
+    expect tab.bounding_box(css(".console")).height == page.height
+  }
+}
+
+test "whatever is recalled and cut, passing time moves no button, and a click doesn't move its own" {
+  set_time_limit(120s)
+  width = each(320, 390, 572, 961, 1241, 1440)
+  tab = open_paused()
+  tab.resize(width, 900)
+  var luck = random.new(width), warning_counts = Set<Int>()
+  for _ in 0..8 {
+    for _ in 0..luck.below(4) { toggle_in_place(tab, Batch.all[luck.below(6)], width) }
+    if luck.below(2) == 0 {
+      tab.click(if tab.is_disabled("Cut all") { "Restore all" } else { "Cut all" })
+    }
+
+    spots = button_spots(tab)
+    for _ in 0..3 {
+      tab.press("h")
+      expect button_spots(tab) == spots
+      warning_counts.add(warnings_in(tab).size)
+    }
+  }
+
+  expect warning_counts.size >= 3
 }
 
 test "at 1440 by 900, a batch's warnings and all six batches can be read without scrolling" {

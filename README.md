@@ -159,6 +159,8 @@ above, and *low* below that.
 - The opening stock has only real riders and vans, and packs change hands where both holders are drawn.
 - The page opens and starts over with no waits. It words each warning rightly, and shows it in the
   same minute whether time runs or is skipped. All of them at once fit at widths from 320 up.
+- No Recall or Lift button moves within its panel as time passes or as it's clicked, at six widths
+  from 320 to 1440.
 - The letter keys do nothing while a list or a dialog is open, and work again once it's closed.
 - The reason that a slot gives in words is true, and a tip that's open keeps up with the clock.
 - How riders behave, the day's figures, each cabinet's history, and what the page shows. The map's
@@ -259,8 +261,10 @@ the recall ends it, and so does starting over.
 A wait doesn't show that a recall will never finish. A healthy one can have the line too, while its
 last few packs are on scooters that are parked or have charge left.
 
-The panel's warning is below the rows, so that no button moves from under the pointer as it appears.
-At 1440×900, or on a shorter screen, you have to scroll to it.
+Passing time never moves a Recall or Lift button within the panel, and a click doesn't move the button
+that was clicked. A recalled batch's row is tinted, and has room for both of its warnings from the
+recall until it's lifted. The panel's own warning is below the rows, so at 1440×900 you have to scroll
+to it. All six batches fit on that screen with one recalled, warnings and all.
 
 ## When a worn pack rests
 

@@ -54,6 +54,16 @@ html, body { background: var(--night); color: var(--ink); font-variant-numeric: 
 .close-up { grid-area: cabinet; display: grid; gap: 12px }
 .middle { grid-area: middle; display: grid; gap: 12px; min-width: 0 }
 
+/* The batches can be at the foot of the page, so it has room for all six to be recalled. If lifting
+   a recall shortened it, it would scroll that button from under the pointer. */
+@media (min-width: 1241px) {
+  .controls { grid-template-rows: auto minmax(660px, auto); align-items: start }
+}
+
+@media (960px < width <= 1240px) {
+  .controls { min-height: 660px }
+}
+
 @media (max-width: 1240px) {
   .console > main {
     grid-template-columns: minmax(0, 1fr) 372px;

@@ -56,7 +56,7 @@ test "the guide opens and closes" {
     == ["Booking.", "Preparing.", "During the cut.", "Sent elsewhere."]
   expect tab.texts(css(".bare b")) == ["Too few packs.", "Riders pass it over."]
   expect tab.texts(css(".stuck b"))
-    == ["Too many for the vans.", "No progress.", "Nothing to trade."]
+    == ["Too many for the vans.", "No progress.", "Nothing to trade.", "Nothing moves."]
   tab.press("escape")
   expect not tab.is_visible("Every pack is in exactly one slot, scooter or van.")
 }

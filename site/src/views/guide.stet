@@ -121,6 +121,11 @@ pub view Guide(on.close) {
           " That row also says if no cabinet has a pack ready, while some of the batch is on scooters."
           " A rider keeps a recalled pack until there’s a good one to trade it for."
         </li>
+        <li>
+          <b>"Nothing moves."</b>
+          " A recalled batch’s row keeps room for its warnings, so no Recall or Lift button moves as they"
+          " come and go."
+        </li>
       </ul>
     </section>
   </dialog.Dialog>

@@ -56,11 +56,15 @@ view BatchRow(batch: Batch) {
     >
       if @is_recalled { "Lift" } else { "Recall" }
     </button>
-    if @is_recalled { <p class="progress">{progress(@found)}</p> }
-    if @stall is some(stall) {
-      <div class="alert warning">
-        <p>"None has reached a van for {stall.hours.with_noun("hour")}"</p>
-        if stall.has_nothing_to_trade { <p>"No cabinet has a pack ready to trade."</p> }
+    if @is_recalled {
+      <div class="report">
+        <p class="progress">{progress(@found)}</p>
+        if @stall is some(stall) {
+          <div class="alert warning">
+            <p>"None has reached a van for {stall.hours.with_noun("hour")}"</p>
+            if stall.has_nothing_to_trade { <p>"No cabinet has a pack ready to trade."</p> }
+          </div>
+        }
       </div>
     }
   </li>

@@ -285,5 +285,11 @@ test "at any width, every warning fits its panel and covers nothing" {
 
     parts = tab.bounding_boxes(css(".batch > *, [aria-label=Batches] > .warning"))
     for i, part in parts { expect not parts[..i].any(earlier => earlier.overlaps(part)) }
+
+    // No line is cut off by the room that its row keeps for it.
+    rows = tab.bounding_boxes(css(".batch"))
+    for i, line in tab.bounding_boxes(css(".batch p")) {
+      expect line.y + line.height <= rows[i / 3].y + rows[i / 3].height
+    }
   }
 }

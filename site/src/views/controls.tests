@@ -143,6 +143,44 @@ test "through the rush, riders whose time is up take the fullest from 50%, in bo
   expect day_figures(tab)[..2] == [351, 10]
 }
 
+test "a rider keeps a sound pair that's fuller than the last resort, and swaps elsewhere" {
+  set_time_limit(120s)
+  tab = open_at_qianjiang("16:30")
+  for control in ["Last resort", "Recall batch D"] { tab.click(control) }
+  skip_to(tab, "17:00")
+  tab.click("Lift the recall of batch D")
+  skip_to(tab, "17:16")
+  expect latest_event(tab) == ["17:15", "Xu Jing found no matched pair, and kept the old one"]
+  expect day_figures(tab)[..2] == [222, 1]
+
+  open_cabinet(tab, "East Station")
+  skip_to(tab, "17:24")
+  expect latest_event(tab) is ["17:23", story]
+    and story.starts_with("Xu Jing took ")
+    and story.split_text(" at 86%").list().size == 3
+}
+
+test "a rider keeps a sound pack that's fuller than the last resort" {
+  set_time_limit(120s)
+  tab = open_paused()
+  tab.type("Minimum charge", "95")
+  for control in ["Last resort", "Recall batch D", "Recall batch E"] { tab.click(control) }
+  skip_to(tab, "17:30")
+  for letter in ["D", "E"] { tab.click("Lift the recall of batch {letter}") }
+  open_cabinet(tab, "Gongchen Bridge")
+  skip_to(tab, "17:37")
+  expect latest_event(tab) == ["17:36", "Sun Min found nothing ready, and kept the old pack"]
+}
+
+test "a rider takes a last resort with less charge, to be rid of a recalled pack" {
+  set_time_limit(120s)
+  tab = open_at_qianjiang("16:30")
+  for control in ["Last resort", "Recall batch C"] { tab.click(control) }
+  skip_to(tab, "17:16")
+  expect latest_event(tab)
+    == ["17:15", "Xu Jing took P-146 at 77% and P-078 at 73% as a last resort"]
+}
+
 test "Last resort works by keyboard, and the shortcuts still work while it has the focus" {
   tab = open_paused()
   tab.focus("Gap within a pair")

@@ -1,7 +1,7 @@
 // The whole simulation, which moves on a minute at a time.
 import ../rules/census
 import ../rules/custody { CabinetId, PackId, Place, ScooterId, cabinet_count, slots_a_cabinet }
-import ../rules/fleet { Fleet, Offer, has_full_set, keeps_packs, keeps_recalls, respects_locks }
+import ../rules/fleet { Fleet, Offer, has_full_set, is_better_off, keeps_packs, keeps_recalls, respects_locks }
 import ../rules/handout
 import ../rules/pack { Batch, capacity }
 import ../rules/planner { Brief, Order, Outlook }
@@ -253,6 +253,13 @@ pub fn City.step(edit self) {
         and has_full_set(old @fleet, @fleet, scooter, from_half(old @terms)))
   }
 
+  // Nobody is left worse off by taking packs that are below the minimum.
+  claim every scooter: ScooterId {
+    keeps_packs(old @fleet, @fleet, scooter)
+      or has_full_set(old @fleet, @fleet, scooter, old @terms)
+      or is_better_off((old self).before_swaps().fleet, @fleet, scooter)
+  }
+
   // A pack goes only to a rider who's waiting at its cabinet. It may have been left there by
   // another rider in the same minute.
   claim every id, from in old @fleet.custody.places {
@@ -457,7 +464,8 @@ fn City.serve_riders(edit self) {
     keeps_packs(old @fleet, @fleet, scooter)
       or has_full_set(old @fleet, @fleet, scooter, old @terms)
       or ((old self).is_due_last_resort(scooter)
-        and has_full_set(old @fleet, @fleet, scooter, from_half(old @terms)))
+        and has_full_set(old @fleet, @fleet, scooter, from_half(old @terms))
+        and is_better_off(old @fleet, @fleet, scooter))
   }
 
   claim every id, from in old @fleet.custody.places {
@@ -553,6 +561,8 @@ fn City.serve(edit self, id: Size, site: Site) {
   claim @fleet.packs == old @fleet.packs and respects_locks(old @fleet, @fleet)
   claim if is_stocked { has_full_set(old @fleet, @fleet, id, old @terms) }
   claim if is_last_resort { has_full_set(old @fleet, @fleet, id, from_half(old @terms)) }
+
+  claim is_stocked or keeps_packs(old @fleet, @fleet, id) or is_better_off(old @fleet, @fleet, id)
 
   // A last resort is the fullest there is.
   claim if is_last_resort {

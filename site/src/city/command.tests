@@ -78,7 +78,8 @@ fn expect_rules_kept(before: City, after: City) {
 }
 
 // The riders whose ten minutes are up are served before any other. If nothing is ready for one,
-// they take the fullest from 50%, just if Last resort is on. This returns those who did.
+// they take the fullest from 50%, just if Last resort is on and it does them good. This returns
+// those who did.
 fn expect_last_resorts(before: City, after: City) -> List<Size> {
   var resorted = List<Size>()
   for number, site in Site.all {
@@ -90,7 +91,7 @@ fn expect_last_resorts(before: City, after: City) -> List<Size> {
       fullest = fullest_set(held, had.size, 50, before, after)
       if not fullest_set(held, had.size, before.terms.minimum, before, after).is_empty() {
         expect has != had
-      } else if before.terms.has_last_resort and not fullest.is_empty() {
+      } else if before.terms.has_last_resort and does_good(fullest, had, before, after) {
         expect has == fullest
         resorted.push(id)
       } else {
@@ -104,6 +105,13 @@ fn expect_last_resorts(before: City, after: City) -> List<Size> {
   }
 
   resorted
+}
+
+fn does_good(offered: [Size], own: [Size], before: City, after: City) -> Bool {
+  lowest = offered.map(id => after.fleet.packs[id].charge).min() else return false
+  own
+    .map(id => before.fleet.packs[id])
+    .any(pack => pack.charge < lowest or pack.is_recalled or pack.temperature >= 52_000)
 }
 
 // This tries every pack or pair of those that are held, which are in the order of their slots.

@@ -51,6 +51,22 @@ pub spec fn has_full_set(before: Fleet, after: Fleet, scooter: ScooterId, terms:
     and terms.are_matched(after.packs[front], after.packs[rear])
 }
 
+// The charge of the scooter's lowest pack, which is as far as it can go.
+pub spec fn Fleet.lowest_on(self, scooter: ScooterId) -> Int {
+  front = @at(:scooter(scooter, :front)) else return 0
+  rear = @at(:scooter(scooter, :rear)) else front
+  min(@packs[front].charge, @packs[rear].charge)
+}
+
+pub spec fn Fleet.has_locked_pack(self, scooter: ScooterId) -> Bool {
+  any bay: custody.Bay { @at(:scooter(scooter, bay)) is some(id) and @packs[id].is_locked() }
+}
+
+// Whether a swap has given the scooter more charge, or rid it of a recalled or overheated pack.
+pub spec fn is_better_off(before: Fleet, after: Fleet, scooter: ScooterId) -> Bool {
+  after.lowest_on(scooter) > before.lowest_on(scooter) or before.has_locked_pack(scooter)
+}
+
 pub fn Fleet.new() -> Fleet { Fleet { packs: [], custody: Custody() } }
 
 pub fn Fleet.place(self, id: PackId) -> Place { @custody.places[id] }

@@ -63,7 +63,10 @@ above, and *low* below that.
   longest wait first. A rider is served if it has a ready pack, or a ready pair within the gap if
   they need two.
 - With Last resort on, a rider who's still unserved after ten minutes gets the fullest pack or pair
-  that the rules above allow, if there is one. A tie goes to the lower slot.
+  that the rules above allow, if there is one and it does them good. A tie goes to the lower slot.
+- **A last resort never leaves a rider with less charge, unless it rids them of a recalled or
+  overheated pack.** A pair's charge is that of its lower pack. A rider is refused only if no pack or
+  pair that the rules allow would do them good.
 - **No rider chooses a bare cabinet while one of their other choices isn't bare,** on setting off or
   after giving up. A cabinet is *bare* if it holds fewer packs than they need, not counting recalled
   ones.
@@ -236,7 +239,9 @@ charge.
 - A recalled or overheated pack is passed over, however full it is.
 - A pair must still be within the allowed gap. If the two fullest aren't, the rider takes the fullest
   two that are.
-- If that leaves nothing, the rider is turned away.
+- It has to do the rider good: its lowest pack has more exact charge than their own lowest, or one of
+  their own is recalled or overheated just then. An ordinary swap has no such test.
+- If that leaves nothing, the rider keeps their packs and is turned away.
 
 It counts as a swap and not as turned away, in the day's figures, the charts and a booked cut's row.
 "Latest here" says "Zhao Yan took P-041 at 68% as a last resort", and names the fuller of two first.

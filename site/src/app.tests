@@ -51,7 +51,8 @@ test "the guide opens and closes" {
   tab.click("How it works")
   expect tab.is_visible("Every pack is in exactly one slot, scooter or van.")
   expect tab.is_visible("They do nothing while one of the lists in “All packs” is open.")
-  expect tab.texts(css(".last-resort b")) == ["Instead of giving up.", "What still holds."]
+  expect tab.texts(css(".last-resort b"))
+    == ["Instead of giving up.", "Never worse off.", "What still holds."]
   expect tab.texts(css(".cuts b"))
     == ["Booking.", "Preparing.", "During the cut.", "Sent elsewhere."]
   expect tab.texts(css(".bare b")) == ["Too few packs.", "Riders pass it over."]

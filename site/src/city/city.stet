@@ -1,7 +1,9 @@
 // The whole simulation, which moves on a minute at a time.
 import ../rules/census
 import ../rules/custody { CabinetId, PackId, Place, ScooterId, cabinet_count, slots_a_cabinet }
-import ../rules/fleet { Fleet, Offer, has_full_set, is_better_off, keeps_packs, keeps_recalls, respects_locks }
+import ../rules/fleet {
+  Fleet, Offer, has_full_set, is_better_off, keeps_packs, keeps_recalls, respects_locks,
+}
 import ../rules/handout
 import ../rules/pack { Batch, capacity }
 import ../rules/planner { Brief, Order, Outlook }
@@ -548,10 +550,11 @@ fn City.serve(edit self, id: Size, site: Site) {
   proved require id < @riders.size and @riders[id].waiting_site() == site
 
   // The rider is served just if the cabinet has something for them, or a last resort that they're
-  // due.
+  // due and that does them good.
   spec is_stocked = (old self).is_stocked_for(id, site)
   spec is_last_resort = not is_stocked and (old self).is_due_last_resort(id) and any offer: Offer {
     (old @fleet).allows(offer, site.cabinet(), id, from_half(old @terms))
+      and (old @fleet).is_improvement(offer, id)
   }
 
   claim (is_stocked or is_last_resort) == not keeps_packs(old @fleet, @fleet, id)
@@ -583,10 +586,13 @@ fn City.serve(edit self, id: Size, site: Site) {
 fn City.swap_as_last_resort(edit self, id: Size, site: Site) -> Bool {
   spec half = from_half(old @terms)
   claim result
-    == (old @terms.has_last_resort
-      and any offer: Offer { (old @fleet).allows(offer, site.cabinet(), id, half) })
+    == (old @terms.has_last_resort and any offer: Offer {
+      (old @fleet).allows(offer, site.cabinet(), id, half)
+        and (old @fleet).is_improvement(offer, id)
+    })
+
   claim if result {
-    has_fullest(old @fleet, @fleet, site, id, half)
+    has_fullest(old @fleet, @fleet, site, id, half) and is_better_off(old @fleet, @fleet, id)
   } else {
     identical(self, old self)
   }
@@ -594,7 +600,7 @@ fn City.swap_as_last_resort(edit self, id: Size, site: Site) -> Bool {
   if not @terms.has_last_resort { return false }
   terms = @terms.for_last_resort()
   offer = handout.fullest(@fleet, site.cabinet(), id, terms) else return false
-  @fleet.swap(offer, site.cabinet(), id, terms)
+  @fleet.is_improvement(offer, id) and @fleet.swap(offer, site.cabinet(), id, terms)
 }
 
 fn City.see_off(edit self, id: Size, site: Site, is_last_resort: Bool) {
@@ -609,6 +615,7 @@ fn City.see_off(edit self, id: Size, site: Site, is_last_resort: Bool) {
 
 fn City.turn_away(edit self, id: Size, site: Site) {
   claim identical(@fleet, old @fleet)
+  claim id < @riders.size and @riders[id].errand is :seeking(_) | :parked
 
   // If another cabinet has something for the rider, they're sent to one that has.
   claim if any other: Site { other != site and (old self).is_stocked_for(id, other) } {

@@ -1,3 +1,4 @@
+import ../rules/pack { Pack }
 import ../rules/samples { sample }
 import ./day { minutes_a_day }
 
@@ -211,4 +212,38 @@ test "a rider who's waiting gets no last resort once it's turned off" {
   city.terms.has_last_resort = false
   city.step()
   expect city.cabinets[1].events[0].happening == :turned_away(0, false)
+}
+
+// Whether a rider whose time is up trades these packs for a last resort with those charges.
+fn takes_last_resort(own: [Pack], charges: [Int]) -> Bool {
+  var city = about_to_give_up([], [1])
+  city.fleet = Fleet()
+  for i, pack in own {
+    city.fleet.add(pack, :scooter(0, if i == 0 { :front } else { :rear }))
+  }
+
+  for number, charge in charges {
+    city.fleet.add(Pack { ..sample(0), charge }, :slot(1, number))
+  }
+
+  city.step()
+  expect city.today.served() + city.today.turned_away() == 1
+  expect (city.today.served() == 1) == (city.fleet.packs_on(0)[0] != 0)
+  city.today.served() == 1
+}
+
+test "a last resort needs more exact charge than the rider has, going by the lowest packs" {
+  expect takes_last_resort([sample(60)], [54_001])
+  expect not takes_last_resort([sample(60)], [54_000])
+  expect takes_last_resort([sample(64), sample(60)], [54_001, 54_001])
+  expect not takes_last_resort([sample(60), sample(60)], [57_600, 54_000])
+}
+
+test "a rider with a recalled or overheated pack in either bay takes a last resort with less charge" {
+  locked = each(sample(90, is_recalled: true), sample(90, degrees: 52))
+  expect takes_last_resort([locked], [45_000])
+  expect takes_last_resort([sample(90), locked], [45_000, 45_000])
+  expect takes_last_resort([locked, sample(90)], [45_000, 45_000])
+  expect not takes_last_resort([locked], [44_999])
+  expect not takes_last_resort([sample(90, degrees: 51)], [45_000])
 }

@@ -59,7 +59,9 @@ pub spec fn Fleet.lowest_on(self, scooter: ScooterId) -> Int {
 }
 
 pub spec fn Fleet.has_locked_pack(self, scooter: ScooterId) -> Bool {
-  any bay: custody.Bay { @at(:scooter(scooter, bay)) is some(id) and @packs[id].is_locked() }
+  any bay: custody.Bay {
+    @at(:scooter(scooter, bay)) is some(id) and @packs[id].is_locked()
+  }
 }
 
 // Whether a swap has given the scooter more charge, or rid it of a recalled or overheated pack.
@@ -157,6 +159,23 @@ pub fn Fleet.allows(
       and @can_hand_out(second, cabinet, terms)
       and terms.are_matched(@packs[first], @packs[second])
   }
+}
+
+// The charge of the offer's lowest pack.
+pub fn Fleet.lowest_in(self, offer: Offer) -> Int {
+  match offer {
+    :one(id) => @packs[id].charge
+    :pair(first, second) => min(@packs[first].charge, @packs[second].charge)
+  }
+}
+
+// Whether the offer would take the scooter further, or rid it of a recalled or overheated pack.
+pub fn Fleet.is_improvement(self, offer: Offer, scooter: ScooterId) -> Bool {
+  claim result
+    == (@at(:scooter(scooter, :front)) is not none
+      and (@lowest_in(offer) > @lowest_on(scooter) or @has_locked_pack(scooter)))
+
+  @packs_on(scooter).any(id => @packs[id].is_locked() or @packs[id].charge < @lowest_in(offer))
 }
 
 // Trades a scooter's packs for those on offer, and puts the old ones in their slots. If the offer

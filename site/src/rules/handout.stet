@@ -131,6 +131,13 @@ pub fn fullest(fleet: Fleet, cabinet: CabinetId, scooter: ScooterId, terms: Term
 
   claim if result is some(:pair(first, second)) { is_fuller(first, second, fleet) }
 
+  // No other pair would take the scooter further, though the fullest goes by its fuller pack.
+  claim every other: Offer {
+    if fleet.allows(other, cabinet, scooter, terms) and result is some(offer) {
+      fleet.lowest_in(offer) >= fleet.lowest_in(other)
+    }
+  }
+
   // The packs come in the order of their slots, and the sort leaves a tie that way.
   var ready = ready_packs(fleet, cabinet, terms)
   ready.sort_by(id => -fleet.packs[id].charge)

@@ -51,6 +51,11 @@ pub view Guide(on.close) {
           " This is the one exception to the minimum charge. It counts as a swap, in both cities."
         </li>
         <li>
+          <b>"Never worse off."</b>
+          " The rider takes it only if its lowest pack has more charge than their own lowest, or one of their"
+          " own is recalled or overheated. Otherwise they keep their packs, and are turned away."
+        </li>
+        <li>
           <b>"What still holds."</b>
           " A recalled or overheated pack is passed over. A pair has to be within the gap, so if the two"
           " fullest aren’t, the rider takes the fullest two that are. Which packs count as ready, how"

@@ -190,6 +190,27 @@ test "bookings may touch but not overlap, and starting over clears them" {
   expect day_figures(tab) == [375, 25, 358, 84]
 }
 
+// The page at 17:00, as Hubin Road starts 27 hours of cuts that touch.
+fn open_in_long_cut() -> BrowserTab {
+  tab = open_paused()
+  for (time, hours) in [("17:00", 8), ("01:00", 8), ("09:00", 7), ("16:00", 4)] {
+    book(tab, "Hubin Road", time, "{hours} hours")
+  }
+
+  skip_to(tab, "17:00")
+  tab
+}
+
+test "a booked cut's end has its day while it's 24 hours or more away" {
+  set_time_limit(120s)
+  tab = open_in_long_cut()
+  expect text_of(tab, ".draw") == "Booked cut until 20:00 on day 2"
+  skip_to(tab, "20:00")
+  expect text_of(tab, ".draw") == "Booked cut until 20:00 on day 2"
+  skip_to(tab, "20:01")
+  expect text_of(tab, ".draw") == "Booked cut until 20:00"
+}
+
 test "a refusal goes when the form is changed, or what was in the way has gone" {
   tab = open_with_evening_cut()
   tab.click("Book cut")

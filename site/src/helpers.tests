@@ -51,7 +51,7 @@ pub fn skip_to(tab: BrowserTab, time: Str) {
   expect text_of(tab, ".time") == time
 }
 
-fn minute_of(time: Str) -> Int { number_in(time) * 60 + number_in(time[3..]) }
+pub fn minute_of(time: Str) -> Int { number_in(time) * 60 + number_in(time[3..]) }
 
 // The day's swaps and riders turned away, with the planner and then without it.
 pub fn day_figures(tab: BrowserTab) -> List<Int> {

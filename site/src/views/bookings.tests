@@ -1,6 +1,8 @@
+import random
 import test_tabs { BrowserTab, css, role, wait }
 import ../helpers {
-  day_figures, latest_event, numbers_of, open_cabinet, open_paused, skip_to, text_of,
+  day_figures, latest_event, minute_of, number_in, numbers_of, open_cabinet, open_paused, skip_to,
+  text_of,
 }
 
 with test_tabs
@@ -209,6 +211,36 @@ test "a booked cut's end has its day while it's 24 hours or more away" {
   expect text_of(tab, ".draw") == "Booked cut until 20:00 on day 2"
   skip_to(tab, "20:01")
   expect text_of(tab, ".draw") == "Booked cut until 20:00"
+}
+
+// The minute that an operator takes these words for. With no day, it's the next that has that time.
+fn as_read(words: Str, now: Int) -> Int {
+  when = words.strip_prefix("Booked cut until ") else panic("no booked cut is shown")
+  (time, named_day) = when.cut_text(" on day ")
+  if named_day is some(number) { return (number_in(number) - 1) * 1440 + minute_of(time) }
+  now + (minute_of(time) - now).floor_mod(1440)
+}
+
+test "however long a run of bookings is, the panel reads as the minute that the power is back" {
+  set_time_limit(120s)
+  tab = open_paused()
+  var luck = random.new(each(0..3)), now = 17 * 60, end = 17 * 60, longest = 0
+  for round in 0..40 {
+    // For the first day, the run is booked as far ahead as the form can reach.
+    while round < 24 and end <= now + 23 * 60 {
+      length = luck.between(1, 16) * 30
+      book(tab, "Hubin Road", day.clock_text(end), length_text(length))
+      end += length
+    }
+
+    skip_to(tab, day.clock_text(now))
+    words = text_of(tab, ".draw")
+    expect as_read(words, now) == end and words.contains("day") == (end - now >= 1440)
+    longest = max(longest, end - now)
+    now += 60
+  }
+
+  expect longest > 1440
 }
 
 test "a refusal goes when the form is changed, or what was in the way has gone" {

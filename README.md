@@ -145,8 +145,8 @@ above, and *low* below that.
 - Fast charge is up to 1200 W. Near 40 °C it drops to 500 W, and it gets less if the power runs out.
 - The planner hands out fresher packs first. Ordinary cabinets share their power evenly, and hand out
   their fullest.
-- A booking's counts, the time in "Booked cut until", and which cut a fast charge's reason names.
-  While a cabinet prepares, the order of its fast charges, and that matching and topping up go on.
+- A booking's counts, the time and day in "Booked cut until", and which cut a fast charge's reason
+  names. While a cabinet prepares, the order of its fast charges, and that matching and topping up go on.
 - Each rider who sets off has a cabinet chosen in turn, and one who's sent on is noted once, at their
   nearest cabinet. One who's on the way keeps going, even if the cabinet becomes bare. One who gives
   up during a shift, with nothing stocked, may try any of the choices that are left.
@@ -183,8 +183,9 @@ cabinet's bookings may touch. One that would overlap is refused whole, naming th
 
 From its start, up to but not including its end, a cabinet counts as cut in every rule, on the map
 and in the Grid's count. Its panel says "Booked cut until 21:00", allowing for bookings that touch,
-or "Cut off" if it's also cut by hand. The power buttons and the C key work only on cuts by hand, and
-no booking changes a cut by hand, a limit or another booking.
+or "Cut off" if it's also cut by hand. While the end is 24 hours or more away, it says "Booked cut
+until 20:00 on day 2", where midnight belongs to the day that it begins. The power buttons and the C
+key work only on cuts by hand, and no booking changes a cut by hand, a limit or another booking.
 
 Each booking has a row, in order of start and then as booked.
 

@@ -213,6 +213,21 @@ test "a booked cut's end has its day while it's 24 hours or more away" {
   expect text_of(tab, ".draw") == "Booked cut until 20:00"
 }
 
+test "the day fits at any width" {
+  set_time_limit(120s)
+  tab = open_in_long_cut()
+  for width in [320, 344, 360, 390, 641, 961, 1241, 1440] {
+    tab.resize(width, 900)
+    spilling = ["html", ".panel", ".power-heading", ".draw"].filter(
+      part => tab.overflows_horizontally(css(part))
+    )
+    expect (width, spilling) == (width, [])
+
+    parts = tab.bounding_boxes(css(".power-heading > *, .power-bar"))
+    for i, part in parts { expect not parts[..i].any(earlier => earlier.overlaps(part)) }
+  }
+}
+
 // The minute that an operator takes these words for. With no day, it's the next that has that time.
 fn as_read(words: Str, now: Int) -> Int {
   when = words.strip_prefix("Booked cut until ") else panic("no booked cut is shown")

@@ -12,7 +12,7 @@ h2 { flex: 1; font-size: 19px }
 .power { display: grid; gap: 6px }
 .power-heading { display: flex; align-items: center; gap: 9px }
 .draw { flex: 1; font-size: 12.5px }
-.draw.cut { color: var(--hot); font-weight: 700 }
+.draw.cut { color: var(--hot); font-weight: 700; line-height: 1.1; text-wrap: balance }
 .power-bar { display: flex; height: 14px; overflow: hidden; border-radius: 4px; background: var(--well) }
 .share { box-sizing: border-box; flex: none; border-right: 2px solid var(--well); background: var(--tone) }
 .withheld { margin-left: auto; background: repeating-linear-gradient(135deg, #5b2724 0 4px, var(--well) 4px 8px) }

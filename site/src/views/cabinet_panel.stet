@@ -83,7 +83,7 @@ view Power(site: Site, orders: [Order]) {
           "Cut off"
         } else if @is_cut {
           end = console.planned.schedule.free_from(site, console.planned.now)
-          "Booked cut until {day.clock_text(end)}"
+          "Booked cut until {words.time_ahead(end, console.planned.now)}"
         } else {
           "Drawing {words.kilowatts(@drawn)} of {words.kilowatts(@cabinet.supply)}"
         }

@@ -81,7 +81,8 @@ pub view Guide(on.close) {
           <b>"During the cut."</b>
           " Its row counts the swaps at its cabinets, and the riders turned away or sent elsewhere, and"
           " stays until you dismiss it. Cancel ends the cut at once. The power buttons and key work only"
-          " on cuts by hand."
+          " on cuts by hand. The cabinet’s panel says when the cut ends, allowing for bookings that touch,"
+          " and gives the day if that’s 24 hours or more away."
         </li>
         <li>
           <b>"Sent elsewhere."</b>

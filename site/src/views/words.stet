@@ -12,6 +12,12 @@ pub fn serial(id: PackId) -> Text { "P-{(id + 1).zero_pad(3)}" }
 
 pub fn kilowatts(watts: Int) -> Text { "{(F64(watts) / 1000.0).to_fixed(1)} kW" }
 
+// A time alone reads as the next one on the clock, so one that's further off has its day too.
+pub fn time_ahead(time: Minute, now: Minute) -> Text {
+  clock = day.clock_text(time)
+  if time - now < day.minutes_a_day { clock } else { "{clock} on day {day.day_number(time)}" }
+}
+
 // `next_cut` is the start of the cut that the pack's cabinet is preparing for, if there is one.
 pub fn reason(duty: Duty, next_cut: Minute?) -> Text {
   if duty == :fast and next_cut is some(start) {

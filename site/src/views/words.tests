@@ -9,3 +9,7 @@ test "a cabinet's history reads as sentences" {
   expect story(:serviced(1, Work { collected: 2, stocked: 1 }))
     == "Van 2 collected 2 recalled packs and left 1 spare"
 }
+
+test "a cut that ends at midnight ends on the day that the clock then shows" {
+  expect [1440, 1441].map(now => time_ahead(2880, now)) == ["00:00 on day 3", "00:00"]
+}

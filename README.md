@@ -12,14 +12,6 @@ been tried only in Chromium.
     stet prove          # proves the claims
     stet test           # runs the tests, some of them in Chromium
 
-## A question for the owner
-
-**What should a last resort be when the fullest packs can't be handed out?** The ticket says the
-fullest pack, or the two fullest. SPEC.md says that a recalled or overheated pack is never handed out,
-and that a pair is within the allowed gap. Those rules are kept, and the rider takes the fullest pack
-or pair that they allow. So from 100%, 93%, 79% and 76%, with a gap of 5%, a rider who needs two takes
-the last two. The other choice is to turn that rider away. The ticket's cases fit either.
-
 ## Using it
 
 The page opens at 16:30, half an hour before the rush, and saves nothing.
@@ -291,7 +283,7 @@ that may not rest charges slowly if there's power left, and is Queued if there's
 
 ## Decisions where the brief was silent
 
-The owner has settled these five.
+The owner has settled these six.
 
 - A scooter goes on running on a recalled or overheated pack until there's a good one to trade, so
   no rider is stranded. In a blackout, that lasts until the power is back.
@@ -300,6 +292,8 @@ The owner has settled these five.
 - A worn pack may rest while a rider who needs two is turned away. One ready pack is enough to allow
   a rest, though it's no use to that rider.
 - The count that lets a pack rest ignores heat, as "When a worn pack rests" says.
+- A last resort is the fullest pack or pair that the locks and the gap allow. So from 100%, 93%, 79%
+  and 76%, with a gap of 5%, a rider who needs two is offered the last two.
 
 The rest were decided in building it.
 

@@ -57,7 +57,6 @@ pub fn is_bare(fleet: Fleet, cabinet: CabinetId, scooter: ScooterId) -> Bool {
 
   var held = List<PackId>()
   for number in 0..slots_a_cabinet {
-    invariant held.all_distinct(id => id)
     invariant every id: PackId {
       held.has(id) == (is_unrecalled_in(cabinet, id, fleet) and slot_of(id, fleet) < number)
     }

@@ -57,8 +57,8 @@ above, and *low* below that.
 - With Last resort on, a rider who's still unserved after ten minutes gets the fullest pack or pair
   that the rules above allow, if there is one and it does them good. A tie goes to the lower slot.
 - **A last resort never leaves a rider with less charge, unless it rids them of a recalled or
-  overheated pack.** A pair's charge is that of its lower pack. A rider is refused only if no pack or
-  pair that the rules allow would do them good.
+  overheated pack.** A pair's charge is that of its lower pack. A rider who's due one is turned away
+  only if no pack or pair that the rules allow would do them good.
 - **No rider chooses a bare cabinet while one of their other choices isn't bare,** on setting off or
   after giving up. A cabinet is *bare* if it holds fewer packs than they need, not counting recalled
   ones.
@@ -140,8 +140,8 @@ above, and *low* below that.
 - A booking's counts, the time and day in "Booked cut until", and which cut a fast charge's reason
   names. While a cabinet prepares, the order of its fast charges, and that matching and topping up go on.
 - Each rider who sets off has a cabinet chosen in turn, and one who's sent on is noted once, at their
-  nearest cabinet. One who's on the way keeps going, even if the cabinet becomes bare. One who gives
-  up during a shift, with nothing stocked, may try any of the choices that are left.
+  nearest cabinet. Nothing but setting off or giving up changes a rider's cabinet, even if it becomes
+  bare. One who gives up during a shift, with nothing stocked, may try any of the choices that are left.
 - With no bookings and power everywhere, the evening's figures are what they were before cuts could
   be booked.
 - A last resort counts as a swap, and "Latest here" says so. It's off at the start, and with it off
@@ -259,10 +259,13 @@ the recall ends it, and so does starting over.
 A wait doesn't show that a recall will never finish. A healthy one can have the line too, while its
 last few packs are on scooters that are parked or have charge left.
 
-Passing time never moves a Recall or Lift button within the panel, and a click doesn't move the button
-that was clicked. A recalled batch's row is tinted, and has room for both of its warnings from the
-recall until it's lifted. The panel's own warning is below the rows, so at 1440×900 you have to scroll
-to it. All six batches fit on that screen with one recalled, warnings and all.
+Passing time never moves a Recall or Lift button within the panel, and nor does clicking it. A
+recalled batch's row is tinted, and has room for both of its warnings from the recall until it's
+lifted. The panel's own warning is below the rows, so at 1440×900 you have to scroll to it. All six
+batches fit on that screen with one recalled, warnings and all.
+
+Above 960 pixels wide, the page keeps room at its foot for all six to be recalled, so that a lift
+doesn't scroll it. In one column, a lift still does if you've scrolled to the very end.
 
 ## When a worn pack rests
 

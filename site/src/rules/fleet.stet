@@ -220,6 +220,7 @@ pub fn Fleet.swap(
   }
 
   claim if result { has_full_set(old self, self, scooter, terms) }
+  claim if result { @lowest_on(scooter) == (old self).lowest_in(offer) }
   claim every other: ScooterId { other == scooter or keeps_packs(old self, self, other) }
 
   if not @allows(offer, cabinet, scooter, terms) { return false }

@@ -53,9 +53,17 @@ pub fn skip_to(tab: BrowserTab, time: Str) {
 
 pub fn minute_of(time: Str) -> Int { number_in(time) * 60 + number_in(time[3..]) }
 
-// The day's swaps and riders turned away, with the planner and then without it.
-pub fn day_figures(tab: BrowserTab) -> List<Int> {
-  numbers_of(tab, ".ours")[1..3] + numbers_of(tab, ".theirs b")[1..3]
+// One city's figures on the scoreboard.
+pub data Figures { ready: Int, swaps: Int, turned_away: Int, worn_percent: Int }
+
+pub fn planned_figures(tab: BrowserTab) -> Figures { figures_in(tab, ".ours") }
+
+pub fn ordinary_figures(tab: BrowserTab) -> Figures { figures_in(tab, ".theirs b") }
+
+fn figures_in(tab: BrowserTab, selector: Str) -> Figures {
+  [ready, swaps, turned_away, worn_percent] =
+    numbers_of(tab, selector) else panic("the scoreboard doesn't have four figures")
+  Figures { ready, swaps, turned_away, worn_percent }
 }
 
 // The time and the words of the newest event at the cabinet that's open.

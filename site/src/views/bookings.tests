@@ -1,8 +1,8 @@
 import random
 import test_tabs { BrowserTab, css, role, wait }
 import ../helpers {
-  day_figures, latest_event, minute_of, number_in, numbers_of, open_cabinet, open_paused, skip_to,
-  text_of,
+  Figures, latest_event, minute_of, number_in, numbers_of, open_cabinet, open_paused,
+  ordinary_figures, planned_figures, skip_to, text_of,
 }
 
 with test_tabs
@@ -91,7 +91,9 @@ test "a booked cut starts and ends by itself, and its row counts what happened m
   skip_to(tab, "21:00")
   expect text_of(tab, ".draw") == "Drawing 4.2 kW of 4.2 kW" and rows_in(tab) == finished
   skip_to(tab, "23:30")
-  expect rows_in(tab) == finished and day_figures(tab) == [376, 38, 354, 112]
+  expect rows_in(tab) == finished
+  expect planned_figures(tab) is Figures { swaps: 376, turned_away: 38, .. }
+  expect ordinary_figures(tab) is Figures { swaps: 354, turned_away: 112, .. }
   tab.click("Dismiss {evening_cut}")
   expect rows_in(tab).is_empty()
 }
@@ -128,13 +130,13 @@ test "with notice, the whole city gets through a cut at lunchtime" {
   expect tab.count(css(".marker :is(.duty-resting, .duty-gentle)")) == 0
 
   skip_to(tab, "11:00")
-  expect numbers_of(tab, ".ours")[0] == 79 and numbers_of(tab, ".theirs b")[0] == 76
+  expect planned_figures(tab).ready == 79 and ordinary_figures(tab).ready == 76
   expect text_of(tab, ".grid-state") == "8 of 8 cut off"
   expect tab.is_disabled("Restore all") and not tab.is_disabled("Cut all")
   skip_to(tab, "14:00")
   expect rows_in(tab) == [name, "Over", "57 swaps, 0 turned away, 10 sent elsewhere"]
   skip_to(tab, "16:30")
-  expect day_figures(tab)[1] == 5
+  expect planned_figures(tab).turned_away == 5
 }
 
 test "the same cut by hand, with no notice, turns more riders away" {
@@ -142,11 +144,11 @@ test "the same cut by hand, with no notice, turns more riders away" {
   tab = open_paused()
   skip_to(tab, "11:00")
   tab.click("Cut all")
-  expect numbers_of(tab, ".ours")[0] == 60
+  expect planned_figures(tab).ready == 60
   skip_to(tab, "14:00")
   tab.click("Restore all")
   skip_to(tab, "16:30")
-  expect day_figures(tab)[1] == 23
+  expect planned_figures(tab).turned_away == 23
 }
 
 test "the power buttons and key work only on cuts by hand, which outlast a booking as a limit does" {
@@ -189,7 +191,8 @@ test "bookings may touch but not overlap, and starting over clears them" {
   for control in ["Start over", "Start again"] { tab.click(control) }
   expect rows_in(tab).is_empty()
   skip_to(tab, "23:30")
-  expect day_figures(tab) == [375, 25, 358, 84]
+  expect planned_figures(tab) is Figures { swaps: 375, turned_away: 25, .. }
+  expect ordinary_figures(tab) is Figures { swaps: 358, turned_away: 84, .. }
 }
 
 // The page at 17:00, as Hubin Road starts 27 hours of cuts that touch.

@@ -2,8 +2,8 @@ import test_tabs { BrowserTab, css, role, wait }
 import ../city/command { Command }
 import ../city/sites { Site }
 import ../helpers {
-  bar_percent, day_figures, expected_city, latest_event, number_in, numbers_of, open_cabinet,
-  open_paused, skip_to, text_of,
+  Figures, bar_percent, expected_city, latest_event, number_in, numbers_of, open_cabinet,
+  open_paused, ordinary_figures, planned_figures, skip_to, text_of,
 }
 import ../rules/pack { Pack }
 
@@ -128,7 +128,8 @@ test "riders are sent on from a cabinet that's cut, or whose limit is zero" {
   while not text_of(tab, ".history").contains("sent on") { tab.click("+1 min") }
   expect latest_event(tab) == ["17:44", "Yang Hao was sent on to Wulin Square"]
   skip_to(tab, "23:30")
-  expect day_figures(tab) == [375, 49, 352, 107]
+  expect planned_figures(tab) is Figures { swaps: 375, turned_away: 49, .. }
+  expect ordinary_figures(tab) is Figures { swaps: 352, turned_away: 107, .. }
 }
 
 test "in a blackout there's nowhere better to go, so a cabinet's history has riders turned away" {

@@ -1,6 +1,7 @@
 import test_tabs { BrowserTab, css }
 import ../helpers {
-  day_figures, expected_city, latest_event, numbers_of, open_cabinet, open_paused, skip_to, text_of,
+  Figures, expected_city, latest_event, numbers_of, open_cabinet, open_paused, ordinary_figures,
+  planned_figures, skip_to, text_of,
 }
 
 with test_tabs
@@ -76,7 +77,8 @@ test "Last resort is off when the page opens and after starting over" {
   for control in ["Start over", "Start again"] { tab.click(control) }
   expect not tab.is_checked("Last resort")
   skip_to(tab, "23:30")
-  expect day_figures(tab) == [375, 25, 358, 84]
+  expect planned_figures(tab) is Figures { swaps: 375, turned_away: 25, .. }
+  expect ordinary_figures(tab) is Figures { swaps: 358, turned_away: 84, .. }
 }
 
 test "Last resort and the sliders keep what the others were set to" {
@@ -93,7 +95,8 @@ test "with Last resort left off, Zhao Yan is turned away" {
   tab = open_at_qianjiang("18:13")
   expect latest_event(tab) == ["18:12", "Zhao Yan found nothing ready, and kept the old pack"]
   skip_to(tab, "18:29")
-  expect day_figures(tab) == [258, 6, 245, 12]
+  expect planned_figures(tab) is Figures { swaps: 258, turned_away: 6, .. }
+  expect ordinary_figures(tab) is Figures { swaps: 245, turned_away: 12, .. }
 }
 
 test "Last resort applies at once to a rider who's already waiting" {
@@ -108,18 +111,21 @@ test "through the rush, riders whose time is up take the fullest from 50%, in bo
   tab = open_at_qianjiang("18:00")
   tab.click("Last resort")
   skip_to(tab, "18:12")
-  expect day_figures(tab)[..2] == [242, 1] and not tab.has_text(css(".history"), "Zhao Yan")
+  expect planned_figures(tab) is Figures { swaps: 242, turned_away: 1, .. }
+  expect not tab.has_text(css(".history"), "Zhao Yan")
   waiting = numbers_of(tab, ".demand dd")[2]
   skip_to(tab, "18:13")
-  expect day_figures(tab)[..2] == [243, 1] and latest_event(tab) == ["18:12", zhao_yan_resorts]
+  expect planned_figures(tab) is Figures { swaps: 243, turned_away: 1, .. }
+  expect latest_event(tab) == ["18:12", zhao_yan_resorts]
   expect numbers_of(tab, ".demand dd")[2] == waiting - 1
   skip_to(tab, "18:29")
-  expect day_figures(tab) == [260, 1, 247, 10]
+  expect planned_figures(tab) is Figures { swaps: 260, turned_away: 1, .. }
+  expect ordinary_figures(tab) is Figures { swaps: 247, turned_away: 10, .. }
 
   skip_to(tab, "18:48")
   expect latest_event(tab)
     == ["18:47", "Ma Fang took P-084 at 61% and P-228 at 56% as a last resort"]
-  expect day_figures(tab)[..2] == [277, 1]
+  expect planned_figures(tab) is Figures { swaps: 277, turned_away: 1, .. }
 
   open_cabinet(tab, "Hefang Street")
   skip_to(tab, "18:59")
@@ -130,7 +136,7 @@ test "through the rush, riders whose time is up take the fullest from 50%, in bo
     "Wang Tao took P-089 at 64% as a last resort",
   ]
   skip_to(tab, "19:45")
-  expect day_figures(tab)[..2] == [310, 5]
+  expect planned_figures(tab) is Figures { swaps: 310, turned_away: 5, .. }
 
   tab.click("Last resort")
   skip_to(tab, "19:55")
@@ -140,7 +146,7 @@ test "through the rush, riders whose time is up take the fullest from 50%, in bo
   expect latest_event(tab) == ["21:03", "Chen Jing took P-060 at 50% as a last resort"]
   skip_to(tab, "21:14")
   expect latest_event(tab) == ["21:13", "Huang Bo found no matched pair, and kept the old one"]
-  expect day_figures(tab)[..2] == [351, 10]
+  expect planned_figures(tab) is Figures { swaps: 351, turned_away: 10, .. }
 }
 
 test "a rider keeps a sound pair that's fuller than the last resort, and swaps elsewhere" {
@@ -151,7 +157,7 @@ test "a rider keeps a sound pair that's fuller than the last resort, and swaps e
   tab.click("Lift the recall of batch D")
   skip_to(tab, "17:16")
   expect latest_event(tab) == ["17:15", "Xu Jing found no matched pair, and kept the old one"]
-  expect day_figures(tab)[..2] == [222, 1]
+  expect planned_figures(tab) is Figures { swaps: 222, turned_away: 1, .. }
 
   open_cabinet(tab, "East Station")
   skip_to(tab, "17:24")

@@ -1,5 +1,7 @@
 import test_tabs { BrowserTab, css, wait }
-import ../helpers { attribute_of, expected_city, numbers_of, open_paused, text_of }
+import ../helpers {
+  attribute_of, expected_city, numbers_of, open_paused, ordinary_figures, planned_figures, text_of,
+}
 
 with test_tabs
 
@@ -8,7 +10,7 @@ test "each line ends at the present, at its city's number of ready packs" {
   tab.click("+1 hour")
 
   // At 17:30 the plot is 210 units across, and a pack is a unit up from 96.
-  (ours, theirs) = (numbers_of(tab, ".ours")[0], numbers_of(tab, ".theirs b")[0])
+  (ours, theirs) = (planned_figures(tab).ready, ordinary_figures(tab).ready)
   expect ours != theirs
   expect attribute_of(tab, ".planned-line", "points").ends_with(" {210.0},{F64(96 - ours)}")
   expect attribute_of(tab, ".ordinary-line", "points").ends_with(" {210.0},{F64(96 - theirs)}")

@@ -1,6 +1,8 @@
 import random
 import test_tabs { BrowserTab, css, wait }
-import ../helpers { bar_percent, number_in, numbers_of, open_paused, skip_to, text_of }
+import ../helpers {
+  bar_percent, number_in, numbers_of, open_paused, planned_figures, skip_to, text_of,
+}
 
 with test_tabs
 
@@ -114,7 +116,7 @@ test "three recalls stall when the vans are full, and lifting one leaves the oth
   riding = number_in(lines_of(tab, :c)[0])
   skip_to(tab, "22:30")
   expect number_in(lines_of(tab, :c)[0]) == riding - 1
-  expect lines_of(tab, :c)[0].ends_with(" 37 in vans") and numbers_of(tab, ".ours")[0] == 1
+  expect lines_of(tab, :c)[0].ends_with(" 37 in vans") and planned_figures(tab).ready == 1
   waits = ["3 hours", "3 hours", "2 hours"].map(time => no_progress(time))
   expect warnings_in(tab) == waits + [too_many(144)]
 

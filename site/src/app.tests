@@ -1,5 +1,5 @@
 import test_tabs { css, open_blank_tab, open_tab, wait }
-import ./helpers { open_paused, text_of }
+import ./helpers { open_paused, skip_to, start_over, text_of }
 
 with test_tabs
 
@@ -19,8 +19,7 @@ test "the clock runs at the chosen speed, and stops when it's paused" {
 
 test "time can be skipped, past midnight too" {
   tab = open_paused()
-  tab.click("+1 min")
-  for _ in 0..8 { tab.click("+1 hour") }
+  skip_to(tab, "00:31")
   expect tab.texts(css(".clock > *")) == ["00:31", "Day 2 · 25 °C", "Rush in 16 h"]
 }
 
@@ -72,8 +71,7 @@ test "starting over asks first, and then undoes everything" {
   tab.click("Cancel")
   expect text_of(tab, ".time") == "17:30"
 
-  tab.click("Start over")
-  tab.click("Start again")
+  start_over(tab)
   expect text_of(tab, "main") == opening and tab.value("Minimum charge") == "80"
 }
 

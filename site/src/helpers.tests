@@ -51,6 +51,11 @@ pub fn skip_to(tab: BrowserTab, time: Str) {
   expect text_of(tab, ".time") == time
 }
 
+pub fn start_over(tab: BrowserTab) {
+  tab.click("Start over")
+  tab.click("Start again")
+}
+
 pub fn minute_of(time: Str) -> Int { number_in(time) * 60 + number_in(time[3..]) }
 
 // One city's figures on the scoreboard.

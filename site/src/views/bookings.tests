@@ -2,7 +2,7 @@ import random
 import test_tabs { BrowserTab, css, role, wait }
 import ../helpers {
   Figures, latest_event, minute_of, number_in, numbers_of, open_cabinet, open_paused,
-  ordinary_figures, planned_figures, skip_to, text_of,
+  ordinary_figures, planned_figures, skip_to, start_over, text_of,
 }
 
 with test_tabs
@@ -112,7 +112,7 @@ test "a last resort counts as a swap in a booked cut's row" {
   skip_to(tab, "19:00")
   expect text_of(tab, ".counts") == "1 swap, 1 turned away, 5 sent elsewhere"
 
-  for control in ["Start over", "Start again"] { tab.click(control) }
+  start_over(tab)
   book(tab, "Qianjiang CBD", "18:00", "1 hour")
   skip_to(tab, "19:00")
   expect text_of(tab, ".counts") == "0 swaps, 2 turned away, 5 sent elsewhere"
@@ -188,7 +188,7 @@ test "bookings may touch but not overlap, and starting over clears them" {
   skip_to(tab, "21:00")
   expect charges_nothing(tab)
 
-  for control in ["Start over", "Start again"] { tab.click(control) }
+  start_over(tab)
   expect rows_in(tab).is_empty()
   skip_to(tab, "23:30")
   expect planned_figures(tab) is Figures { swaps: 375, turned_away: 25, .. }
@@ -268,7 +268,7 @@ test "a refusal goes when the form is changed, or what was in the way has gone" 
   match each(0..3) {
     0 => tab.type("Lasts", "8 hours")
     1 => tab.click("Cancel {evening_cut}")
-    else => for control in ["Start over", "Start again"] { tab.click(control) }
+    else => start_over(tab)
   }
 
   expect refusals_in(tab).is_empty()
@@ -282,7 +282,7 @@ test "cancelling a cut ends it at once, and a cut can run past midnight" {
   tab.click("Cancel {evening_cut}")
   expect rows_in(tab).is_empty() and text_of(tab, ".draw") == "Drawing 4.2 kW of 4.2 kW"
 
-  for control in ["Start over", "Start again"] { tab.click(control) }
+  start_over(tab)
   book(tab, "Binjiang", "23:00", "2 hours")
   expect rows_in(tab) == ["Binjiang, day 1, 23:00 to 01:00", "Booked"]
   tab.click(role(:button, "Binjiang"))

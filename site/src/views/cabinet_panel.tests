@@ -114,7 +114,7 @@ test "a cut stops this cabinet's charging alone, and its limit is back afterward
   tab.click("Next cabinet")
   expect tab.count(css(".charging")) > 0 and tab.value("Power limit") == "4200"
   tab.click("Previous cabinet")
-  for _ in 0..3 { tab.click("+1 hour") }
+  skip_to(tab, "19:30")
   expect numbers_of(tab, ".demand dd")[0] <= 1 and tab.count(css(".history .refusal")) == 0
 
   tab.click("Restore power")
@@ -180,7 +180,7 @@ fn duty_of(tab: BrowserTab, serial: Str) -> Text {
 test "three hours into a blackout, a worn pack is queued and none is resting" {
   tab = open_paused()
   tab.click("Cut all")
-  for _ in 0..3 { tab.click("+1 hour") }
+  skip_to(tab, "19:30")
   tab.click(role(:button, "Gongchen Bridge"))
   expect numbers_of(tab, ".demand dd") is [0, _, 3]
   expect duty_of(tab, "P-164") == "Queued"
@@ -189,14 +189,14 @@ test "three hours into a blackout, a worn pack is queued and none is resting" {
 
 test "a cabinet that the rush has emptied queues its worn packs, even at full power" {
   tab = open_paused()
-  for _ in 0..4 { tab.click("+1 hour") }
+  skip_to(tab, "20:30")
   tab.click(role(:button, "Wulin Square"))
   expect numbers_of(tab, ".demand dd") is [0, _, 1]
   for serial in ["P-073", "P-127", "P-145"] { expect duty_of(tab, serial) == "Queued" }
   expect text_of(tab, ".draw") == "Drawing 4.2 kW of 4.2 kW"
 
   // Worn packs get their rest once the city has caught up.
-  for _ in 0..3 { tab.click("+1 hour") }
+  skip_to(tab, "23:30")
   expect tab.count(css(".marker .duty-resting")) > 0
 }
 
@@ -204,14 +204,14 @@ test "a cabinet that has had a trickle of power all evening rests nothing" {
   tab = open_paused()
   tab.click(role(:button, "Binjiang"))
   tab.type("Power limit", "300")
-  for _ in 0..6 { tab.click("+1 hour") }
+  skip_to(tab, "22:30")
   expect tab.texts(css(".slot .watts")).count(note => note == "worn") >= 5
   expect tab.count(css(".slot.duty-resting")) == 0
 }
 
 test "the panel counts one pack or rider in the singular, and any other number in the plural" {
   tab = open_paused()
-  for _ in 0..4 { tab.click("+1 hour") }
+  skip_to(tab, "20:30")
   city = expected_city(240)
   expect city.waiting_at(:wulin) == 1 and Site.all.any(site => city.ready_at(site).size == 1)
   for site in Site.all {

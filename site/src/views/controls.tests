@@ -1,7 +1,7 @@
 import test_tabs { BrowserTab, css }
 import ../helpers {
   Figures, expected_city, latest_event, numbers_of, open_cabinet, open_paused, ordinary_figures,
-  planned_figures, skip_to, text_of,
+  planned_figures, skip_to, start_over, text_of,
 }
 
 with test_tabs
@@ -74,7 +74,7 @@ test "Last resort is off when the page opens and after starting over" {
   expect tab.is_visible("A rider who's about to give up takes the fullest there is, from 50%.")
   tab.click("Last resort")
   expect tab.is_checked("Last resort")
-  for control in ["Start over", "Start again"] { tab.click(control) }
+  start_over(tab)
   expect not tab.is_checked("Last resort")
   skip_to(tab, "23:30")
   expect planned_figures(tab) is Figures { swaps: 375, turned_away: 25, .. }

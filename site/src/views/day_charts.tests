@@ -1,6 +1,7 @@
 import test_tabs { BrowserTab, css, wait }
 import ../helpers {
-  attribute_of, expected_city, numbers_of, open_paused, ordinary_figures, planned_figures, text_of,
+  attribute_of, expected_city, numbers_of, open_paused, ordinary_figures, planned_figures, skip_to,
+  text_of,
 }
 
 with test_tabs
@@ -18,7 +19,7 @@ test "each line ends at the present, at its city's number of ready packs" {
 
 test "an hour's bars are drawn to the scale that the axis gives" {
   tab = open_paused()
-  for _ in 0..4 { tab.click("+1 hour") }
+  skip_to(tab, "20:30")
   [top, _, bottom] = numbers_of(tab, "figure:last-child .tick") else never
   ours = expected_city(240).today.hours[19]
   theirs = expected_city(240, policy: :ordinary).today.hours[19]
@@ -52,7 +53,7 @@ fn tip_after(tab: BrowserTab, key: Str) -> Text {
 
 test "the keyboard can read each hour's figures" {
   tab = open_paused()
-  for _ in 0..4 { tab.click("+1 hour") }
+  skip_to(tab, "20:30")
   (ours, theirs) = (expected_city(240).today, expected_city(240, policy: :ordinary).today)
   tips = List.filled_by(
     24,

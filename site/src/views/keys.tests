@@ -1,5 +1,5 @@
 import test_tabs { BrowserTab, css, wait }
-import ../helpers { open_paused, text_of }
+import ../helpers { open_paused, skip_to, text_of }
 
 with test_tabs
 
@@ -65,7 +65,7 @@ test "a tip or a toast doesn't stop the keys" {
   set_time_limit(120s)
   tab = open_paused()
   tab.click("Recall batch C")
-  for _ in 0..3 { tab.click("+1 hour") }
+  skip_to(tab, "19:30")
   tab.hover("Start over")
   wait(1s)
   expect tab.count(css(".toast")) == 1 and text_of(tab, ".floating-panel") == "Start over"

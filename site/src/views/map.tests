@@ -1,6 +1,6 @@
 import test_tabs { BoundingBox, BrowserTab, css, role }
 import ../city/sites { Site }
-import ../helpers { expected_city, numbers_of, open_paused, text_of }
+import ../helpers { expected_city, numbers_of, open_paused, skip_to, text_of }
 import ../rules/pack { Batch }
 import ./words
 
@@ -15,7 +15,7 @@ test "three hours into a blackout, no queue covers its neighbor's labels" {
   tab = open_paused()
   tab.resize(each(1440, 390), 900)
   tab.click("Cut all")
-  for _ in 0..3 { tab.click("+1 hour") }
+  skip_to(tab, "19:30")
   for (site, queue) in [(Site.hubin, 4), (:hefang, 3), (:binjiang, 2)] {
     expect text_of(tab, ".marker[aria-label='{site.title}'] .queue") == "{queue} waiting"
   }
@@ -89,7 +89,7 @@ test "every label is clear and plainly its own cabinet's, even if all are cut an
   expect_plain_labels(tab)
 
   tab.click("Cut all")
-  for _ in 0..2 { tab.click("+1 hour") }
+  skip_to(tab, "19:30")
   expect tab.count(css(".queue")) == 8 and tab.count(css(".no-power")) == 8
   expect numbers_of(tab, ".queue").any(riders => riders >= 10)
   expect_plain_labels(tab)
@@ -112,10 +112,9 @@ test "a followed pack can still be found while its rider waits under a cabinet" 
   serial = words.serial(city.fleet.packs_on(rider.id)[0])
   tab = open_paused()
   tab.resize(each(1440, 390), 900)
-  for _ in 0..4 { tab.click("+1 hour") }
 
   // A rider is drawn a minute behind.
-  tab.click("+1 min")
+  skip_to(tab, "20:31")
   tab.click("All packs")
   tab.type(css(".packs input[type=search]"), serial)
   tab.click(role(:button, serial))

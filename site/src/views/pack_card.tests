@@ -1,5 +1,5 @@
 import test_tabs { BrowserTab, css, role }
-import ../helpers { number_in, open_paused, text_of }
+import ../helpers { number_in, open_paused, skip_to, text_of }
 
 with test_tabs
 
@@ -49,7 +49,7 @@ test "an overheated pack stays locked in its slot, with the same charge, until i
       and number_in(text_of(tab, ".vitals")) == percent
   }
 
-  for _ in 0..3 { tab.click("+1 min") }
+  skip_to(tab, "16:43")
   expect not text_of(tab, ".why").starts_with("Overheated.")
 }
 
@@ -75,7 +75,7 @@ test "a pack on fast charge isn't said to be for expected riders when none is ex
   tab = open_paused()
   tab.click(role(:button, "Binjiang"))
   tab.type("Power limit", "300")
-  for _ in 0..9 { tab.click("+1 hour") }
+  skip_to(tab, "01:30")
   expect tab.texts(css(".demand dd"))[1] == "0"
 
   follow_slot(tab, (tab.texts(css(".slot .duty")).find("Fast charge") else never) + 1)

@@ -1,7 +1,7 @@
 import random
 import test_tabs { BrowserTab, css, wait }
 import ../helpers {
-  bar_percent, number_in, numbers_of, open_paused, planned_figures, skip_to, text_of,
+  bar_percent, number_in, numbers_of, open_paused, planned_figures, skip_to, start_over, text_of,
 }
 
 with test_tabs
@@ -34,14 +34,14 @@ test "a recalled batch is locked at once, comes back gradually, and can be relea
   expect tab.count(css(".segment.duty-empty")) == 96 - numbers_of(tab, ".census dd")[1]
 
   tab.click("Lift the recall of batch C")
-  for _ in 0..3 { tab.click("+1 hour") }
+  skip_to(tab, "05:30")
   expect tab.count(css(".progress")) == 0 and numbers_of(tab, ".census dd") == [150, 96, 42]
 }
 
 test "recalling every batch stops all charging, and strands no pack" {
   tab = open_paused()
   for letter in ["A", "B", "C", "D", "E", "F"] { tab.click("Recall batch {letter}") }
-  for _ in 0..3 { tab.click("+1 hour") }
+  skip_to(tab, "19:30")
   expect numbers_of(tab, ".marker .count").sum() == 0 and tab.count(css(".charging")) == 0
   expect numbers_of(tab, ".census dd")[0] == 150 and numbers_of(tab, ".census dd").sum() == 288
 }
@@ -247,7 +247,8 @@ test "lifting a recall ends its wait, and so does starting over" {
   expect warnings_in(tab) == [no_progress("1 hour"), nothing_to_trade]
 
   // The same blackout follows, but with nothing recalled.
-  for control in ["Start over", "Start again", "Cut all"] { tab.click(control) }
+  start_over(tab)
+  tab.click("Cut all")
   expect warnings_in(tab).is_empty()
   skip_to(tab, "03:30")
   expect warnings_in(tab).is_empty()

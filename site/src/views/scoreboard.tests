@@ -1,6 +1,8 @@
 import test_tabs { css }
 import ../city/city { City }
-import ../helpers { Figures, expected_city, open_paused, ordinary_figures, planned_figures }
+import ../helpers {
+  Figures, expected_city, open_paused, ordinary_figures, planned_figures, skip_to,
+}
 
 with test_tabs
 
@@ -24,7 +26,7 @@ fn figures_of(city: City) -> Figures {
 
 test "after the rush, the scoreboard has each city's own figures, and the planner is ahead" {
   tab = open_paused()
-  for _ in 0..4 { tab.click("+1 hour") }
+  skip_to(tab, "20:30")
   expect planned_figures(tab) == figures_of(expected_city(240))
   expect ordinary_figures(tab) == figures_of(expected_city(240, policy: :ordinary))
   expect tab.count(css(".ahead")) == 4
@@ -32,7 +34,7 @@ test "after the rush, the scoreboard has each city's own figures, and the planne
 
 test "an evening with no commands ends with 375 swaps and 25 turned away" {
   tab = open_paused()
-  for _ in 0..7 { tab.click("+1 hour") }
+  skip_to(tab, "23:30")
   expect planned_figures(tab) is Figures { swaps: 375, turned_away: 25, worn_percent: 12, .. }
   expect ordinary_figures(tab) is Figures { swaps: 358, turned_away: 84, worn_percent: 25, .. }
   expect tab.texts(css(".scoreboard dt"))
@@ -42,7 +44,7 @@ test "an evening with no commands ends with 375 swaps and 25 turned away" {
 test "the operator's commands reach the other city too" {
   tab = open_paused()
   tab.click("Cut all")
-  for _ in 0..5 { tab.click("+1 hour") }
+  skip_to(tab, "21:30")
   expect planned_figures(tab).ready == 0 and ordinary_figures(tab).ready == 0
 }
 
@@ -50,13 +52,12 @@ test "on a phone, the figures line up down and across, however many digits they 
   set_time_limit(120s)
   tab = open_paused()
   tab.resize(each(390, 320), 800)
-  for _ in 0..3 {
+  for time in ["16:30", "20:30", "00:30"] {
+    skip_to(tab, time)
     for figure in [".ours", ".theirs"] {
       [ready, served, turned_away, worn] = tab.bounding_boxes(css(figure)) else never
       expect ready.x == turned_away.x and served.x == worn.x
       expect ready.y == served.y and turned_away.y == worn.y
     }
-
-    for _ in 0..4 { tab.click("+1 hour") }
   }
 }

@@ -1,6 +1,6 @@
 // What holds for every tip on the page, whichever view draws it.
 import test_tabs { BoundingBox, BrowserTab, css, role, wait }
-import ../helpers { open_paused, text_of }
+import ../helpers { open_paused, skip_to, text_of }
 
 with test_tabs
 
@@ -56,7 +56,7 @@ test "the keyboard can open every tip, unless the guide says the same" {
 
   // These recalls leave some slots empty.
   for letter in ["A", "B", "C"] { tab.click("Recall batch {letter}") }
-  for _ in 0..4 { tab.click("+1 hour") }
+  skip_to(tab, "20:30")
   expect tab.count(css(".slot.duty-empty")) > 0
 
   tab.click("How it works")

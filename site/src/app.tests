@@ -1,5 +1,5 @@
 import test_tabs { css, open_blank_tab, open_tab, wait }
-import ./helpers { open_paused, skip_to, start_over, text_of }
+import ./helpers { open_cabinet, open_paused, skip_to, start_over, text_of }
 
 with test_tabs
 
@@ -21,6 +21,20 @@ test "time can be skipped, past midnight too" {
   tab = open_paused()
   skip_to(tab, "00:31")
   expect tab.texts(css(".clock > *")) == ["00:31", "Day 2 · 25 °C", "Rush in 16 h"]
+}
+
+test "the rush ends at 20:00, and the next is counted in hours until it's under 100 minutes off" {
+  set_time_limit(120s)
+  tab = open_paused()
+  for (time, words) in [
+    ("19:59", "Evening rush"),
+    ("20:00", "Rush in 21 h"),
+    ("15:20", "Rush in 2 h"),
+    ("15:21", "Rush in 99 min"),
+  ] {
+    skip_to(tab, time)
+    expect text_of(tab, ".rush") == words
+  }
 }
 
 test "each cabinet's number on the map is how many of its segments are green" {
@@ -73,6 +87,25 @@ test "starting over asks first, and then undoes everything" {
 
   start_over(tab)
   expect text_of(tab, "main") == opening and tab.value("Minimum charge") == "80"
+}
+
+test "starting over stops following a pack, and keeps the speed, the views and the booking form" {
+  tab = open_paused()
+  tab.click("15×")
+  open_cabinet(tab, "Binjiang")
+  tab.click(css(".slots > :first-child .slot"))
+  expect tab.texts(css(".pack-card h2")) == ["P-049"]
+  tab.click("Wear")
+  tab.type("Starts at", "21:00")
+  skip_to(tab, "17:30")
+
+  start_over(tab)
+  expect text_of(tab, ".time") == "16:30" and tab.is_visible("Play")
+  expect tab.texts(css(".pack-card h2")).is_empty()
+  expect text_of(tab, "[aria-label=Speed] [aria-pressed=true]") == "15×"
+  expect text_of(tab, ".cabinet h2") == "Binjiang"
+  expect text_of(tab, "[role=tab][aria-selected=true]") == "Wear"
+  expect tab.value("Starts at") == "{21 * 60}"
 }
 
 test "clicking about at random breaks nothing" {

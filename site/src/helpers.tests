@@ -56,6 +56,13 @@ pub fn start_over(tab: BrowserTab) {
   tab.click("Start again")
 }
 
+pub fn book(tab: BrowserTab, cabinet: Str, time: Str, length: Str) {
+  tab.type("Cabinet", cabinet)
+  tab.type("Starts at", time)
+  tab.type("Lasts", length)
+  tab.click("Book cut")
+}
+
 pub fn minute_of(time: Str) -> Int { number_in(time) * 60 + number_in(time[3..]) }
 
 // One city's figures on the scoreboard.

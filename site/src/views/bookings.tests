@@ -1,7 +1,7 @@
 import random
 import test_tabs { BrowserTab, css, role, wait }
 import ../helpers {
-  Figures, latest_event, minute_of, number_in, numbers_of, open_cabinet, open_paused,
+  Figures, book, latest_event, minute_of, number_in, numbers_of, open_cabinet, open_paused,
   ordinary_figures, planned_figures, skip_to, start_over, text_of,
 }
 
@@ -9,13 +9,6 @@ with test_tabs
 
 const evening_cut = "Hubin Road, day 1, 18:00 to 21:00"
 const hubin_is_taken = "Hubin Road already has a cut booked then."
-
-fn book(tab: BrowserTab, cabinet: Str, time: Str, length: Str) {
-  tab.type("Cabinet", cabinet)
-  tab.type("Starts at", time)
-  tab.type("Lasts", length)
-  tab.click("Book cut")
-}
 
 fn open_with_evening_cut() -> BrowserTab {
   tab = open_paused()

@@ -121,6 +121,25 @@ test "a cut stops this cabinet's charging alone, and its limit is back afterward
   expect text_of(tab, ".draw") == "Drawing 3.0 kW of 3.0 kW"
 }
 
+test "a cabinet whose limit is zero has no power, but isn't cut" {
+  tab = open_paused()
+  tab.type("Power limit", "0")
+  expect text_of(tab, ".draw") == "Drawing 0.0 kW of 0.0 kW" and tab.is_enabled("Cut power")
+  expect text_of(tab, ".marker[aria-label='Hubin Road'] .no-power") == "No power"
+  expect text_of(tab, ".grid-state") == "All 8 connected" and tab.is_disabled("Restore all")
+}
+
+test "a cabinet's history says when a van took a worn pack away, or brought one" {
+  tab = open_paused()
+  for (title, time, story) in [
+    ("Huanglong", "15:55", "Van 1 took a worn pack off to a quieter cabinet"),
+    ("East Station", "15:05", "Van 1 brought a worn pack here for lighter work"),
+  ] {
+    open_cabinet(tab, title)
+    expect tab.texts(css(".history li > *")).chunks(2).any(event => event == [time, story])
+  }
+}
+
 test "riders are sent on from a cabinet that's cut, or whose limit is zero" {
   set_time_limit(120s)
   tab = open_paused()

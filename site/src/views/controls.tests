@@ -58,6 +58,37 @@ test "a heatwave warms the air, and leaves more packs cooling" {
   expect tab.count(css(".segment.duty-cooling")) > warm
 }
 
+test "a mild evening ends with 22 turned away" {
+  tab = open_paused()
+  tab.click("Mild")
+  expect text_of(tab, ".conditions") == "Day 1 · 23 °C"
+  skip_to(tab, "23:30")
+  expect planned_figures(tab)
+    == Figures { ready: 41, swaps: 375, turned_away: 22, worn_percent: 12 }
+  expect ordinary_figures(tab)
+    == Figures { ready: 42, swaps: 356, turned_away: 85, worn_percent: 25 }
+}
+
+test "an evening in a heatwave ends with 33 turned away" {
+  tab = open_paused()
+  tab.click("Heatwave")
+  skip_to(tab, "23:30")
+  expect planned_figures(tab)
+    == Figures { ready: 35, swaps: 372, turned_away: 33, worn_percent: 12 }
+  expect ordinary_figures(tab)
+    == Figures { ready: 32, swaps: 357, turned_away: 90, worn_percent: 25 }
+}
+
+test "an evening with a minimum of 60% and a gap of 1% ends with 7 turned away" {
+  tab = open_paused()
+  tab.type("Minimum charge", "60")
+  tab.type("Gap within a pair", "1")
+  skip_to(tab, "23:30")
+  expect planned_figures(tab) == Figures { ready: 59, swaps: 405, turned_away: 7, worn_percent: 11 }
+  expect ordinary_figures(tab)
+    == Figures { ready: 79, swaps: 368, turned_away: 36, worn_percent: 25 }
+}
+
 const zhao_yan_resorts = "Zhao Yan took P-041 at 68% as a last resort"
 
 fn open_at_qianjiang(time: Str) -> BrowserTab {

@@ -1,7 +1,8 @@
 import random
 import test_tabs { BrowserTab, css, wait }
 import ../helpers {
-  bar_percent, number_in, numbers_of, open_paused, planned_figures, skip_to, start_over, text_of,
+  Figures, bar_percent, book, number_in, numbers_of, open_paused, ordinary_figures, planned_figures,
+  skip_to, start_over, text_of,
 }
 
 with test_tabs
@@ -101,6 +102,17 @@ test "a healthy recall has no warning, on its way back or afterward" {
   }
 }
 
+test "a toast comes in the minute that a batch's last pack reaches a van" {
+  set_time_limit(120s)
+  tab = open_paused()
+  tab.click("Recall batch C")
+  skip_to(tab, "19:22")
+  expect lines_of(tab, :c) == ["0 on scooters, 1 in slots, 47 in vans"]
+  expect tab.count(css(".toast")) == 0
+  skip_to(tab, "19:23")
+  expect tab.count(css(".toast")) == 1 and tab.is_visible("Every pack of batch C is back.")
+}
+
 test "three recalls stall when the vans are full, and lifting one leaves the others their own waits" {
   set_time_limit(120s)
   tab = open_paused()
@@ -162,6 +174,23 @@ test "in a blackout, a recall says from its sixtieth minute that it's stuck, unt
   expect lines_of(tab, :c)[0].ends_with(" in vans")
   skip_to(tab, "04:36")
   expect lines_of(tab, :c) == ["All 48 are back in the vans"]
+}
+
+test "a recall that's stuck on its last pack ends, after a heatwave, a booked blackout and last resorts" {
+  set_time_limit(120s)
+  tab = open_paused()
+  for control in ["Last resort", "Heatwave"] { tab.click(control) }
+  book(tab, "All cabinets", "19:00", "1.5 hours")
+  for letter in ["A", "E"] { tab.click("Recall batch {letter}") }
+  skip_to(tab, "23:30")
+  expect text_of(tab, ".counts") == "8 swaps, 122 turned away, 0 sent elsewhere"
+  expect planned_figures(tab)
+    == Figures { ready: 10, swaps: 373, turned_away: 187, worn_percent: 8 }
+  expect ordinary_figures(tab)
+    == Figures { ready: 9, swaps: 359, turned_away: 200, worn_percent: 16 }
+  expect lines_of(tab, :e) == ["0 on scooters, 1 in slots, 47 in vans", no_progress("4 hours")]
+  skip_to(tab, "23:33")
+  expect lines_of(tab, :e) == ["All 48 are back in the vans"]
 }
 
 // How far each batch's button is from the panel's top left corner.

@@ -52,8 +52,8 @@ test "riders on their way raise the forecast, and only those who have arrived ar
   // The hour after midnight has 6 parts in 786 of the day's 70 packs, which rounds up to 1.
   expect city.outlook(:hubin) == Outlook { next_hour: 1, next_three_hours: 1 }
 
-  // Rider 0 takes a pair and rider 1 takes one pack. The app sends both to Hubin Road.
-  for id in 0..2 { city.riders[id].look_elsewhere(:wulin, [:hubin], [], 0) }
+  // Rider 0 takes a pair and rider 1 takes one pack.
+  for id in 0..2 { city.riders[id].set_off(:hubin) }
   expect city.outlook(:hubin).next_hour == 3 and city.waiting_at(:hubin) == 0
   for _ in 0..60 { _ = city.riders[0].spend_minute(city.fleet, 0) }
   expect city.outlook(:hubin).next_hour == 3 and city.waiting_at(:hubin) == 1

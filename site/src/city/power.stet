@@ -23,8 +23,7 @@ fn City.is_preparing(self, site: Site) -> Bool {
 // The usual demand for the time of day, or the riders who are already coming if they want more.
 pub fn City.outlook(self, site: Site) -> Outlook {
   // The forecast is never less than the packs of the riders who are coming here or waiting here.
-  spec wanted =
-    @riders.filter(rider => rider.site() == site).sum(rider => @fleet.packs_on(rider.id).size)
+  spec wanted = @packs_bound_for(site)
   claim result.next_hour >= wanted and result.next_three_hours >= wanted
 
   coming = @packs_wanted_at(site)

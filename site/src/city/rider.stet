@@ -81,7 +81,7 @@ pub fn Rider.has_recalled_pack(self, fleet: Fleet) -> Bool {
 }
 
 // Shifts come from the clock alone, so both of the page's cities have the same riders out.
-fn Rider.is_on_shift(self, now: Minute) -> Bool {
+pub fn Rider.is_on_shift(self, now: Minute) -> Bool {
   shift = (now + @id * 7) / 180
   (@id * 37 + shift * 29) % 100 < day.percent_riding(now)
 }
@@ -137,27 +137,12 @@ pub fn Rider.nearest(self, choices: [Site]) -> Site {
     else panic("there's no site to choose")
 }
 
-pub fn Rider.ride_off(edit self) { @errand = :riding(@luck.below(streets.junction_count)) }
+pub fn Rider.pick_at_random(edit self, choices: [Site]) -> Site {
+  claim choices.has(result)
 
-// The rider gives up on `tried`, and makes for the nearest other cabinet that the app says is
-// stocked. If there's none, a rider who's still on shift tries one at random, leaving out the bare
-// ones, and the rest park.
-pub fn Rider.look_elsewhere(edit self, tried: Site, stocked: [Site], bare: [Site], now: Minute) {
-  claim if any site in stocked { site != tried } {
-    @errand is :seeking(next) and next != tried and stocked.has(next)
-  }
-
-  claim if @site() is some(next) and bare.has(next) and not stocked.has(next) {
-    every site: Site { site == tried or bare.has(site) }
-  }
-
-  others = stocked.filter(site => site != tried)
-  @errand = if not others.is_empty() {
-    :seeking(@nearest(others))
-  } else if @is_on_shift(now) {
-    choices = sites.without_bare(tried.others(), bare)
-    :seeking(choices[@luck.below(choices.size)])
-  } else {
-    :parked
-  }
+  choices[@luck.below(choices.size)]
 }
+
+pub fn Rider.park(edit self) { @errand = :parked }
+
+pub fn Rider.ride_off(edit self) { @errand = :riding(@luck.below(streets.junction_count)) }

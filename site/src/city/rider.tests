@@ -41,35 +41,6 @@ test "a rider brings in a recalled pack even when it's full and they're off work
   expect rider.errand is :waiting(_, _)
 }
 
-test "a rider who gives up goes where there are packs, or else tries any other cabinet or parks" {
-  var rider = rider_at(510, 255)
-  rider.look_elsewhere(:wulin, [:wulin, :binjiang, :station], [], evening)
-  expect rider.errand == :seeking(:station)
-
-  tried = tried_after_wulin([])
-  expect tried.size == 7 and not tried.has(:wulin)
-  rider.look_elsewhere(:wulin, [], [], 3 * 60 + 30)
-  expect rider.errand == :parked
-}
-
-fn tried_after_wulin(bare: [Site]) -> Set<Site> {
-  var rider = rider_at(510, 255), tried = Set<Site>()
-  for _ in 0..200 {
-    rider.look_elsewhere(:wulin, [], bare, evening)
-    tried.add(rider.site() else panic("the rider parked during a shift"))
-  }
-
-  tried
-}
-
-test "a rider who tries a cabinet at random leaves out the bare ones, unless all the others are" {
-  others = Site.all[1..]
-  expect tried_after_wulin([:wulin, :hubin, :hefang]) == Set.of(others[2..])
-  expect tried_after_wulin(others[1..]) == Set.of([Site.hubin])
-  expect tried_after_wulin(others) == Set.of(others)
-  expect tried_after_wulin(Site.all) == Set.of(others)
-}
-
 test "a rider brings in an overheated pack at once" {
   var rider = rider_at(640, 258), fleet = scooter_with(100)
   fleet.overheat(0)

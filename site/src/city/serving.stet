@@ -90,11 +90,6 @@ fn City.queue(self) -> List<(Int, Size, Site)> {
   waiting.sorted_by(((minutes, _, _)) => -minutes)
 }
 
-// Whether the cabinet holds a pack or a pair for this rider that meets the present terms.
-spec fn City.is_stocked_for(self, id: ScooterId, site: Site) -> Bool {
-  any offer: Offer { @fleet.allows(offer, site.cabinet(), id, @terms) }
-}
-
 // Whether the cabinet had no fuller pack or pair on these terms than what the scooter has now.
 spec fn has_fullest(before: Fleet, after: Fleet, site: Site, id: ScooterId, terms: Terms) -> Bool {
   front = after.at(:scooter(id, :front)) else return false
@@ -109,6 +104,10 @@ spec fn has_fullest(before: Fleet, after: Fleet, site: Site, id: ScooterId, term
       other == taken or handout.is_fuller_offer(taken, other, before)
     }
   }
+}
+
+fn City.offer_for(self, id: Size, site: Site) -> Offer? {
+  handout.choose(@fleet, site.cabinet(), id, @terms, @policy)
 }
 
 fn City.serve(edit self, id: Size, site: Site) {
@@ -139,8 +138,7 @@ fn City.serve(edit self, id: Size, site: Site) {
 
   claim every other: ScooterId { other == id or keeps_packs(old @fleet, @fleet, other) }
 
-  offer = handout.choose(@fleet, site.cabinet(), id, @terms, @policy)
-  if offer is some(packs) and @fleet.swap(packs, site.cabinet(), id, @terms) {
+  if @offer_for(id, site) is some(offer) and @fleet.swap(offer, site.cabinet(), id, @terms) {
     @see_off(id, site, false)
   } else if @riders[id].errand is :waiting(_, minutes) and minutes >= patience_minutes {
     if @swap_as_last_resort(id, site) { @see_off(id, site, true) } else { @turn_away(id, site) }
@@ -176,32 +174,4 @@ fn City.see_off(edit self, id: Size, site: Site, is_last_resort: Bool) {
   @today.count_swap(@now, taken.map(pack => @fleet.packs[pack]))
   @record(site, :swapped(id, handed, is_last_resort))
   @riders[id].ride_off()
-}
-
-fn City.turn_away(edit self, id: Size, site: Site) {
-  claim identical(@fleet, old @fleet)
-  claim id < @riders.size and @riders[id].errand is :seeking(_) | :parked
-
-  // If another cabinet has something for the rider, they're sent to one that has.
-  claim if any other: Site { other != site and (old self).is_stocked_for(id, other) } {
-    id < @riders.size
-      and @riders[id].errand is :seeking(next)
-      and next != site
-      and (old self).is_stocked_for(id, next)
-  }
-
-  // Nobody tries a bare cabinet next while there's another to try that isn't.
-  claim if id < @riders.size
-      and @riders[id].site() is some(next)
-      and (old self).is_bare_for(id, next) {
-    every other: Site { other == site or (old self).is_bare_for(id, other) }
-  }
-
-  stocked = Site.all.filter(
-    other => handout.choose(@fleet, other.cabinet(), id, @terms, @policy) is not none
-  )
-  bare = @bare_sites(id)
-  @today.count_turned_away(@now)
-  @record(site, :turned_away(id, @fleet.needs_pair(id)))
-  @riders[id].look_elsewhere(site, stocked, bare, @now)
 }

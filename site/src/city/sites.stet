@@ -39,15 +39,8 @@ pub fn Site.beside(self, steps: Int) -> Site {
 }
 
 // Every site but this one, from the next in the list.
-pub fn Site.others(self) -> List<Site> { List.filled_by(Site.all.size - 1, i => @beside(i + 1)) }
+pub fn Site.others(self) -> List<Site> {
+  claim every site: Site { result.has(site) == (site != self) }
 
-// A rider leaves out the cabinets that are bare, unless all their choices are.
-pub fn without_bare(choices: [Site], bare: [Site]) -> List<Site> {
-  claim every site: Site {
-    result.has(site)
-      == (choices.has(site) and (not bare.has(site) or every other in choices { bare.has(other) }))
-  }
-
-  rest = choices.filter(site => not bare.has(site))
-  if rest.is_empty() { choices } else { rest }
+  List.filled_by(Site.all.size - 1, i => @beside(i + 1))
 }

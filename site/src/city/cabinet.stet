@@ -11,8 +11,10 @@ const events_kept = 5
 
 pub data Handed { id: PackId, percent: Int }
 
+pub type SwapKind = usual | last_resort
+
 pub type Happening =
-  | swapped(rider: ScooterId, packs: List<Handed>, is_last_resort: Bool)
+  | swapped(rider: ScooterId, packs: List<Handed>, kind: SwapKind)
   | turned_away(rider: ScooterId, needed_pair: Bool)
   | sent_on(rider: ScooterId, to: Site)
   | serviced(van: VanId, work: Work)

@@ -11,7 +11,7 @@ import ../rules/planner { Brief, Order, Outlook }
 import ../rules/policy { Policy }
 import ../rules/service { Rotation, Work }
 import ../rules/terms { Terms }
-import ./cabinet { Cabinet, Handed, Happening, Supply }
+import ./cabinet { Cabinet, Handed, Happening, Supply, SwapKind }
 import ./day { Minute, Weather }
 import ./rider { Rider, patience_minutes }
 import ./schedule { Schedule, keeps_bookings }

@@ -193,8 +193,8 @@ test "riders whose time is up together take their last resorts in turn, and none
   var city = about_to_give_up([60, 70, 58, 49], [1, 2, 1])
   city.step()
   expect city.cabinets[1].events.map(event => event.happening).reversed() == [
-    :swapped(0, [Handed { id: 1, percent: 70 }], true),
-    :swapped(1, [Handed { id: 0, percent: 60 }, Handed { id: 2, percent: 58 }], true),
+    :swapped(0, [Handed { id: 1, percent: 70 }], :last_resort),
+    :swapped(1, [Handed { id: 0, percent: 60 }, Handed { id: 2, percent: 58 }], :last_resort),
     // A minute's riding took the packs that the others left to just under 50%.
     :turned_away(2, false),
   ]
@@ -204,7 +204,8 @@ test "a pack that's ready in a rider's last minute is no last resort" {
   var city = about_to_give_up([70], [1])
   city.terms.minimum = 70
   city.step()
-  expect city.cabinets[1].events[0].happening == :swapped(0, [Handed { id: 0, percent: 70 }], false)
+  expect city.cabinets[1].events[0].happening
+    == :swapped(0, [Handed { id: 0, percent: 70 }], :usual)
 }
 
 test "a rider who's waiting gets no last resort once it's turned off" {

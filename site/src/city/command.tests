@@ -281,8 +281,8 @@ fn expect_true_history(before: City, after: City, resorted: [Size]) {
   for number, cabinet in after.cabinets {
     for event in cabinet.events.filter(event => event.at == before.now) {
       match event.happening {
-        :swapped(id, handed, is_last_resort) => {
-          expect is_last_resort == resorted.has(id)
+        :swapped(id, handed, kind) => {
+          expect (kind == :last_resort) == resorted.has(id)
           expect handed.map(pack => pack.id) == after.fleet.packs_on(id)
           expect handed.all(pack => pack.percent == after.fleet.packs[pack.id].charge / 900)
           expect spot_of(:scooter(id, :front), after) == spot_of(:slot(number, 0), after)

@@ -55,39 +55,50 @@ fn City.serve_riders(edit self) {
   }
 
   queue = @queue()
-  for done, (_, id, site) in queue {
+  for done, turn in queue {
     invariant @riders.size == old @riders.size
-    invariant every (_, later, _) in queue[done..] {
-      @riders[later].errand == old @riders[later].errand
+    invariant every later in queue[done..] {
+      @riders[later.rider].errand == old @riders[later.rider].errand
     }
 
-    invariant every (_, earlier, at) in queue[..done] { City.serve(id: earlier, site: at) called }
+    invariant every earlier in queue[..done] {
+      City.serve(id: earlier.rider, site: earlier.site) called
+    }
 
-    @serve(id, site)
+    @serve(turn.rider, turn.site)
   }
 }
 
-// The riders who are at a cabinet, with the longest wait first.
-fn City.queue(self) -> List<(Int, Size, Site)> {
+data Turn { rider: ScooterId, site: Site, minutes_waited: Size }
+
+// A turn for each rider who's at a cabinet, with the longest wait first.
+fn City.queue(self) -> List<Turn> {
   claim every later in 0..result.size {
-    every earlier in 0..later { result[earlier].0 >= result[later].0 }
+    every earlier in 0..later {
+      result[earlier].minutes_waited >= result[later].minutes_waited
+    }
   }
 
-  claim result.all_distinct(((_, id, _)) => id)
-  claim every (minutes, id, site) in result {
-    id < @riders.size and @riders[id].errand == :waiting(site, minutes)
+  claim result.all_distinct(turn => turn.rider)
+  claim every turn in result {
+    turn.rider < @riders.size
+      and @riders[turn.rider].errand == :waiting(turn.site, turn.minutes_waited)
   }
 
   claim every id, rider in @riders {
-    if rider.errand is :waiting(site, minutes) { result.has((minutes, id, site)) }
+    if rider.errand is :waiting(site, minutes_waited) {
+      result.has(Turn { rider: id, site, minutes_waited })
+    }
   }
 
-  var waiting = List<(Int, Size, Site)>()
+  var turns = List<Turn>()
   for id, rider in @riders {
-    if rider.errand is :waiting(site, minutes) { waiting.push((minutes, id, site)) }
+    if rider.errand is :waiting(site, minutes_waited) {
+      turns.push(Turn { rider: id, site, minutes_waited })
+    }
   }
 
-  waiting.sorted_by(((minutes, _, _)) => -minutes)
+  turns.sorted_by(turn => -turn.minutes_waited)
 }
 
 // Whether the cabinet had no fuller pack or pair on these terms than what the scooter has now.
@@ -139,9 +150,13 @@ fn City.serve(edit self, id: Size, site: Site) {
   claim every other: ScooterId { other == id or keeps_packs(old @fleet, @fleet, other) }
 
   if @offer_for(id, site) is some(offer) and @fleet.swap(offer, site.cabinet(), id, @terms) {
-    @see_off(id, site, false)
+    @see_off(id, site, :usual)
   } else if @riders[id].errand is :waiting(_, minutes) and minutes >= patience_minutes {
-    if @swap_as_last_resort(id, site) { @see_off(id, site, true) } else { @turn_away(id, site) }
+    if @swap_as_last_resort(id, site) {
+      @see_off(id, site, :last_resort)
+    } else {
+      @turn_away(id, site)
+    }
   }
 }
 
@@ -166,12 +181,12 @@ fn City.swap_as_last_resort(edit self, id: Size, site: Site) -> Bool {
   @fleet.is_improvement(offer, id) and @fleet.swap(offer, site.cabinet(), id, terms)
 }
 
-fn City.see_off(edit self, id: Size, site: Site, is_last_resort: Bool) {
+fn City.see_off(edit self, id: Size, site: Site, kind: SwapKind) {
   claim identical(@fleet, old @fleet)
 
   taken = @fleet.packs_on(id)
   handed = taken.map(pack => Handed { id: pack, percent: @fleet.packs[pack].percent() })
   @today.count_swap(@now, taken.map(pack => @fleet.packs[pack]))
-  @record(site, :swapped(id, handed, is_last_resort))
+  @record(site, :swapped(id, handed, kind))
   @riders[id].ride_off()
 }

@@ -29,9 +29,9 @@ pub fn reason(duty: Duty, next_cut: Minute?) -> Text {
 
 pub fn story(happening: Happening) -> Text {
   match happening {
-    :swapped(id, packs, is_last_resort) => {
+    :swapped(id, packs, kind) => {
       taken = packs.map(pack => "{serial(pack.id)} at {pack.percent}%").join(" and ")
-      manner = if is_last_resort { " as a last resort" } else { "" }
+      manner = if kind == :last_resort { " as a last resort" } else { "" }
       "{rider.name_of(id)} took {taken}{manner}"
     }
     :turned_away(id, true) => "{rider.name_of(id)} found no matched pair, and kept the old one"

@@ -2,8 +2,8 @@ import ../city/cabinet { Handed }
 
 test "a cabinet's history reads as sentences" {
   pair = [Handed { id: 0, percent: 91 }, Handed { id: 41, percent: 88 }]
-  expect story(:swapped(0, pair, false)) == "Wang Wei took P-001 at 91% and P-042 at 88%"
-  expect story(:swapped(0, pair, true))
+  expect story(:swapped(0, pair, :usual)) == "Wang Wei took P-001 at 91% and P-042 at 88%"
+  expect story(:swapped(0, pair, :last_resort))
     == "Wang Wei took P-001 at 91% and P-042 at 88% as a last resort"
   expect story(:turned_away(1, true)) == "Li Fang found no matched pair, and kept the old one"
   expect story(:serviced(1, Work { collected: 2, stocked: 1 }))

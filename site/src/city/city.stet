@@ -13,6 +13,7 @@ import ../rules/service { Rotation, Work }
 import ../rules/terms { Terms }
 import ./cabinet { Cabinet, Handed, Happening, Supply, SwapKind }
 import ./day { Minute, Weather }
+import ./recall_clocks { RecallClocks }
 import ./rider { Rider, patience_minutes }
 import ./schedule { Schedule, keeps_bookings }
 import ./sites { Site }
@@ -33,8 +34,7 @@ pub data City {
   weather: Weather = :summer,
   now: Minute = 0,
   today: Tally = Tally(),
-  // For each recalled batch, when it was recalled or its count in vans last rose.
-  waiting_since: Map<Batch, Minute> = Map(),
+  recall_clocks: RecallClocks = RecallClocks(),
 }
 
 // Two cities with the same seed start with the same packs and the same riders.
@@ -144,24 +144,25 @@ pub fn City.step(edit self) {
   // is put in a van or a rack that doesn't exist.
   claim respects_vans(old @fleet, @fleet, old @vans.size)
 
-  // A batch's wait starts again just when its count in vans rises, and no minute begins or ends
+  // A recall's clock starts again just when its count in vans rises, and no minute starts or stops
   // one.
   claim every batch: Batch {
-    since = old @waiting_since.get(batch)
+    since = old @recall_clocks.running_since(batch, @fleet)
     has_risen = census.count_in_vans(@fleet, batch) > census.count_in_vans(old @fleet, batch)
-    @waiting_since.get(batch) == if since is not none and has_risen { some(@now) } else { since }
+    @recall_clocks.running_since(batch, @fleet)
+      == if since is not none and has_risen { some(@now) } else { since }
   }
 
-  // Nothing hides a stuck recall: its wait runs on unless one of its own packs has reached a van.
-  claim every batch, since in old @waiting_since {
-    @waiting_since.get(batch) == since or any id, pack in old @fleet.packs {
+  // Nothing hides a stuck recall: its clock runs on unless one of its own packs has reached a van.
+  claim every batch: Batch {
+    since = old @recall_clocks.running_since(batch, @fleet)
+    @recall_clocks.running_since(batch, @fleet) == since or any id, pack in old @fleet.packs {
       pack.batch == batch
         and old @fleet.place(id) is not :van(_, _)
         and @fleet.place(id) is :van(_, _)
     }
   }
 
-  were_in_vans = @recalled_in_vans()
   @charge_packs()
   @move_riders()
   @serve_riders()
@@ -171,10 +172,13 @@ pub fn City.step(edit self) {
     @fleet.place(id) == from or (from is not :van(_, _) and @fleet.place(id) is not :van(_, _))
   }
 
+  prove every batch: Batch {
+    census.count_in_vans(@fleet, batch) == census.count_in_vans(old @fleet, batch)
+  }
+
   @move_vans()
   @fleet.settle_heat(@weather.air(@now))
   @now += 1
-  @restart_waits(were_in_vans)
   if @now % day.minutes_a_day == 0 { @today = Tally() }
   if @now % minutes_a_sample == 0 { @today.sample(@ready_count()) }
 }
@@ -208,28 +212,4 @@ fn City.move_riders(edit self) {
 fn City.record(edit self, site: Site, happening: Happening) {
   @cabinets[site.cabinet()].record(@now, happening)
   @schedule.count(site, @now, happening)
-}
-
-// Each recalled batch's count in vans.
-fn City.recalled_in_vans(self) -> Map<Batch, Size> {
-  claim every batch: Batch {
-    result.get(batch)
-      == if @waiting_since.has(batch) { some(census.count_in_vans(@fleet, batch)) } else { none }
-  }
-
-  var counts = Map<Batch, Size>()
-  for batch, _ in @waiting_since { counts[batch] = census.of_batch(@fleet, batch).in_vans }
-  counts
-}
-
-fn City.restart_waits(edit self, were_in_vans: Map<Batch, Size>) {
-  claim every batch: Batch {
-    has_risen =
-      were_in_vans.get(batch) is some(count) and census.count_in_vans(@fleet, batch) > count
-    @waiting_since.get(batch) == if has_risen { some(@now) } else { old @waiting_since.get(batch) }
-  }
-
-  for batch, count in were_in_vans {
-    if census.of_batch(@fleet, batch).in_vans > count { @waiting_since[batch] = @now }
-  }
 }

@@ -59,11 +59,12 @@ pub fn Command.apply(self, edit city: City) {
   claim city.terms == if self is :set_terms(terms) { terms } else { old city.terms }
   claim city.weather == if self is :set_weather(weather) { weather } else { old city.weather }
 
-  // A recall starts its batch's wait, unless that has begun, and lifting it ends the wait.
+  // A recall starts its batch's clock, unless that's running, and lifting it stops the clock.
   claim every batch: Batch {
-    since = old city.waiting_since.get(batch)
-    city.waiting_since.get(batch) == match self {
-      :set_recalled(named, true) if named == batch => some(since else city.now)
+    since = old city.recall_clocks.running_since(batch, city.fleet)
+    has_packs = any pack in old city.fleet.packs { pack.batch == batch }
+    city.recall_clocks.running_since(batch, city.fleet) == match self {
+      :set_recalled(named, true) if named == batch and has_packs => some(since else city.now)
       :set_recalled(named, false) if named == batch => none
       else => since
     }
@@ -77,7 +78,7 @@ pub fn Command.apply(self, edit city: City) {
     schedule: city.schedule,
     terms: city.terms,
     weather: city.weather,
-    waiting_since: city.waiting_since,
+    recall_clocks: city.recall_clocks,
   })
 
   match self {
@@ -88,12 +89,8 @@ pub fn Command.apply(self, edit city: City) {
     :set_terms(terms) => city.terms = terms
     :set_weather(weather) => city.weather = weather
     :set_recalled(batch, is_recalled) => {
+      if is_recalled { city.recall_clocks.note_recall(batch, city.fleet, city.now) }
       city.fleet.set_recalled(batch, is_recalled)
-      if not is_recalled {
-        city.waiting_since.swap_remove(batch)
-      } else if not city.waiting_since.has(batch) {
-        city.waiting_since[batch] = city.now
-      }
     }
     :overheat(id) => city.fleet.overheat(id)
   }

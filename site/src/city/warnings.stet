@@ -35,14 +35,14 @@ pub fn stall(city: City, batch: Batch) -> Stall? {
     city.fleet.place(id) is :slot(_, _) and city.terms.is_ready(pack)
   }
 
-  claim (result is not none)
-    == (is_out and city.waiting_since.get(batch) is some(since) and city.now >= since + 60)
-  claim if result is some(found) {
-    found.hours * 60 <= city.now - city.waiting_since[batch] < (found.hours + 1) * 60
+  spec clock = city.recall_clocks.running_since(batch, city.fleet)
+  claim (result is not none) == (is_out and clock is some(since) and city.now >= since + 60)
+  claim if result is some(found) and clock is some(since) {
+    found.hours * 60 <= city.now - since < (found.hours + 1) * 60
       and found.has_nothing_to_trade == (is_ridden and not is_any_ready)
   }
 
-  hours = (city.now - try city.waiting_since.get(batch)) / 60
+  hours = (city.now - try city.recall_clocks.running_since(batch, city.fleet)) / 60
   if hours < 1 { return none }
   found = census.of_batch(city.fleet, batch)
   if found.is_all_in_vans() { return none }

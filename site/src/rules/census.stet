@@ -1,7 +1,7 @@
 // Counting packs by where they are.
 import ./custody { Place }
 import ./fleet { Fleet }
-import ./pack { Batch, Pack }
+import ./pack { Batch, Pack, batch_count }
 
 pub data Census { on_scooters: Size = 0, in_slots: Size = 0, in_vans: Size = 0 }
 
@@ -60,4 +60,18 @@ pub fn of_batch(fleet: Fleet, batch: Batch) -> Census {
   claim result.in_vans == count_in_vans(fleet, batch)
 
   of_those(fleet, pack => pack.batch == batch)
+}
+
+// How many of each batch's packs are in vans, in the order of the batches.
+pub type VanCounts = [Size; batch_count]
+
+pub fn in_vans_by_batch(fleet: Fleet) -> VanCounts {
+  claim every batch: Batch { result[Int(batch)] == count_in_vans(fleet, batch) }
+
+  var counts: VanCounts = [0; batch_count]
+  for id, pack in fleet.packs {
+    if fleet.place(id) is :van(_, _) { counts[Int(pack.batch)] += 1 }
+  }
+
+  counts
 }

@@ -34,6 +34,8 @@ pub table Batch | letter: Str | made: Str {
   f             | "F"         | "Jun 2026"
 }
 
+pub const batch_count = Batch.all.size
+
 pub data Pack {
   batch: Batch,
   charge: Charge,

@@ -4,6 +4,7 @@ import ../rules/fleet { Fleet }
 import ../rules/samples { sample }
 import ../rules/terms { Terms }
 import ./command { Command }
+import ./minute_model { count_in_vans }
 import ./sites { Site }
 
 test "the vans are overloaded by one recalled pack more than their racks, and not before" {
@@ -70,32 +71,23 @@ test "there's nothing to trade only if a scooter has one of the batch, and no ca
   expect stall(city, :c) == Stall { hours: 1, has_nothing_to_trade: false }
 }
 
-// The places of a batch's packs. This and the next use none of the code that they check.
-fn places_of(city: City, batch: Batch) -> List<Place> {
-  var places = List<Place>()
-  for id, pack in city.fleet.packs {
-    if pack.batch == batch { places.push(city.fleet.place(id)) }
-  }
-
-  places
-}
-
 // `history` has the batch's count in vans at each minute since its recall, and is empty without
-// one.
+// one. This uses none of the code that it checks.
 fn expected_stall(city: City, batch: Batch, history: [Int]) -> Stall? {
   latest = try history.last()
   minutes = history.count(count => count == latest) - 1
   if minutes < 60 or latest == 48 { return none }
 
-  var is_any_ready = false
+  var is_any_ready = false, is_ridden = false
   for id, pack in city.fleet.packs {
     is_good = not pack.is_recalled and pack.temperature < 52_000
     if city.fleet.place(id) is :slot(_, _) and is_good and pack.charge >= city.terms.minimum * 900 {
       is_any_ready = true
     }
+
+    if pack.batch == batch and city.fleet.place(id) is :scooter(_, _) { is_ridden = true }
   }
 
-  is_ridden = places_of(city, batch).any(place => place is :scooter(_, _))
   Stall { hours: minutes / 60, has_nothing_to_trade: is_ridden and not is_any_ready }
 }
 
@@ -121,7 +113,7 @@ test "through a night of recalls and cuts, each minute's warnings agree with a p
           if not is_recalled {
             history.clear()
           } else if history.is_empty() {
-            history.push(places_of(city, batch).count(place => place is :van(_, _)))
+            history.push(count_in_vans(city.fleet, batch))
           }
         }
       }
@@ -130,9 +122,7 @@ test "through a night of recalls and cuts, each minute's warnings agree with a p
     city.step()
     for batch in Batch.all {
       edit history = histories[Int(batch)]
-      if not history.is_empty() {
-        history.push(places_of(city, batch).count(place => place is :van(_, _)))
-      }
+      if not history.is_empty() { history.push(count_in_vans(city.fleet, batch)) }
 
       expect stall(city, batch) == expected_stall(city, batch, history)
     }

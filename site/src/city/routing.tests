@@ -1,18 +1,92 @@
 import ../rules/samples { sample }
+import ./scenes { arrived_at, beside_hubin, empty_city }
+
+fn beside_cut_hubin(percents: [Int], needs: [Int]) -> City {
+  var city = beside_hubin(percents, needs)
+  city.cabinets[1].is_cut_by_hand = true
+  city
+}
+
+fn goals_in(take city: City) -> List<Site> {
+  city.move_riders()
+  city.riders.filter_map(rider => rider.site())
+}
+
+test "a cabinet with no power doesn't promise one pack to two riders who set off in one minute" {
+  expect goals_in(beside_cut_hubin([90, 90, 90], [2, 2, 1, 1]))
+    == [:hubin, :hefang, :hubin, :hefang]
+}
+
+test "two ready packs that don't match can't be spared for a rider who needs a pair" {
+  expect goals_in(beside_cut_hubin([80, 100], [2, 1])) == [:hefang, :hubin]
+}
+
+test "in a blackout a rider crosses the city for the last pack, and the next goes to the nearest" {
+  var city = beside_cut_hubin([], [1, 1])
+  for edit cabinet in city.cabinets { cabinet.supply = 0 }
+  city.fleet.add(sample(80), :slot(Site.station.cabinet(), 0))
+  expect goals_in(city) == [:station, :hubin]
+
+  city.run(5)
+  expect city.cabinets[1].events.map(event => event.happening) == [:sent_on(0, :station)]
+  expect city.today.turned_away() == 0
+}
+
+test "an overheated pack keeps a cabinet from being bare, but one is too few for a pair" {
+  var city = beside_hubin([10], [1, 2])
+  city.fleet.overheat(0)
+  city.fleet.set_recalled(:f, true)
+  for number in 0..2 {
+    city.fleet.add(sample(0), :slot(Site.station.cabinet(), number))
+  }
+
+  expect goals_in(city) == [:hubin, :station]
+}
+
+test "a rider passes bare cabinets that have power, even for one that has none and nothing ready" {
+  var city = beside_hubin([], [1])
+  city.fleet.set_recalled(:f, true)
+  city.fleet.add(sample(0), :slot(Site.station.cabinet(), 0))
+  city.cabinets[Site.station.cabinet()].is_cut_by_hand = true
+  city.step()
+  expect city.cabinets[1].events.map(event => event.happening) == [:sent_on(0, :station)]
+}
+
+test "if every cabinet is bare, a rider goes to the nearest that has power" {
+  var city = beside_cut_hubin([], [1])
+  city.fleet.set_recalled(:f, true)
+  expect goals_in(city) == [:hefang]
+}
+
+test "a rider keeps going to a cabinet that becomes bare on the way" {
+  var city = beside_cut_hubin([10], [1])
+  city.step()
+  city.fleet.set_recalled(:f, true)
+  city.run(10)
+  expect city.riders[0].errand is :waiting(:hefang, _)
+}
+
+test "with Hubin Road cut at 16:30, nobody has been turned away there by 19:30" {
+  var city = City(:planned, 2)
+  city.run(16 * 60 + 30)
+  city.cabinets[1].is_cut_by_hand = true
+  for _ in 0..3 * 60 {
+    city.step()
+    expect not city.cabinets[1].events.any(event => event.happening is :turned_away(_, _))
+  }
+}
 
 const evening = 18 * 60
 
 // A rider waits at Wulin Square. The `stocked` cabinets have a pack ready, the `bare` ones have no
 // pack, and the rest have a flat one.
 fn waiting_at_wulin(stocked: [Site] = [], bare: [Site] = []) -> City {
-  var city = City { policy: :planned, fleet: Fleet(), riders: [Rider(0, 1)], now: evening }
+  var city = City { ..empty_city(), riders: [arrived_at(:wulin, 0)], now: evening }
   city.fleet.add(sample(10), :scooter(0, :front))
   for site in Site.all.filter(site => not bare.has(site)) {
     city.fleet.add(sample(if stocked.has(site) { 90 } else { 0 }), :slot(site.cabinet(), 0))
   }
 
-  city.riders[0].set_off(:wulin)
-  while city.riders[0].errand is :seeking(_) { _ = city.riders[0].spend_minute(city.fleet, 0) }
   city
 }
 

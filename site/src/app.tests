@@ -1,5 +1,7 @@
 import test_tabs { css, open_blank_tab, open_tab, wait }
-import ./helpers { open_cabinet, open_paused, skip_to, start_over, text_of }
+import ./helpers {
+  expect_fit_at_every_width, open_cabinet, open_paused, skip_to, start_over, text_of,
+}
 
 with test_tabs
 
@@ -133,16 +135,5 @@ test "the page fits a phone, and a cabinet can be tapped on its map" {
 test "at any width, no figure spills out of its box or runs into the next" {
   set_time_limit(120s)
   tab = open_paused()
-
-  // These are phones, common screens, and the narrowest window for each of the layouts.
-  for width in [320, 344, 360, 375, 384, 390, 412, 641, 768, 961, 1024, 1241, 1280, 1440] {
-    tab.resize(width, 900)
-    spilling = ["html", ".panel", ".scoreboard > div", ".slot", ".batch"].filter(
-      part => tab.overflows_horizontally(css(part))
-    )
-    expect (width, spilling) == (width, [])
-
-    parts = tab.bounding_boxes(css(".slot > span"))
-    for i, part in parts { expect not parts[..i].any(earlier => earlier.overlaps(part)) }
-  }
+  expect_fit_at_every_width(tab, [".scoreboard > div", ".slot", ".batch"], ".slot > span")
 }

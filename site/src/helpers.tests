@@ -89,3 +89,19 @@ pub fn open_cabinet(tab: BrowserTab, title: Str) {
 
   expect text_of(tab, ".cabinet h2") == title
 }
+
+// These are phones, common screens, and the narrowest window for each of the layouts.
+pub const widths = [320, 344, 360, 375, 384, 390, 412, 572, 641, 768, 961, 1024, 1241, 1280, 1440]
+
+// At each width, nothing spills out of the page, a panel or one of these `boxes`, and no two of the
+// elements that match `apart` overlap.
+pub fn expect_fit_at_every_width(tab: BrowserTab, boxes: [Str], apart: Str) {
+  for width in widths {
+    tab.resize(width, 900)
+    spilling = (["html", ".panel"] + boxes).filter(box => tab.overflows_horizontally(css(box)))
+    expect (width, spilling) == (width, [])
+
+    parts = tab.bounding_boxes(css(apart))
+    for i, part in parts { expect not parts[..i].any(earlier => earlier.overlaps(part)) }
+  }
+}

@@ -1,8 +1,8 @@
 import random
 import test_tabs { BrowserTab, css, role, wait }
 import ../helpers {
-  Figures, book, latest_event, minute_of, number_in, numbers_of, open_cabinet, open_paused,
-  ordinary_figures, planned_figures, skip_to, start_over, text_of,
+  Figures, book, expect_fit_at_every_width, latest_event, minute_of, number_in, numbers_of,
+  open_cabinet, open_paused, ordinary_figures, planned_figures, skip_to, start_over, text_of,
 }
 
 with test_tabs
@@ -212,16 +212,7 @@ test "a booked cut's end has its day while it's 24 hours or more away" {
 test "the day fits at any width" {
   set_time_limit(120s)
   tab = open_in_long_cut()
-  for width in [320, 344, 360, 390, 641, 961, 1241, 1440] {
-    tab.resize(width, 900)
-    spilling = ["html", ".panel", ".power-heading", ".draw"].filter(
-      part => tab.overflows_horizontally(css(part))
-    )
-    expect (width, spilling) == (width, [])
-
-    parts = tab.bounding_boxes(css(".power-heading > *, .power-bar"))
-    for i, part in parts { expect not parts[..i].any(earlier => earlier.overlaps(part)) }
-  }
+  expect_fit_at_every_width(tab, [".power-heading", ".draw"], ".power-heading > *, .power-bar")
 }
 
 // The minute that an operator takes these words for. With no day, it's the next that has that time.
@@ -309,17 +300,11 @@ test "bookings fit at any width, and don't push the batches down" {
   expect tab.texts(css(".phase")) == ["Over", "Under way", "Preparing", "Booked"]
   expect refusals_in(tab) == ["Gongchen Bridge already has a cut booked then."]
 
-  for width in [320, 344, 360, 390, 412, 641, 768, 961, 1024, 1241, 1440] {
-    tab.resize(width, 900)
-    spilling = ["html", ".panel", ".bookings form", ".booking > div", ".power-heading"].filter(
-      part => tab.overflows_horizontally(css(part))
-    )
-    expect (width, spilling) == (width, [])
-
-    parts =
-      tab.bounding_boxes(css(".bookings :is(select, button, p, strong, span), .power-heading > *"))
-    for i, part in parts { expect not parts[..i].any(earlier => earlier.overlaps(part)) }
-  }
+  expect_fit_at_every_width(
+    tab,
+    [".bookings form", ".booking > div", ".power-heading"],
+    ".bookings :is(select, button, p, strong, span), .power-heading > *",
+  )
 
   // That's where they are with no bookings.
   expect tab.bounding_box(css("[aria-label=Batches]")).y <= 555.5

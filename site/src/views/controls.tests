@@ -1,7 +1,7 @@
 import test_tabs { BrowserTab, css }
 import ../helpers {
-  Figures, expected_city, latest_event, numbers_of, open_cabinet, open_paused, ordinary_figures,
-  planned_figures, skip_to, start_over, text_of,
+  Figures, expect_fit_at_every_width, expected_city, latest_event, numbers_of, open_cabinet,
+  open_paused, ordinary_figures, planned_figures, skip_to, start_over, text_of,
 }
 
 with test_tabs
@@ -240,14 +240,5 @@ test "Last resort and its longest event fit at any width" {
   tab = open_at_qianjiang("18:00")
   tab.click("Last resort")
   skip_to(tab, "18:48")
-  for width in [320, 360, 390, 641, 961, 1241, 1440] {
-    tab.resize(width, 900)
-    spilling = ["html", ".panel", ".setting", ".history li"].filter(
-      part => tab.overflows_horizontally(css(part))
-    )
-    expect (width, spilling) == (width, [])
-
-    parts = tab.bounding_boxes(css(".setting > *, .history li > *"))
-    for i, part in parts { expect not parts[..i].any(earlier => earlier.overlaps(part)) }
-  }
+  expect_fit_at_every_width(tab, [".setting", ".history li"], ".setting > *, .history li > *")
 }

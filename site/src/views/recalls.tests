@@ -1,8 +1,8 @@
 import random
 import test_tabs { BrowserTab, css, wait }
 import ../helpers {
-  Figures, bar_percent, book, number_in, numbers_of, open_paused, ordinary_figures, planned_figures,
-  skip_to, start_over, text_of,
+  Figures, bar_percent, book, expect_fit_at_every_width, number_in, numbers_of, open_paused,
+  ordinary_figures, planned_figures, skip_to, start_over, text_of, widths,
 }
 
 with test_tabs
@@ -308,17 +308,15 @@ test "at any width, every warning fits its panel and covers nothing" {
   skip_to(tab, "08:30")
   expect warnings_in(tab).size == 13
 
-  for width in [320, 344, 360, 375, 390, 412, 572, 641, 768, 961, 1024, 1241, 1440] {
+  expect_fit_at_every_width(
+    tab,
+    [".batch", ".warning", ".warning p"],
+    ".batch > *, [aria-label=Batches] > .warning",
+  )
+
+  // No line is cut off by the room that its row keeps for it.
+  for width in widths {
     tab.resize(width, 900)
-    spilling = ["html", ".panel", ".batch", ".warning", ".warning p"].filter(
-      part => tab.overflows_horizontally(css(part))
-    )
-    expect (width, spilling) == (width, [])
-
-    parts = tab.bounding_boxes(css(".batch > *, [aria-label=Batches] > .warning"))
-    for i, part in parts { expect not parts[..i].any(earlier => earlier.overlaps(part)) }
-
-    // No line is cut off by the room that its row keeps for it.
     rows = tab.bounding_boxes(css(".batch"))
     for i, line in tab.bounding_boxes(css(".batch p")) {
       expect line.y + line.height <= rows[i / 3].y + rows[i / 3].height

@@ -50,17 +50,6 @@ test "each cabinet's number on the map is how many of its segments are green" {
   }
 }
 
-test "the keys do what the guide says, but not while someone is searching" {
-  tab = open_paused()
-  for key in ["h", "m", "n", "c"] { tab.press(key) }
-  expect text_of(tab, ".time") == "17:31"
-  expect text_of(tab, ".cabinet h2") == "Hefang Street" and text_of(tab, ".draw") == "Cut off"
-
-  tab.click("All packs")
-  tab.press_in(css(".packs input[type=search]"), "h")
-  expect text_of(tab, ".time") == "17:31"
-}
-
 test "the guide opens and closes" {
   tab = open_paused()
   tab.click("How it works")

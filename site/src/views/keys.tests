@@ -3,6 +3,30 @@ import ../helpers { open_paused, skip_to, text_of }
 
 with test_tabs
 
+test "the keys do what the guide says, but not while someone is searching" {
+  tab = open_paused()
+  for key in ["h", "m", "n", "c"] { tab.press(key) }
+  expect text_of(tab, ".time") == "17:31"
+  expect text_of(tab, ".cabinet h2") == "Hefang Street" and text_of(tab, ".draw") == "Cut off"
+
+  tab.click("All packs")
+  tab.press_in(css(".packs input[type=search]"), "h")
+  expect text_of(tab, ".time") == "17:31"
+}
+
+test "the letter keys do nothing while one of the table's lists is open, and work once it's closed" {
+  set_time_limit(120s)
+  tab = open_paused()
+  tab.click("All packs")
+  tab.click(each("Filter by Batch", "Filter by State", "Columns"))
+  for key in ["c", "h", "m", "n", "p"] { tab.press(key) }
+  expect text_of(tab, ".grid-state") == "All 8 connected" and text_of(tab, ".time") == "16:30"
+  expect tab.is_visible("Play") and text_of(tab, ".cabinet h2") == "Hubin Road"
+
+  for key in ["escape", "c"] { tab.press(key) }
+  expect text_of(tab, ".cabinet h2") == "Hubin Road" and text_of(tab, ".draw") == "Cut off"
+}
+
 // All that a key can change.
 fn state_of(tab: BrowserTab) -> List<Text> {
   tab.texts(css(".play, .clock, .cabinet h2, .grid-state"))

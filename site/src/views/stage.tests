@@ -30,19 +30,6 @@ test "picking a pack in the table follows it, and opens its cabinet" {
   expect text_of(tab, ".beacon") == serial
 }
 
-test "the letter keys do nothing while one of the table's lists is open, and work once it's closed" {
-  set_time_limit(120s)
-  tab = open_paused()
-  tab.click("All packs")
-  tab.click(each("Filter by Batch", "Filter by State", "Columns"))
-  for key in ["c", "h", "m", "n", "p"] { tab.press(key) }
-  expect text_of(tab, ".grid-state") == "All 8 connected" and text_of(tab, ".time") == "16:30"
-  expect tab.is_visible("Play") and text_of(tab, ".cabinet h2") == "Hubin Road"
-
-  for key in ["escape", "c"] { tab.press(key) }
-  expect text_of(tab, ".cabinet h2") == "Hubin Road" and text_of(tab, ".draw") == "Cut off"
-}
-
 test "the wear chart counts every pack once, and the worn ones that are on the road" {
   tab = open_paused()
   tab.click("Wear")

@@ -5,13 +5,13 @@ import ../rules/terms { Terms }
 import ./cabinet { Cabinet, Supply }
 import ./city { City }
 import ./day { Weather }
-import ./schedule { BookingId, Request, answers_booking }
+import ./schedule { BookingId, CutRequest, answers_booking }
 import ./sites { Site }
 
 pub type Command =
   | set_supply(Site, Supply)
   | set_cut(Site, Bool)
-  | book(Request)
+  | book(CutRequest)
   | remove_booking(BookingId)
   | set_terms(Terms)
   | set_weather(Weather)

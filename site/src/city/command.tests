@@ -80,7 +80,7 @@ test "a booked cut holds when power is restored by hand, and leaves cuts by hand
   for command in [
     Command.set_supply(:hubin, 3000),
     :set_cut(:wulin, true),
-    :book(Request { scope: :everywhere, time: 17 * 60, length: 120 }),
+    :book(CutRequest { scope: :everywhere, time: 17 * 60, length: 120 }),
   ] {
     command.apply(edit city)
   }
@@ -95,7 +95,7 @@ test "a booked cut holds when power is restored by hand, and leaves cuts by hand
 
 test "every minute keeps the rules through the longest cut, whose counts run on past midnight" {
   var city = city_at(16)
-  Command.book(Request { scope: :everywhere, time: 17 * 60, length: 8 * 60 }).apply(edit city)
+  Command.book(CutRequest { scope: :everywhere, time: 17 * 60, length: 8 * 60 }).apply(edit city)
   for _ in 0..10 * 60 { step_checked(edit city) }
   counts = city.schedule.bookings[0].counts
   expect counts.swaps > 0 and counts.sent_elsewhere > 0
@@ -108,7 +108,7 @@ test "every minute keeps the rules with Last resort on, through a heatwave, a re
     Command.set_terms(Terms { minimum: 95, pair_gap: each(2, 10), has_last_resort: true }),
     :set_weather(:heatwave),
     :set_recalled(:c, true),
-    :book(Request { scope: :everywhere, time: 18 * 60, length: 60 }),
+    :book(CutRequest { scope: :everywhere, time: 18 * 60, length: 60 }),
   ] {
     command.apply(edit city)
   }
@@ -153,7 +153,7 @@ fn drawn_command(edit luck: random.Rng, city: City) -> Command {
     })
     3 => :set_weather(Weather.all[luck.below(3)])
     4 => :set_recalled(Batch.all[luck.below(6)], luck.below(2) == 0)
-    5 => :book(Request {
+    5 => :book(CutRequest {
       scope: if luck.below(4) == 0 { :everywhere } else { :only(site) },
       time: (city.now / 30 + luck.below(16)) % 48 * 30,
       length: luck.between(1, 16) * 30,

@@ -18,12 +18,12 @@ pub type Scope = only(Site) | everywhere
 pub fn Scope.has(self, site: Site) -> Bool { self == :everywhere or self == :only(site) }
 
 // What the operator asks for.
-pub data Request { scope: Scope, time: StartTime, length: Length }
+pub data CutRequest { scope: Scope, time: StartTime, length: Length }
 
 // A cut lasts from its start, up to but not including its end.
 pub data Cut { scope: Scope, start: Minute, end: Minute } where start < end
 
-pub fn Request.cut(self, now: Minute) -> Cut {
+pub fn CutRequest.cut(self, now: Minute) -> Cut {
   // The cut starts the next time after now that the clock shows the time that's asked for.
   claim now < result.start <= now + 24 * 60 and result.start % (24 * 60) == @time
   claim result.end == result.start + @length and result.scope == @scope

@@ -11,11 +11,11 @@ fn schedule_of(cuts: [Cut]) -> Schedule {
 }
 
 test "a cut starts the next time that the clock shows its time, which is never now" {
-  asked = Request { scope: :everywhere, time: 990, length: 480 }
+  asked = CutRequest { scope: :everywhere, time: 990, length: 480 }
   expect asked.cut(989) == Cut { scope: :everywhere, start: 990, end: 1470 }
   expect [990, 991, 1440, 2430].map(now => asked.cut(now).start) == [2430, 2430, 2430, 3870]
 
-  midnight = Request { ..asked, time: 0 }
+  midnight = CutRequest { ..asked, time: 0 }
   expect [0, 1439, 1_440_000].map(now => midnight.cut(now).start) == [1440, 1440, 1_441_440]
 }
 
@@ -58,7 +58,7 @@ test "a schedule agrees with a plain diary of half hours" (seed: Int) {
     chosen = Site.all[luck.below(3)]
     scope: Scope = if luck.below(5) == 0 { :everywhere } else { :only(chosen) }
     named = Site.all.filter(site => scope == :everywhere or site == chosen)
-    asked = Request { scope, time: luck.below(48) * 30, length: luck.between(1, 16) * 30 }
+    asked = CutRequest { scope, time: luck.below(48) * 30, length: luck.between(1, 16) * 30 }
     var start = now + 1
     while start % 1440 != asked.time { start += 1 }
     halves = List.filled_by(asked.length / 30, i => start / 30 + i)

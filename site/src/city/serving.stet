@@ -112,7 +112,7 @@ spec fn has_fullest(before: Fleet, after: Fleet, site: Site, id: ScooterId, term
 
   before.allows(taken, site.cabinet(), id, terms) and every other: Offer {
     if before.allows(other, site.cabinet(), id, terms) {
-      other == taken or handout.is_fuller_offer(taken, other, before)
+      other == taken or handout.offer_goes_before(taken, other, before)
     }
   }
 }

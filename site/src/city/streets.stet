@@ -105,7 +105,7 @@ fn shortest_distances() -> List<List<Int>> {
 
 // A vehicle has `remaining` units to go on the block from `behind` to `ahead`. It only turns at
 // junctions.
-pub type Vehicle { behind: Junction, pub readonly ahead: Junction, remaining: Size = 0 }
+pub type Vehicle { behind: Junction, ahead: Junction, remaining: Size = 0 }
 
 pub fn Vehicle.new(junction: Junction) -> Vehicle { Vehicle { behind: junction, ahead: junction } }
 

@@ -93,8 +93,9 @@ pub fn choose(
   earliest_offer(ready, fleet, scooter, terms)
 }
 
-// Whether one pack has more charge than another, or as much and a lower slot.
-spec fn is_fuller(one: PackId, other: PackId, fleet: Fleet) -> Bool {
+// Whether one pack goes before another as a last resort: it has more charge, or as much and a lower
+// slot.
+spec fn goes_before(one: PackId, other: PackId, fleet: Fleet) -> Bool {
   (charge, other_charge) = (fleet.packs[one].charge, fleet.packs[other].charge)
   charge > other_charge or (charge == other_charge and slot_of(one, fleet) < slot_of(other, fleet))
 }
@@ -105,30 +106,33 @@ spec fn slot_of(id: PackId, fleet: Fleet) -> Int {
 
 spec fn is_fullest_first(ids: [PackId], fleet: Fleet) -> Bool {
   every later in 0..ids.size {
-    every earlier in 0..later { is_fuller(ids[earlier], ids[later], fleet) }
+    every earlier in 0..later { goes_before(ids[earlier], ids[later], fleet) }
   }
 }
 
-// Whether one offer's first pack is the fuller, or it's the same pack and its second is.
-pub spec fn is_fuller_offer(one: Offer, other: Offer, fleet: Fleet) -> Bool {
+// Whether one offer's first pack goes before the other's, or it's the same and its second does.
+pub spec fn offer_goes_before(one: Offer, other: Offer, fleet: Fleet) -> Bool {
   match (one, other) {
-    (:one(id), :one(other_id)) => is_fuller(id, other_id, fleet)
-    (:pair(first, second), :pair(other_first, other_second)) => is_fuller(first, other_first, fleet)
-      or (first == other_first and is_fuller(second, other_second, fleet))
+    (:one(id), :one(other_id)) => goes_before(id, other_id, fleet)
+    (:pair(first, second), :pair(other_first, other_second)) => {
+      goes_before(first, other_first, fleet)
+        or (first == other_first and goes_before(second, other_second, fleet))
+    }
     else => false
   }
 }
 
-// The fullest pack or pair that these terms allow, whatever its wear.
+// The fullest pack or pair that these terms allow, whatever its wear. A last resort's terms have
+// their own minimum, so packs that are ready by those may be ones that the page calls low.
 pub fn fullest(fleet: Fleet, cabinet: CabinetId, scooter: ScooterId, terms: Terms) -> Offer? {
   claim if result is some(offer) { fleet.allows(offer, cabinet, scooter, terms) }
   claim every other: Offer {
     if fleet.allows(other, cabinet, scooter, terms) {
-      result is some(offer) and (offer == other or is_fuller_offer(offer, other, fleet))
+      result is some(offer) and (offer == other or offer_goes_before(offer, other, fleet))
     }
   }
 
-  claim if result is some(:pair(first, second)) { is_fuller(first, second, fleet) }
+  claim if result is some(:pair(first, second)) { goes_before(first, second, fleet) }
 
   // No other pair would take the scooter further, though the fullest goes by its fuller pack.
   claim every other: Offer {
@@ -138,10 +142,10 @@ pub fn fullest(fleet: Fleet, cabinet: CabinetId, scooter: ScooterId, terms: Term
   }
 
   // The packs come in the order of their slots, and the sort leaves a tie that way.
-  var ready = ready_packs(fleet, cabinet, terms)
-  ready.sort_by(id => -fleet.packs[id].charge)
-  prove is_fullest_first(ready, fleet)
-  earliest_offer(ready, fleet, scooter, terms)
+  var allowed = ready_packs(fleet, cabinet, terms)
+  allowed.sort_by(id => -fleet.packs[id].charge)
+  prove is_fullest_first(allowed, fleet)
+  earliest_offer(allowed, fleet, scooter, terms)
 }
 
 // The earliest of these packs, or their earliest pair if the scooter needs two.
@@ -169,8 +173,8 @@ pub fn matched_pair(ids: [PackId], fleet: Fleet, terms: Terms) -> (PackId, PackI
     every one in ids {
       every other in ids {
         if is_pair(one, other, fleet, terms) {
-          is_fuller(first, one, fleet)
-            or (first == one and (second == other or is_fuller(second, other, fleet)))
+          goes_before(first, one, fleet)
+            or (first == one and (second == other or goes_before(second, other, fleet)))
         }
       }
     }

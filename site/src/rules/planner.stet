@@ -43,7 +43,9 @@ pub data Brief {
 }
 
 data Stocked { number: SlotNumber, pack: Pack }
-data Request { number: SlotNumber, order: Order }
+
+// The order that the planner would like for a slot, which `grant` may cut short.
+data PowerRequest { number: SlotNumber, order: Order }
 
 // Whether these are enough of the cabinet's packs for the next three hours, and its limit gives
 // enough energy in that time to bring them all to the minimum charge.
@@ -112,7 +114,7 @@ spec fn needs_matching(number: SlotNumber, fleet: Fleet, brief: Brief) -> Bool {
 }
 
 // Whether both slots hold a pack, and the first one's has more charge.
-spec fn is_fuller(one: SlotNumber, other: SlotNumber, fleet: Fleet, brief: Brief) -> Bool {
+spec fn has_more_charge(one: SlotNumber, other: SlotNumber, fleet: Fleet, brief: Brief) -> Bool {
   fleet.pack_in(brief.cabinet, one) is some(fuller)
     and fleet.pack_in(brief.cabinet, other) is some(pack)
     and fuller.charge > pack.charge
@@ -124,7 +126,7 @@ spec fn is_chargeable(stocked: Stocked, fleet: Fleet, brief: Brief) -> Bool {
     and stocked.pack.charge < capacity
 }
 
-spec fn is_truthful(asked: Request, fleet: Fleet, brief: Brief, policy: Policy) -> Bool {
+spec fn is_truthful(asked: PowerRequest, fleet: Fleet, brief: Brief, policy: Policy) -> Bool {
   asked.order.is_true_of(fleet.pack_in(brief.cabinet, asked.number), brief.terms, policy)
     and (asked.order.watts > 0 or asked.order.duty == :resting)
     and (asked.order.duty != :matching or needs_matching(asked.number, fleet, brief))
@@ -150,7 +152,7 @@ pub fn plan(fleet: Fleet, brief: Brief, policy: Policy) -> List<Order> {
   // A pack that's being matched gains on every fuller one, by all the power that it takes.
   claim every number, order in result {
     every at, other in result {
-      if order.duty == :matching and is_fuller(at, number, fleet, brief) { other.watts == 0 }
+      if order.duty == :matching and has_more_charge(at, number, fleet, brief) { other.watts == 0 }
     }
   }
 
@@ -224,7 +226,7 @@ fn idle_duty(held: Pack?, terms: Terms) -> Duty {
 }
 
 // Grants requests in turn until the power runs out. A slot that gets none keeps its idle duty.
-fn grant(edit orders: List<Order>, requests: [Request], limit: Size) {
+fn grant(edit orders: List<Order>, requests: [PowerRequest], limit: Size) {
   require orders.size == slots_a_cabinet
   claim orders.size == slots_a_cabinet
   claim orders.sum(order => order.watts) <= old orders.sum(order => order.watts) + limit
@@ -269,13 +271,13 @@ fn grant(edit orders: List<Order>, requests: [Request], limit: Size) {
   }
 }
 
-fn share_evenly(chargeable: [Stocked], limit: Size) -> List<Request> {
+fn share_evenly(chargeable: [Stocked], limit: Size) -> List<PowerRequest> {
   chargeable.map(stocked => request(stocked, :gentle, min(limit / chargeable.size, fastest_watts)))
 }
 
 // The planner's requests, with the most urgent first. A few packs at full power are ready long
 // before many packs on a share of it.
-fn concentrate(chargeable: [Stocked], fleet: Fleet, brief: Brief) -> List<Request> {
+fn concentrate(chargeable: [Stocked], fleet: Fleet, brief: Brief) -> List<PowerRequest> {
   proved require every stocked in chargeable { is_chargeable(stocked, fleet, brief) }
   proved require chargeable.all_distinct(stocked => stocked.number)
   claim every asked in result { is_truthful(asked, fleet, brief, :planned) }
@@ -286,7 +288,7 @@ fn concentrate(chargeable: [Stocked], fleet: Fleet, brief: Brief) -> List<Reques
 
   claim every asked in result {
     every other in result {
-      asked.order.duty != :matching or not is_fuller(other.number, asked.number, fleet, brief)
+      asked.order.duty != :matching or not has_more_charge(other.number, asked.number, fleet, brief)
     }
   }
 
@@ -301,7 +303,7 @@ fn concentrate(chargeable: [Stocked], fleet: Fleet, brief: Brief) -> List<Reques
     }
   }
 
-  var requests = List<Request>(), resting = List<SlotNumber>()
+  var requests = List<PowerRequest>(), resting = List<SlotNumber>()
   ready = handout.ready_packs(fleet, brief.cabinet, brief.terms).size
   line = chargeable.filter(stocked => not brief.terms.is_ready(stocked.pack))
 
@@ -346,7 +348,7 @@ fn concentrate(chargeable: [Stocked], fleet: Fleet, brief: Brief) -> List<Reques
 
     invariant every asked in requests {
       (asked.order.duty != :matching or runner_up == asked.number)
-        and if runner_up is some(number) { not is_fuller(asked.number, number, fleet, brief) }
+        and if runner_up is some(number) { not has_more_charge(asked.number, number, fleet, brief) }
     }
 
     if runner_up == stocked.number {
@@ -396,9 +398,9 @@ fn can_spare(slot: SlotNumber, resting: [SlotNumber], fleet: Fleet, brief: Brief
   true
 }
 
-fn request(stocked: Stocked, duty: Duty, watts: Watts) -> Request {
+fn request(stocked: Stocked, duty: Duty, watts: Watts) -> PowerRequest {
   room = capacity - stocked.pack.charge
-  Request { number: stocked.number, order: Order { duty, watts: min(watts, room) } }
+  PowerRequest { number: stocked.number, order: Order { duty, watts: min(watts, room) } }
 }
 
 // The highest rate that leaves the pack cool enough to go on charging. Near the limit the fans are

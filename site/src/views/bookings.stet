@@ -1,7 +1,7 @@
 // The form that books a power cut, and a row for each booking.
 import ../city/day
 import ../city/schedule {
-  Booking, Counts, Cut, Length, Request, Scope, StartTime, half_hour, longest_cut,
+  Booking, Counts, Cut, CutRequest, Length, Scope, StartTime, half_hour, longest_cut,
 }
 import ../city/sites { Site }
 import ../console
@@ -31,7 +31,7 @@ view BookingForm() {
   var was_refused = false
 
   live scope: Scope = if @site is some(chosen) { :only(chosen) } else { :everywhere }
-  live request = Request { scope: @scope, time: @time, length: @length }
+  live request = CutRequest { scope: @scope, time: @time, length: @length }
   live clash = console.planned.schedule.clash(@request.cut(console.planned.now))
 
   fn book() {

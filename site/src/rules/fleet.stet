@@ -212,14 +212,9 @@ pub fn Fleet.swap(
     }
   }
 
-  // A rider who needs two leaves with two that match.
-  claim if result and old @needs_pair(scooter) {
-    @at(:scooter(scooter, :front)) is some(front)
-      and @at(:scooter(scooter, :rear)) is some(rear)
-      and terms.are_matched(@packs[front], @packs[rear])
-  }
-
+  // A rider who needs two leaves with two that match, and any other with one.
   claim if result { has_full_set(old self, self, scooter, terms) }
+
   claim if result { @lowest_on(scooter) == (old self).lowest_in(offer) }
   claim every other: ScooterId { other == scooter or keeps_packs(old self, self, other) }
 
@@ -291,9 +286,7 @@ pub fn Fleet.drive(edit self, scooter: ScooterId, watts: Watts) {
 // Lets every pack spend a minute in this air.
 pub fn Fleet.settle_heat(edit self, air: Temperature) {
   claim identical(@custody, old @custody) and keeps_recalls(old self, self)
-  claim every id, pack in old @packs {
-    @packs[id].charge == pack.charge and @packs[id].is_recalled == pack.is_recalled
-  }
+  claim every id, pack in old @packs { @packs[id].charge == pack.charge }
 
   for id in 0..@packs.size {
     airflow: Airflow = if @custody.places[id] is :slot(_, _) { :fanned } else { :still }

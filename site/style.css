@@ -55,13 +55,26 @@ html, body { background: var(--night); color: var(--ink); font-variant-numeric: 
 .middle { grid-area: middle; display: grid; gap: 12px; min-width: 0 }
 
 /* The batches can be at the foot of the page, so it has room for all six to be recalled. If lifting
-   a recall shortened it, it would scroll that button from under the pointer. */
+   a recall shortened it, it would scroll that button from under the pointer. recalls.css draws a
+   recalled row from the first three of these. The next two are measured, and rounded up. */
+.controls {
+  --batch-gap: 3px;
+  --report-line: 15px;
+  --report-height: calc(3 * var(--report-line));
+  --batches-unrecalled: 309px;
+  --batches-warning: 52px;
+  --batches-spare: 11px;
+  --batches-room: calc(
+    var(--batches-unrecalled) + 6 * (var(--batch-gap) + var(--report-height)) + var(--batches-warning) + var(--batches-spare)
+  );
+}
+
 @media (min-width: 1241px) {
-  .controls { grid-template-rows: auto minmax(660px, auto); align-items: start }
+  .controls { grid-template-rows: auto minmax(var(--batches-room), auto); align-items: start }
 }
 
 @media (960px < width <= 1240px) {
-  .controls { min-height: 660px }
+  .controls { min-height: var(--batches-room) }
 }
 
 @media (max-width: 1240px) {

@@ -290,9 +290,17 @@ test "a cut can be booked and cancelled by keyboard, and typing a name sets off 
   expect rows_in(tab).is_empty() and tab.is_focused(css(".bookings"))
 }
 
+// How far down the page the batches start, at 1440 by 900.
+fn batches_top(tab: BrowserTab) -> F64 {
+  tab.resize(1440, 900)
+  tab.bounding_box(css("[aria-label=Batches]")).y - tab.bounding_box(css(".console")).y
+}
+
 test "bookings fit at any width, and don't push the batches down" {
   set_time_limit(120s)
-  tab = open_with_evening_cut()
+  tab = open_paused()
+  with_no_bookings = batches_top(tab)
+  book(tab, "Hubin Road", "18:00", "3 hours")
   book(tab, "All cabinets", "17:00", "1 hour")
   book(tab, "Gongchen Bridge", "19:00", "1.5 hours")
   for _ in 0..2 { book(tab, "Gongchen Bridge", "23:30", "30 minutes") }
@@ -305,7 +313,5 @@ test "bookings fit at any width, and don't push the batches down" {
     [".bookings form", ".booking > div", ".power-heading"],
     ".bookings :is(select, button, p, strong, span), .power-heading > *",
   )
-
-  // That's where they are with no bookings.
-  expect tab.bounding_box(css("[aria-label=Batches]")).y <= 555.5
+  expect batches_top(tab) == with_no_bookings
 }

@@ -228,11 +228,16 @@ test "Last resort works by keyboard, and the shortcuts still work while it has t
   expect not tab.is_checked("Last resort")
 }
 
+// The settings end just above this, and leave the batches only 3 pixels to spare once one is
+// recalled.
+const lowest_top_of_batches = 555.5
+
 test "all six batches are on the opening screen at 1440 by 900" {
   set_time_limit(120s)
   tab = open_paused()
   tab.resize(1440, 900)
   expect tab.bounding_boxes(css(".batch")).count(row => row.y + row.height <= 900.0) == 6
+  expect tab.bounding_box(css("[aria-label=Batches]")).y <= lowest_top_of_batches
 }
 
 test "Last resort and its longest event fit at any width" {

@@ -2,10 +2,10 @@
 header { display: flex; align-items: center; justify-content: space-between }
 h2, p { margin: 0; max-width: none }
 h3 { margin: 0; font-size: 11px; letter-spacing: 0.08em; text-transform: uppercase; color: var(--dim) }
-.halves { display: grid; grid-template-columns: 3fr 2fr; gap: 16px 30px; margin-top: 16px }
+.halves { display: grid; grid-template-columns: 3fr 2fr; gap: 16px 30px }
 section { display: grid; align-content: start; gap: 9px }
 ul { margin: 0 0 8px; padding-left: 18px }
-.last-resort, .cuts, .bare, .stuck { margin-top: 16px }
+.halves, .halves ~ section { margin-top: 16px }
 
 .duties { display: grid; gap: 6px; margin: 0 }
 .duties > div { display: grid; grid-template-columns: 108px 1fr; align-items: start; line-height: 1.35 }

@@ -11,7 +11,7 @@ ul { display: grid; gap: 9px; margin: 0; padding: 0; list-style: none }
 .census dd { margin: 0; font-size: 20px; font-weight: 700; line-height: 1.1 }
 .census dt { display: flex; align-items: center; gap: 5px; font-size: 12px; font-weight: 400; color: var(--dim) }
 
-.batch { display: grid; grid-template-columns: 1fr 62px; align-items: center; gap: 3px 10px; margin: 0; line-height: 1.2 }
+.batch { display: grid; grid-template-columns: 1fr 62px; align-items: center; gap: var(--batch-gap) 10px; margin: 0; line-height: 1.2 }
 .batch.recalled { --tint: #1f2238; border-radius: 2px; background: var(--tint); box-shadow: 0 0 0 3px var(--tint) }
 .batch button { grid-area: 1 / 2 / span 2 }
 .name small { color: var(--dim) }
@@ -20,10 +20,10 @@ ul { display: grid; gap: 9px; margin: 0; padding: 0; list-style: none }
 .spread { display: flex; height: 7px; overflow: hidden; border-radius: 3px }
 .spread i { background: var(--tone); transition: width 0.4s }
 
-.alert { display: grid; gap: 0; margin: 0; padding: 5px 6px; font-size: 12px; font-weight: 600; line-height: 1.3; border-left: 3px solid var(--fast); border-radius: 4px; color: var(--fast) }
+.alert { display: grid; gap: 0; margin: 0; padding: 0 6px; font-size: 12px; font-weight: 600; border-left: 3px solid var(--fast); border-radius: 4px; color: var(--fast) }
 .alert p { margin: 0 }
+.overload { padding-block: 5px; line-height: 1.3 }
 
 /* A recalled row has room for its counts and both warnings from the start, so that time can't move the
-   buttons below it. Words that needed more would scroll. */
-.report { grid-column: 1 / -1; height: 45px; overflow-y: auto; font-size: 12px; line-height: 15px }
-.report .alert { padding-block: 0; line-height: inherit }
+   buttons below it. Words that needed more would scroll. Its sizes are in style.css, which adds them up. */
+.report { grid-column: 1 / -1; height: var(--report-height); overflow-y: auto; font-size: 12px; line-height: var(--report-line) }

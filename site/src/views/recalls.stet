@@ -22,7 +22,7 @@ pub view Recalls() {
     </ul>
     // Above the rows, this would push another batch's Lift under the pointer as it appeared.
     if @overload is some(overload) {
-      <div class="alert warning" role="alert">
+      <div class="alert warning overload" role="alert">
         <p>
           "These recalls can't all finish: {overload.recalled} packs are recalled, and the vans hold {overload.racks}."
         </p>

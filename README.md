@@ -1,83 +1,151 @@
 # Swap Console
 
-A console over eight scooter battery swap cabinets in a simulated Hangzhou. 120 riders trade empty
-packs for full ones, and each minute a planner decides which packs to charge, how hard, and which to
-hand out. A second city runs alongside with ordinary cabinets, the same riders and the same
-commands, so that you can see what the planner is worth.
+This is a console for a scooter maker's operations team. It runs eight battery swap cabinets in a
+simulated Hangzhou, where 120 riders trade empty packs for full ones. Each minute a planner decides
+which packs to charge, how hard, and which to hand out. You can cut the power, change the minimum
+charge or recall a batch, and watch how it copes. A second city runs alongside with ordinary cabinets
+and the same riders, so that you can see what the planner is worth.
 
-It's a web page with no server, written in Stet. Stet's pages are experimental, and this one has
-been tried only in Chromium.
+## Running it
+
+It's a web page written in Stet. It has no server, and saves nothing. Stet's pages are experimental,
+and this one has been tried only in Chromium.
 
     stet run --watch    # serves it at http://127.0.0.1:8080, with Node 22.15 or later
     stet prove          # proves the claims
     stet test           # runs the tests, some of them in Chromium
 
-## Using it
+The page opens at 16:30, half an hour before the rush, with its clock running. To see an evening in a
+heatwave, do this:
 
-The page opens at 16:30, half an hour before the rush, and saves nothing.
+1. Click **Pause**, then **Start over** (the round arrow), and then **Start again**. The clock now
+   stands at 16:30.
+2. Click **Heatwave**.
+3. Click **+1 hour** seven times. At 23:30, the scoreboard above the map has these figures.
 
-- Click a cabinet on the map to see its twelve slots, and to limit or cut its power.
-- Beside each ring are its name, "No power" if it has none, and its queue. Riders, vans and the
-  followed pack's marker pass under these, so nothing on the map hides them or the count.
-- Click a pack to learn why it's being treated as it is, to follow it, or to make it overheat.
-- Point at "Riders each hour" for an hour's figures, or tab to it and use the arrow keys.
-- Book a power cut ahead, in the panel under the map, and watch the planner get ready for it (see
-  "Booked cuts").
-- Change the minimum charge, the gap allowed within a pair, or the weather.
-- Turn on "Last resort", so that a rider who's about to give up takes a pack below the minimum (see
-  "The last resort").
-- Recall a batch. Its packs are locked at once, riders bring them in over the next few hours, and
-  the vans collect them. They stay locked until you lift the recall. The panel of batches warns you
-  if it's stuck (see "When a recall is stuck").
+| | With the planner | Without it |
+|-|-|-|
+| Packs ready now | 35 | 32 |
+| Swaps today | 372 | 357 |
+| Turned away today | 33 | 90 |
+| Worn share of packs handed out | 12% | 25% |
 
-"How it works" explains the colors, the last resort, the cuts, bare cabinets and the warnings, and
-lists the keys. No letter key acts while the Batch, State or Columns list in "All packs" is open,
-wherever the focus is.
+Click a cabinet on the map to see its twelve slots, and to limit or cut its power. Click a pack to
+learn why it's treated as it is, to follow it, or to make it overheat. For an hour's figures, point at
+"Riders each hour", or tab to it and use the arrow keys. "How it works" explains the colors and lists
+the keys.
 
-## The rules
+## What is proved, and what is only tested
 
-### Proved
-
-These hold in every minute, whatever the operator has set. A pack is *overheated* at 52 °C or more,
-and *locked* if it's overheated or recalled. If it isn't locked, it's *ready* at the minimum charge or
-above, and *low* below that.
-
-**Packs and riders**
+The brief's three rules are proved for every minute, whatever the operator has set. A last resort is
+no exception to them.
 
 - **Every pack is in exactly one slot, scooter or van,** and no slot holds two. No pack appears or
   goes missing.
-- **A recalled or overheated pack is never charged or handed out,** even as a last resort.
-- **A rider who needs two gets two within the allowed gap, or keeps the old pair,** even as a last
-  resort. A scooter always has as many packs as it had.
-- **Nobody gets a pack below the minimum charge unless Last resort is on and they've waited their ten
-  minutes. Nobody gets one below 50% as a last resort.**
-- A cabinet hands packs only to the riders who are waiting at it. Each minute they all get a turn,
-  longest wait first. A rider is served if it has a ready pack, or a ready pair within the gap if
-  they need two.
-- With Last resort on, a rider who's still unserved after ten minutes gets the fullest pack or pair
-  that the rules above allow, if there is one and it does them good. A tie goes to the lower slot.
-- **A last resort never leaves a rider with less charge, unless it rids them of a recalled or
-  overheated pack.** A pair's charge is that of its lower pack. A rider who's due one is turned away
-  only if no pack or pair that the rules allow would do them good.
-- **No rider chooses a bare cabinet while one of their other choices isn't bare,** on setting off or
-  after giving up. A cabinet is *bare* if it holds fewer packs than they need, not counting recalled
-  ones.
-- Of the choices that this leaves, a rider who sets off to swap is sent to the nearest that has power
-  or can spare their packs, or else to the nearest. That doesn't count as being turned away.
-- A rider who's turned away is sent to another cabinet that could serve them, if there is one.
+- **A recalled or overheated pack is never charged or handed out.**
+- **A rider who needs two gets two within the allowed gap, or keeps the old pair.** A scooter always
+  has as many packs as it had.
 
-**Charging**
+The proofs also cover who is served and with what, which cabinet a rider chooses, the limits on
+charging, what each command changes, what a van's crew does, and when a recall is said to be stuck.
+[The rules](#the-rules) say just which of their lines are proved.
 
-- **A cabinet never draws more than its limit, and draws nothing while it's cut,** by hand or by a
-  booking.
-- Each pack in a slot takes exactly the watts shown for it, and no other pack gains charge.
-- A pack is charged only below 40 °C, and charging never overheats it.
-- A worn pack rests only if its cabinet has a pack ready, and the packs that aren't resting can meet
-  its forecast for three hours. The forecast is at least what the riders already coming need. The
-  count ignores heat, so it doesn't promise that nobody is turned away (see "When a worn pack rests").
-- For three hours before a booked cut, the planner has no pack there Resting or on Slow charge. Every
-  low pack below 40 °C is on Fast charge, unless all the power is in use.
-- The label that the planner gives a slot is true of its pack:
+The rest is only tested:
+
+- **How good the planner is.** In three summer days it turns away less than half as many riders as
+  ordinary cabinets do, but nothing says that its plans are the best.
+- **Time and travel.** The proofs take a rider's count of minutes and the distances along the streets
+  as given. They don't say that a rider ever sets off or gives up, that a van ever stops, or that a
+  recall finishes.
+- **The simulation's details.** Tests cover the opening stock, the forecast's usual demand, the day's
+  figures, each cabinet's history, and how fast packs drain, warm, cool and wear.
+- **The screen.** Tests read back what it shows, try each control, and measure its layout.
+
+The longest tests start from a drawn city, and check every minute of a day of about ninety-five drawn
+commands against a plain model. With the power and terms back to normal, one recall then has to finish
+within a day, and the slots have to refill within six hours of its being lifted.
+
+The proofs have these limits too:
+
+- "Start over" replaces both cities, so no rule holds across it. Apart from that, the compiler checks
+  that only a passing minute or a command changes a pack. A new way to change one would have to be
+  added to that check.
+- They say nothing of a minute or a command that stops with an error. Some indexes and sums are checked
+  only as the page runs.
+- The proof that a command reaches both cities rests on Stet's experimental model of a page.
+
+## The rules
+
+**A rule marked ✓ is proved,** and the others are only tested. They hold in both cities, unless they
+name the planner.
+
+A pack is *overheated* at 52 °C or more, and *locked* if it's overheated or recalled. If it isn't
+locked, it's *ready* at the minimum charge or above, and *low* below that. It's *worn* from 600 cycles.
+A cabinet has *no power* while it's cut or its limit is zero.
+
+### Commands
+
+- ✓ A command reaches the setting, cabinet, batch, pack or booking that it names, in both cities, and
+  changes no other.
+- ✓ Recalls, cuts by hand and settings stay until the operator changes them. A booking stays until
+  it's cancelled or dismissed.
+- Starting over goes back to 16:30 on day 1, undoes every command, and stops following a pack. The
+  speed, the open cabinet and view, and the booking form stay as they are.
+
+### Where a rider goes
+
+A cabinet is *bare* for a rider if it holds fewer packs than they need, not counting recalled ones. Low
+and overheated packs count, and so do those that other riders are coming for. It *could serve* them if
+it has a ready pack, or a ready pair within the gap if they need two. It *can spare* their packs if it
+could serve them, and has enough ready for everyone already coming or waiting too, including those who
+set off earlier in that minute.
+
+- ✓ No rider chooses a bare cabinet, even one with power, while another of their choices isn't bare.
+- ✓ Of the choices that this leaves, a rider who sets off goes to the nearest that has power or can
+  spare their packs, or else to the nearest. That doesn't count as being turned away.
+- A rider who passes over their nearest cabinet counts once as sent elsewhere, there. Its "Latest here"
+  says "Chen Yan was sent on to Wulin Square".
+- ✓ A rider who's turned away goes to another cabinet that could serve them, if there is one.
+- They take the nearest such of the other seven, whether or not it has power. If there's none, they try
+  one of their choices at random, or park if their shift is over.
+- Riders choose in turn, and only as they set off or give up. So one who's on the way keeps going, even
+  if the cabinet becomes bare.
+- A scooter goes on running on a locked pack until there's a good one to trade, so no rider is
+  stranded. In a blackout, that lasts until the power is back.
+
+### Serving
+
+- ✓ A cabinet hands packs only to the riders who are waiting at it. Each minute they all get a turn,
+  longest wait first, and each is served if it could serve them.
+- ✓ Nobody gets a pack below the minimum charge, except as a last resort.
+- The planner hands out fresher packs first, and ordinary cabinets hand out their fullest.
+- A rider who has waited ten minutes and gets nothing is turned away. Each such visit counts.
+
+### The last resort
+
+- ✓ A rider is due a last resort only while "Last resort" is on, and they're unserved after ten minutes.
+- ✓ They're offered the fullest pack or pair that the locks and the gap allow, where each pack has at
+  least 50%. Fullest goes by exact charge, and a tie goes to the lower slot. So from 100%, 93%, 79% and
+  76%, with a gap of 5%, a rider who needs two is offered the last two.
+- ✓ They take it just if it does them good: it has more charge than they have, or one of their own packs
+  is locked. A pair's charge is its lower pack's. They're turned away only if nothing that's allowed
+  would do them good. An ordinary swap has no such test.
+- The setting is off when the page opens. It applies at once, also to riders who are already waiting.
+- A last resort counts as a swap, and not as turned away, in the day's figures, the charts and a
+  booking's row. "Latest here" says "Zhao Yan took P-041 at 68% as a last resort", and names the fuller
+  of two first.
+- It has no part in which packs count as ready, how they're charged or how riders choose a cabinet.
+
+### Charging
+
+- ✓ A cabinet never draws more than its limit, and draws nothing while it's cut, by hand or by a booking.
+- With no power its doors still open, so ready packs are handed out.
+- ✓ Each pack in a slot takes exactly the watts shown for it, and no other pack gains charge.
+- ✓ A pack is charged only below 40 °C, and charging never overheats it.
+- ✓ A cabinet's forecast is at least what the riders already coming need.
+- The planner concentrates the power on a few packs, and matches pairs. Fast charge is up to 1200 W. It
+  drops to 500 W near 40 °C, and lower if the power runs out. Ordinary cabinets share their power evenly.
+- ✓ The label that the planner gives a slot is true, as this table says.
 
 | Label | Its pack | Its power |
 |-|-|-|
@@ -87,242 +155,126 @@ above, and *low* below that.
 | Topping up | is ready, and below 40 °C | Up to 500 W |
 | Matching | is ready and below 40 °C. Another ready pack is fuller, but no two make a pair | Some, and fuller packs get none |
 | Cooling | is low, and at 40 °C or more | None |
-| Fast charge | is low, and below 40 °C | Some. How much is only tested |
+| Fast charge | is low, and below 40 °C | Some |
 | Slow charge | is low, and below 40 °C | Up to 500 W |
 | Queued | is low and below 40 °C, and all of the cabinet's power is in use | None |
 | Resting | is low, below 40 °C and worn | None |
 | Empty | isn't there | None |
 
-**The operator's commands**
+### Resting
 
-- **A command reaches the setting, cabinet, batch, pack or booking that it names,** in both cities,
-  and changes no other.
-- Recalls, cuts by hand and settings stay until the operator changes them. A booking stays until it's
-  cancelled or dismissed.
-- A booked cut starts the next time that the clock shows its time, and lasts as long as was asked.
-  Bookings are kept in order, and marked as "Booked cuts" says.
-- A booking that would overlap another at one of its cabinets is refused whole, naming the first such
-  cabinet. Every other booking is taken.
+- ✓ The planner rests a pack only if its cabinet has a pack ready, and can meet its forecast for three
+  hours. To tell, it counts the ready packs. It adds as many of the others, apart from locked and resting
+  ones, as three hours at the present limit could bring to the minimum charge. A cut cabinet's limit is
+  nothing.
+- That count takes the packs nearest to ready first. It ignores heat, so in hot weather it can be too
+  hopeful, and it doesn't promise that nobody is turned away.
+- The ready packs, and those ahead of this one in the line to charge, must also number at least two
+  more than that forecast.
+- If a cabinet can spare only some of its worn packs, those at the back of the line rest. One that may
+  not rest charges slowly if there's power left, and is Queued if there's none.
+- One ready pack is enough, so a worn pack may rest while a rider who needs two is turned away.
 
-**Vans and recalls**
+### Booked cuts
 
-- When a van stops at a cabinet, its crew collects every recalled pack and fills every slot, as far as
-  its racks and spares allow. They never put a locked pack in a slot, and take a pack with 35% or
-  more only if it's recalled.
-- A recalled pack that has reached a van stays there until the recall is lifted.
-- **Each warning of a stuck recall is due exactly when "When a recall is stuck" says,** with the right
-  numbers. A batch's wait starts at its recall, and restarts only when one of its own packs reaches a
-  van.
+A booking is for one cabinet or all eight. It starts on an hour or a half hour, and lasts from 30
+minutes to 8 hours.
 
-### Where the proofs stop
+- ✓ It starts the next time after now that the clock shows its time, and lasts as long as was asked. The
+  cabinet is cut from its start, up to but not including its end.
+- ✓ A cabinet's bookings may touch. One that would overlap is refused whole, naming the first such
+  cabinet in the order of the arrows, from Wulin Square. Every other booking is taken.
+- ✓ Bookings are listed in order of start and then as booked, and are marked as the table says.
+- ✓ While a cabinet prepares, the planner has no pack there Resting or on Slow charge. Every low pack
+  below 40 °C is on Fast charge, unless all the power is in use.
+- Those fast charges go in the usual order, and their reason names the cabinet's next cut. Matching and
+  topping up go on. A cabinet prepares even while it's cut, so its worn packs are then Queued. Ordinary
+  cabinets don't prepare.
+- A booked cut shows on the map and in the Grid's count. The cabinet's panel says "Booked cut until
+  21:00", allowing for bookings that touch, or "Cut off" if it's also cut by hand. While the end is 24
+  hours or more away, it adds "on day 2", where midnight belongs to the day that it begins.
+- The power buttons and the C key work only on cuts by hand. The limit's slider is disabled in any cut.
+- Once a cut has started, its row counts the swaps at its cabinets during it, and the riders turned away
+  or sent elsewhere there, in the planner's city.
+- A refusal goes when the form is changed, or the cut would no longer overlap.
 
-- **Time and travel are only tested.** The proofs take a rider's count of minutes and the distances
-  along the streets as given. They don't say that a rider ever sets off or gives up, that a van ever
-  stops at a cabinet, or that a recall finishes.
-- **The screen is only tested:** that it shows the right values, and that each control gives the right
-  command.
-- "Start over" replaces both cities, so no rule holds across it. Apart from that, the compiler checks
-  that only a passing minute or a command changes a pack. A new way to change one would have to be
-  added to that check.
-- The proofs say nothing of a minute or a command that stops with an error. Some indexes and sums are
-  checked only as the page runs.
-- The proof that a command reaches both cities rests on Stet's experimental model of a page.
-
-### Only tested
-
-- The planner concentrates power, matches pairs and rests the worn packs that it can spare. That
-  covers which low packs charge fast or slowly, and the margin of two packs before one rests. In the
-  test's three summer days it turns away less than half as many riders as ordinary cabinets do, but
-  nothing says that its plans are the best.
-- Fast charge is up to 1200 W. Near 40 °C it drops to 500 W, and it gets less if the power runs out.
-- The planner hands out fresher packs first. Ordinary cabinets share their power evenly, and hand out
-  their fullest.
-- A booking's counts, the time and day in "Booked cut until", and which cut a fast charge's reason
-  names. While a cabinet prepares, the order of its fast charges, and that matching and topping up go on.
-- Each rider who sets off has a cabinet chosen in turn, and one who's sent on is noted once, at their
-  nearest cabinet. Nothing but setting off or giving up changes a rider's cabinet, even if it becomes
-  bare. One who gives up during a shift, with nothing stocked, may try any of the choices that are left.
-- With no bookings and power everywhere, the evening's figures are what they were before cuts could
-  be booked.
-- A last resort counts as a swap, and "Latest here" says so. It's off at the start, and with it off
-  the evening's figures are what they were before it was added. Its checkbox works by keyboard, fits
-  at widths from 320 up, and leaves all six batches on the opening screen at 1440×900.
-- Booking works by keyboard, fits at widths from 320 up, and doesn't move the batches at 1440×900.
-- The forecast's usual demand, and how fast packs drain, warm, cool and wear.
-- A recalled batch comes all the way back, the vans go where they're needed, and they refill the
-  slots and rotate worn packs.
-- The opening stock has only real riders and vans, and packs change hands where both holders are drawn.
-- The page opens and starts over with no waits. It words each warning rightly, and shows it in the
-  same minute whether time runs or is skipped. All of them at once fit at widths from 320 up.
-- No Recall or Lift button moves within its panel as time passes or as it's clicked, at six widths
-  from 320 to 1440.
-- The letter keys do nothing while a list or a dialog is open, and work again once it's closed.
-- The reason that a slot gives in words is true, and a tip that's open keeps up with the clock.
-- How riders behave, the day's figures, each cabinet's history, and what the page shows. The map's
-  labels are measured at 1440 and 390 pixels wide, with all eight cabinets cut and queued, and the
-  opening screen's slots and panels at widths from 320 up.
-
-The longest generated runs start from a drawn city at a drawn time, and check every minute of a day
-with about ninety-five commands, bookings and midnight included. With the power and terms back to
-normal, one recall then has to finish within a day, and the slots have to refill within six hours of
-its being lifted.
-
-## Booked cuts
-
-A booking is for one cabinet or all eight, and both cities get it. It starts on an hour or a half
-hour, the next time after now that the clock shows it, and lasts from 30 minutes to 8 hours. A
-cabinet's bookings may touch. One that would overlap is refused whole, naming the first such cabinet.
-
-From its start, up to but not including its end, a cabinet counts as cut in every rule, on the map
-and in the Grid's count. Its panel says "Booked cut until 21:00", allowing for bookings that touch,
-or "Cut off" if it's also cut by hand. While the end is 24 hours or more away, it says "Booked cut
-until 20:00 on day 2", where midnight belongs to the day that it begins. The power buttons and the C
-key work only on cuts by hand, and no booking changes a cut by hand, a limit or another booking.
-
-Each booking has a row, in order of start and then as booked.
-
-| It's marked | When | Its button |
+| It's marked | When | Its button, which removes the row |
 |-|-|-|
 | Booked | Until three hours before its start | Cancel |
 | Preparing | For those three hours, or what's left of them | Cancel |
 | Under way | From its start | Cancel, which ends the cut at once |
 | Over | From its end | Dismiss |
 
-Either button removes the row, and starting over removes them all. Once the cut has started, the row
-counts the swaps at its cabinets during the cut, and the riders turned away or sent elsewhere there,
-in the planner's city.
+### Vans and recalls
 
-**While a cabinet prepares,** none of its packs rests or is on Slow charge. Every low pack below
-40 °C is on Fast charge as far as the power goes, in the usual order, and its reason names the
-cabinet's next cut. Matching and topping up go on as usual. Ordinary cabinets don't prepare.
+- A recall locks its batch at once, and is never refused. Riders bring the packs in over the next few
+  hours. Lifting it returns them to service at once, wherever they are.
+- ✓ When a van stops at a cabinet, its crew collects every recalled pack and fills every slot, as far as
+  its racks and spares allow. They never put a locked pack in a slot, and take a pack with 35% or more
+  only if it's recalled.
+- ✓ A recalled pack that has reached a van stays there until the recall is lifted.
+- Vans go where they're needed, and the planner's carry worn packs from busy cabinets to quiet ones.
+  Packs change hands only where both holders are drawn.
+- If the good packs or the vans' racks run out, recalls stall until one is lifted. The vans don't share
+  out the packs that are left, so a cabinet can stay bare until then.
+- ✓ Each recalled batch has its own *wait*. It starts at the recall, starts again just when the batch's
+  count in vans rises, and ends when the recall is lifted.
+- ✓ Each warning in the table is due exactly when it says, with the right numbers.
+- The warnings are about the planner's city, and change nothing in it. Each shows in the same minute
+  whether time runs or is skipped.
+- A healthy recall can show a wait too, while its last few packs are on scooters that are parked or have
+  charge left.
 
-## Where a rider goes to swap
-
-In both cities, a rider first leaves out the cabinets that are bare, even those with power. If all
-their choices are bare, they leave out none.
-
-- A cabinet is bare for a rider if it holds fewer packs than they need, not counting recalled ones.
-  Low and overheated packs count, and so do those that other riders are coming for.
-
-A rider who sets off to swap goes to the nearest of the rest that either has power or can spare their
-packs. If there's none, they go to the nearest of the rest.
-
-- A cabinet has no power when it's cut, by hand or by a booking, or its limit is zero.
-- It can spare their packs if it holds a suitable pack or pair, and has enough ready for this rider
-  and everyone already coming or waiting, including those who set off earlier in that minute.
-
-A rider who passes over their nearest cabinet counts once as sent elsewhere, there, and not as turned
-away. Its "Latest here" says "Chen Yan was sent on to Wulin Square". A rider who's already on the
-way keeps going.
-
-A rider who gives up on a cabinet chooses among the other seven, whether or not there's power. They go
-to the nearest that could serve them. If none could, they try one at random, again leaving out the
-bare ones, or park if their shift is over.
-
-## The last resort
-
-"Last resort" is off when the page opens and after starting over. Both cities get it, and it applies
-at once, also to riders who are already waiting.
-
-While it's on, a rider whose ten minutes are up, and who would be turned away, takes the cabinet's
-fullest pack instead, or its two fullest if they need two. This is the one exception to the minimum
-charge.
-
-- Each pack must have at least 50%. Fullest goes by exact charge, and a tie goes to the lower slot.
-- A recalled or overheated pack is passed over, however full it is.
-- A pair must still be within the allowed gap. If the two fullest aren't, the rider takes the fullest
-  two that are.
-- It has to do the rider good: its lowest pack has more exact charge than their own lowest, or one of
-  their own is recalled or overheated just then. An ordinary swap has no such test.
-- If that leaves nothing, the rider keeps their packs and is turned away.
-
-It counts as a swap and not as turned away, in the day's figures, the charts and a booked cut's row.
-"Latest here" says "Zhao Yan took P-041 at 68% as a last resort", and names the fuller of two first.
-It has no part in which packs count as ready, how the planner charges or how riders choose a cabinet.
-
-## When a recall is stuck
-
-The panel of batches has three warnings, all about the city with the planner. They change nothing
-that riders, vans or the planner do, and no recall is refused.
-
-| It says | Just when |
+| The panel of batches says | Just when |
 |-|-|
-| "These recalls can't all finish: 144 packs are recalled, and the vans hold 120." | More packs are recalled than the vans have racks. It's said once for the panel, with the present numbers |
+| "These recalls can't all finish: 144 packs are recalled, and the vans hold 120.", once | More packs are recalled than the vans have racks |
 | "None has reached a van for 1 hour", in a batch's row | The batch has waited 60 minutes or more, and isn't all in the vans. The hours are rounded down |
-| "No cabinet has a pack ready to trade.", in the same row | The row has the line above, some of its packs are on scooters, and no cabinet in the city has a pack ready |
+| "No cabinet has a pack ready to trade.", in the same row | The row has the line above, some of its packs are on scooters, and not one pack is ready in any cabinet |
 
-Each recalled batch has its own wait. It starts at the recall, and starts again in any minute when
-the batch's count in vans rises, whether time runs or is skipped. A pack that only goes from a
-scooter to a slot doesn't restart it, and neither does midnight or another batch's recall. Lifting
-the recall ends it, and so does starting over.
+### The screen
 
-A wait doesn't show that a recall will never finish. A healthy one can have the line too, while its
-last few packs are on scooters that are parked or have charge left.
+- The page fits at widths from 320 pixels up. Booking and "Last resort" work by keyboard.
+- No letter key acts while a dialog or one of the lists in "All packs" is open, wherever the focus is.
+- Beside each ring on the map are its name, "No power" if it has none, and its queue. Riders, vans and
+  the followed pack's marker pass under these, so nothing hides them or the count.
+- The reason that a slot gives in words is true, and a tip that's open keeps up with the clock.
+- The bookings are between the map and the charts, or after the cabinet in one column. They don't move
+  the batches at 1440×900, where all six fit on the screen with one recalled, warnings and all.
+- Neither passing time nor its own click moves a Recall or Lift button within its panel. So a recalled
+  batch's row, which is tinted, keeps room for both of its warnings until the recall is lifted.
+- Above 960 pixels wide, the page keeps room at its foot for all six to be recalled, so that a lift
+  doesn't scroll it.
+- The hint for "Last resort" says just "the fullest there is, from 50%", with no word of the exceptions.
 
-Passing time never moves a Recall or Lift button within the panel, and nor does clicking it. A
-recalled batch's row is tinted, and has room for both of its warnings from the recall until it's
-lifted. The panel's own warning is below the rows, so at 1440×900 you have to scroll to it. All six
-batches fit on that screen with one recalled, warnings and all.
+### What the owner has settled
 
-Above 960 pixels wide, the page keeps room at its foot for all six to be recalled, so that a lift
-doesn't scroll it. In one column, a lift still does if you've scrolled to the very end.
+The brief left most of these rules open, and they were decided in building it. The owner has confirmed
+those on riding with a locked pack, the warnings of a stuck recall, what lets a pack rest, which pair is
+a last resort, a pair's charge, the hint, and the room in a recalled row.
 
-## When a worn pack rests
-
-A worn pack that's below the minimum charge rests only if all of these hold:
-
-- The ready packs, and those ahead of it in the line to charge, number at least two more than the
-  need that the cabinet expects in the next three hours.
-- The cabinet has a pack ready, and isn't preparing for a booked cut.
-- The cabinet can meet that need. Count its ready packs. Add as many of the others, apart from
-  locked and resting ones, as three hours at its present limit could bring to the minimum charge,
-  nearest to ready first. A cut cabinet's limit is nothing. The count must be at least the need.
-
-**This sum ignores heat.** It counts a pack that's still cooling, and doesn't allow for charging that
-slows as a pack warms, so in hot weather it can be too hopeful.
-
-If a cabinet can spare some of its worn packs but not all, those at the back of the line rest. One
-that may not rest charges slowly if there's power left, and is Queued if there's none.
-
-## Decisions where the brief was silent
-
-The owner has settled these six.
-
-- A scooter goes on running on a recalled or overheated pack until there's a good one to trade, so
-  no rider is stranded. In a blackout, that lasts until the power is back.
-- The page says when a recall is stuck, as above.
-- A healthy recall may show a wait, and one ready pack counts as something to trade.
-- A worn pack may rest while a rider who needs two is turned away. One ready pack is enough to allow
-  a rest, though it's no use to that rider.
-- The count that lets a pack rest ignores heat, as "When a worn pack rests" says.
-- A last resort is the fullest pack or pair that the locks and the gap allow. So from 100%, 93%, 79%
-  and 76%, with a gap of 5%, a rider who needs two is offered the last two.
-
-The rest were decided in building it.
+## Known limits
 
 - The map, the riders and the packs' physics are plausible inventions, and not measurements.
-- A cut stops charging, but the doors still open, so packs that are ready can be handed out.
-- The power limit's slider is disabled during a booked cut, as it is in a cut by hand.
-- The first cabinet that a refusal names goes by the order of the arrows, from Wulin Square. The
-  refusal goes when the form is changed, or the cut would no longer overlap.
-- A cabinet prepares for its next cut even while it's cut, so its worn packs are then Queued.
-- The panel of bookings is between the map and the charts. In one column, it follows the cabinet.
-- A rider who has waited ten minutes, and gets no last resort, tries another cabinet, or parks if none
-  is stocked and their shift is over. Each such visit counts as turned away.
-- If so many batches are recalled that the good packs or the vans' racks run out, the recall stalls
-  until one is lifted.
-- The vans don't share out the packs that a recall leaves, so a cabinet can stay bare until it's lifted.
-- Lifting a recall returns the batch to service at once, wherever its packs are.
-- A pack is worn from 600 cycles. Vans carry worn packs from busy cabinets to quiet ones.
+- Searching "All packs" for a van lists some of the other van's packs too. "Van 2" also finds those in
+  Van 1 that have a 2 in their number.
+- On a phone, the Wear charts' numbers are too small to read, and no tip gives the counts.
+- On the zoomed map, Tab goes to cabinets that are out of sight, and the map doesn't move to them.
+- The warning that recalls can't all finish is below the rows, so at 1440×900 you have to scroll to it.
+- In one column, lifting a recall scrolls the page if you're at its very end.
 
 ## The code
 
 | In site/src | What's there |
 |-|-|
 | rules/ | Packs, who holds them, and the planner. Only `Fleet` can change a pack, and it refuses what breaks a rule |
-| city/ | The simulation: streets, riders, vans, booked cuts, the day's figures and the signs of a stuck recall |
+| city/city.stet | The minute and its claims. Its parts are power, routing, serving and van_stops |
+| The rest of city/ | Streets, riders, vans, commands, booked cuts, the day's figures, and the recalls' clocks and warnings |
 | console.stet | The page's state and its clock |
 | views/ | What's drawn, with each part's styles and page tests beside it |
+| helpers.tests | The steps that the page tests share |
+
+A `spec fn`, and the model in city/minute_model.tests, may look like the code that they check. Keep them
+apart, since one slip would otherwise change both.
 
 The page uses Stet's look, data table, zoomable, tabs, dialog, toasts, tooltips, shortcuts and
 icons. It leaves out panes, since the columns have to stack on a phone, and combobox, since there

@@ -5,6 +5,19 @@ import ./helpers {
 
 with test_tabs
 
+test "the README's example runs as shown, though the clock has moved before it's paused" {
+  tab = open_tab("/")
+  tab.set_frame_rate(5)
+  wait(2.3s)
+  tab.click("Pause")
+  start_over(tab)
+  expect text_of(tab, ".time") == "16:30"
+  tab.click("Heatwave")
+  skip_to(tab, "23:30")
+  expect tab.texts(css(".ours")) == ["35", "372", "33", "12%"]
+  expect tab.texts(css(".theirs b")) == ["32", "357", "90", "25%"]
+}
+
 test "the clock runs at the chosen speed, and stops when it's paused" {
   tab = open_tab("/")
   tab.set_frame_rate(5)

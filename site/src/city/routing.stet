@@ -84,6 +84,8 @@ fn City.turn_away(edit self, id: Size, tried: Site) {
   }
 
   stocked = Site.all.filter(site => site != tried and @can_serve(id, site))
+
+  // A cabinet that can serve the rider is never bare, so these need none left out.
   prove every site in stocked { not @is_bare_for(id, site) }
   if not stocked.is_empty() {
     @riders[id].set_off(@riders[id].nearest(stocked))
